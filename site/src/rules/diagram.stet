@@ -1,0 +1,137 @@
+// The document that a workshop builds, and the changes that can be made to it.
+import json { Json }
+import unicode
+import ./arrow { Arrow, FactorId }
+
+pub const max_name_length = 60
+pub const board_radius = 100_000
+
+pub type Coordinate = Int where -board_radius <= it <= board_radius
+pub data Factor { key id: FactorId, name: Text, x: Coordinate, y: Coordinate }
+
+pub table Refusal | reason: Str {
+  blank_name      | "Give the factor a name."
+  long_name       | "Keep the name to 60 characters."
+  name_taken      | "There's already a factor with that name."
+  no_such_factor  | "That factor is no longer in the diagram."
+  no_such_arrow   | "That arrow is no longer in the diagram."
+  same_factor     | "An arrow joins two different factors."
+  arrow_exists    | "There's already an arrow that way between those factors."
+}
+
+pub type Diagram {
+  pub title: Text = "",
+  pub readonly factors: List<Factor>,
+  pub readonly arrows: List<Arrow>,
+}
+  // No two factors share an id.
+  // allow(slow-guard): A diagram is drawn by hand, so it stays small.
+  claim every j in 0..@factors.size {
+    every i in 0..j { @factors[i].id != @factors[j].id }
+  }
+  // Every arrow joins two different factors that are in the diagram.
+  // allow(slow-guard): A diagram is drawn by hand, so it stays small.
+  claim every arrow in @arrows {
+    arrow.from != arrow.to and has_id(@factors, arrow.from) and has_id(@factors, arrow.to)
+  }
+  // At most one arrow leads from one factor to another.
+  // allow(slow-guard): A diagram is drawn by hand, so it stays small.
+  claim every j in 0..@arrows.size {
+    every i in 0..j {
+      @arrows[i].from != @arrows[j].from or @arrows[i].to != @arrows[j].to
+    }
+  }
+
+pub Factor is Json
+pub Diagram is Json
+
+fn has_id(factors: [Factor], id: FactorId) -> Bool { factors.any(factor => factor.id == id) }
+
+pub fn Diagram.new(title: Str = "") -> Diagram { Diagram { title, factors: [], arrows: [] } }
+
+pub fn Diagram.factor(self, id: FactorId) -> Factor? {
+  @factors.first_where(factor => factor.id == id)
+}
+
+pub fn Diagram.arrow(self, from: FactorId, to: FactorId) -> Arrow? {
+  @arrows.first_where(arrow => arrow.joins(from, to))
+}
+
+// Tidies a name for the factor `id`. Sentences tell factors apart by name, so it has to be new.
+fn Diagram.checked_name(self, id: FactorId, typed: Str) -> Text {
+  name = unicode.trim(typed).words().list().join(" ")
+  if name.is_empty() { fail Refusal.blank_name }
+  if name.char_count() > max_name_length { fail Refusal.long_name }
+  folded = unicode.lower(name)
+  if @factors.any(other => other.id != id and unicode.lower(other.name) == folded) {
+    fail Refusal.name_taken
+  }
+
+  name
+}
+
+pub fn Diagram.add_factor(edit self, typed: Str, x: Coordinate, y: Coordinate) -> FactorId {
+  claim if fails { identical(self, old self) }
+  claim @arrows == old @arrows
+
+  var id = @factors.size
+  while has_id(@factors, id) { id += 1 }
+  name = @checked_name(id, typed)
+  @factors.push(Factor { id, name, x, y })
+  id
+}
+
+pub fn Diagram.rename_factor(edit self, id: FactorId, typed: Str) {
+  claim if fails { identical(self, old self) }
+  claim @arrows == old @arrows
+
+  at = @factors.find_where(factor => factor.id == id) else fail Refusal.no_such_factor
+  @factors[at].name = @checked_name(id, typed)
+}
+
+pub fn Diagram.move_factor(edit self, id: FactorId, x: Coordinate, y: Coordinate) {
+  claim @arrows == old @arrows
+
+  at = @factors.find_where(factor => factor.id == id) else return
+  @factors[at] = Factor { ..@factors[at], x, y }
+}
+
+pub fn Diagram.remove_factor(edit self, id: FactorId) {
+  claim @factors == (old @factors).filter(factor => factor.id != id)
+  claim @arrows == (old @arrows).filter(arrow => arrow.from != id and arrow.to != id)
+
+  @arrows.retain(arrow => arrow.from != id and arrow.to != id)
+  @factors.retain(factor => factor.id != id)
+}
+
+pub fn Diagram.add_arrow(edit self, arrow: Arrow) {
+  claim if fails { identical(self, old self) } else { @arrows == old @arrows + [arrow] }
+
+  if not (has_id(@factors, arrow.from) and has_id(@factors, arrow.to)) {
+    fail Refusal.no_such_factor
+  }
+
+  if arrow.from == arrow.to { fail Refusal.same_factor }
+  if @arrows.any(other => other.joins(arrow.from, arrow.to)) { fail Refusal.arrow_exists }
+  @arrows.push(arrow)
+}
+
+// Replaces the arrow that has the same two ends.
+pub fn Diagram.update_arrow(edit self, arrow: Arrow) {
+  at = @arrows.find_where(other => other.joins(arrow.from, arrow.to)) else return
+  @arrows[at] = arrow
+}
+
+pub fn Diagram.reverse_arrow(edit self, from: FactorId, to: FactorId) {
+  claim if fails { identical(self, old self) }
+
+  at = @arrows.find_where(arrow => arrow.joins(from, to)) else fail Refusal.no_such_arrow
+  if @arrows.any(arrow => arrow.joins(to, from)) { fail Refusal.arrow_exists }
+  @arrows[at] = Arrow { ..@arrows[at], from: to, to: from, bend: @arrows[at].bend.map(b => -b) }
+}
+
+pub fn Diagram.remove_arrow(edit self, from: FactorId, to: FactorId) {
+  claim @arrows == (old @arrows).filter(arrow => arrow.from != from or arrow.to != to)
+
+  @arrows.retain(arrow => not arrow.joins(from, to))
+}
