@@ -1,0 +1,77 @@
+import ./arrow { Arrow, FactorId, Sign }
+import ./diagram { Diagram }
+
+pub type SmallId = Int where 0 <= it < 5
+pub data Link { from: SmallId, to: SmallId, sign: Sign }
+
+// The factors are called A, B, C and so on, and their ids count from 0.
+fn with_factors(count: Int) -> Diagram {
+  var diagram = Diagram()
+  for id in 0..count {
+    _ = diagram.add_factor("{Char(u8(65 + id))}", id * 200, id % 2 * 200)
+  }
+
+  diagram
+}
+
+// A diagram of five factors, with each of the links that it accepts.
+pub fn linked(links: [Link]) -> Diagram {
+  var diagram = with_factors(5)
+  for link in links {
+    diagram.add_arrow(Arrow { from: link.from, to: link.to, sign: link.sign }) catch _ { continue }
+  }
+
+  diagram
+}
+
+// Reads arrows such as "A+B B-A~", where "-" is opposite and "~" is delayed.
+pub fn sketch(arrows: Str) -> Diagram {
+  var diagram = with_factors(5)
+  for word in arrows.words() {
+    diagram.add_arrow(Arrow {
+      from: Int(word[0]) - 65,
+      to: Int(word[2]) - 65,
+      sign: if word[1] == '+' { :same } else { :opposite },
+      is_delayed: word.ends_with("~"),
+    })
+  }
+
+  diagram
+}
+
+// Every factor raises every other.
+pub fn tangle(count: Int) -> Diagram {
+  var diagram = with_factors(count)
+  for from in 0..count {
+    for to in 0..count {
+      if from != to { diagram.add_arrow(Arrow { from, to, sign: :same }) }
+    }
+  }
+
+  diagram
+}
+
+// A path's factors as letters, such as "ABA".
+pub fn letters(path: [Arrow]) -> Text {
+  ([path[0].from] + path.map(arrow => arrow.to)).map(id => "{Char(u8(65 + id))}").join("")
+}
+
+// A slow model of the search. It tries every order of every choice of the five factors, and keeps
+// those that arrows join up. With `is_closed`, an arrow has to lead back to the first one too.
+pub fn brute_force(diagram: Diagram, is_closed: Bool) -> List<List<Arrow>> {
+  orders([]).filter(order => order.size >= 2).filter_map(order => {
+    stops = if is_closed { order + [order[0]] } else { order }
+    var path = List<Arrow>()
+    for at in 1..stops.size { path.push(try diagram.arrow(stops[at - 1], stops[at])) }
+    some(path)
+  })
+}
+
+fn orders(start: List<FactorId>) -> List<List<FactorId>> {
+  var all: List<List<FactorId>> = [start]
+  for id in 0..5 {
+    if not start.has(id) { all.append(orders(start + [id])) }
+  }
+
+  all
+}
