@@ -54,6 +54,16 @@ pub data Found {
 
 pub fn Found.covers(self, length: Int) -> Bool { length <= (@stopped_after else return true) }
 
+pub fn Found.up_to(self, longest: Int) -> List<List<Arrow>> {
+  claim every path: List<Arrow> {
+    result.has(path) == (@paths.has(path) and path.size <= longest)
+  }
+
+  claim if has_no_repeats(@paths) { has_no_repeats(result) }
+
+  @paths.filter(path => path.size <= longest)
+}
+
 // Finds the wanted paths, shortest first. It leaves out any length that would take it past `limit`.
 pub fn search(diagram: Diagram, scope: Scope, limit: u32) -> Found {
   claim every path in result.paths { is_wanted(diagram.arrows, scope, path) }
