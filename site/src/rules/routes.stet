@@ -1,0 +1,68 @@
+// Finds the routes from one factor to the others, and says whether their effects agree.
+import ./arrow { Arrow, FactorId, follow }
+import ./diagram { Diagram }
+import ./paths { Found, has_more_paths_than, has_no_repeats, is_path, search }
+
+// What a rise in one factor does to another.
+pub type Effect = no_route | raises | lowers | ambiguous
+
+pub spec fn is_route(arrows: [Arrow], path: [Arrow], from: FactorId, to: FactorId) -> Bool {
+  is_path(arrows, path) and from != to and path[0].from == from and path[path.size - 1].to == to
+}
+
+// Every route from one factor. One search serves all the factors that it leads to.
+pub type Routes { arrows: List<Arrow>, pub readonly from: FactorId, pub readonly found: Found }
+  claim every path in @found.paths {
+    path.size > 0 and is_route(@arrows, path, @from, path[path.size - 1].to)
+  }
+  claim every path: List<Arrow> {
+    every to: FactorId {
+      if is_route(@arrows, path, @from, to) and @found.covers(path.size) { @found.paths.has(path) }
+    }
+  }
+  claim has_no_repeats(@found.paths)
+
+pub fn Routes.new(diagram: Diagram, from: FactorId, limit: u32 = paths.usual_limit) -> Routes {
+  claim result.arrows == diagram.arrows and result.from == from
+  claim result.found.stopped_after is none
+    or has_more_paths_than(diagram.arrows, :leaving(from), limit)
+
+  Routes { arrows: diagram.arrows, from, found: search(diagram, :leaving(from), limit) }
+}
+
+// The routes to `to` that have at most `longest` arrows, shortest first.
+pub fn Routes.to(self, to: FactorId, longest: Int) -> List<List<Arrow>> {
+  claim every path in result { is_route(@arrows, path, @from, to) and path.size <= longest }
+  claim every path: List<Arrow> {
+    if is_route(@arrows, path, @from, to) and path.size <= longest and @found.covers(path.size) {
+      result.has(path)
+    }
+  }
+
+  claim has_no_repeats(result)
+
+  @found.paths.filter(path => path.size <= longest and path[path.size - 1].to == to)
+}
+
+spec fn is_even(route: [Arrow]) -> Bool { route.count(arrow => arrow.sign == :opposite) % 2 == 0 }
+
+pub fn effect_of(routes: [List<Arrow>]) -> Effect {
+  claim (result == :no_route) == routes.is_empty()
+  claim (result == :ambiguous) == any one in routes {
+    any other in routes { is_even(one) != is_even(other) }
+  }
+
+  // Nobody is told that a factor goes one way while one of the routes pushes it the other.
+  claim every route in routes {
+    result != if is_even(route) { Effect.lowers } else { Effect.raises }
+  }
+
+  raises = routes.any(route => follow(route, :up) == :up)
+  lowers = routes.any(route => follow(route, :up) == :down)
+  match (raises, lowers) {
+    (true, true) => :ambiguous
+    (true, false) => :raises
+    (false, true) => :lowers
+    (false, false) => :no_route
+  }
+}
