@@ -3,7 +3,10 @@ import json { Json }
 
 pub type FactorId = Int
 
-pub type Direction = up | down
+pub table Direction | noun: Str | verb: Str {
+  up                | "rise"    | "raises"
+  down              | "fall"    | "lowers"
+}
 
 // An arrow pushes the factor at its head the same way as the one at its tail, or the opposite way.
 pub type Sign = same | opposite
@@ -43,3 +46,6 @@ pub fn follow(path: [Arrow], change: Direction) -> Direction {
   for arrow in path { direction = arrow.pass_on(direction) }
   direction
 }
+
+// The factors that a path leaves, in order. For a loop, that's all of them.
+pub fn tails(path: [Arrow]) -> List<FactorId> { path.map(arrow => arrow.from) }

@@ -53,6 +53,10 @@ pub fn Diagram.factor(self, id: FactorId) -> Factor? {
   @factors.first_where(factor => factor.id == id)
 }
 
+pub fn Diagram.name_of(self, id: FactorId) -> Text {
+  @factor(id)?.name else panic("the factor isn't in the diagram")
+}
+
 pub fn Diagram.arrow(self, from: FactorId, to: FactorId) -> Arrow? {
   @arrows.first_where(arrow => arrow.joins(from, to))
 }

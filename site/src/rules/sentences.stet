@@ -1,0 +1,73 @@
+// Puts arrows, loops and routes into words. A factor's name is never the subject of a verb, so the
+// sentences read properly whether it's "Fatigue" or "Mistakes".
+import ./arrow { Arrow, Direction, follow }
+import ./diagram { Diagram }
+import ./loops { kind_of }
+import ./routes { effect_of }
+
+// One arrow's part in a story, and which way it moves the factor at its head.
+pub data Step { arrow: Arrow, outcome: Direction, sentence: Text }
+
+pub fn describe_arrow(diagram: Diagram, arrow: Arrow, change: Direction = :up) -> Text {
+  (cause, effect) = (diagram.name_of(arrow.from), diagram.name_of(arrow.to))
+  delay = if arrow.is_delayed { ", after a delay" } else { "" }
+  "A {change.noun} in {cause} {arrow.pass_on(change).verb} {effect}{delay}."
+}
+
+// Follows a change along a path, so that each sentence starts where the one before ended.
+pub fn story(diagram: Diagram, path: [Arrow], first_change: Direction) -> List<Step> {
+  var steps = List<Step>(), change = first_change
+  for arrow in path {
+    sentence = describe_arrow(diagram, arrow, change)
+    change = arrow.pass_on(change)
+    steps.push(Step { arrow, outcome: change, sentence })
+  }
+
+  steps
+}
+
+pub fn loop_conclusion(diagram: Diagram, path: [Arrow], change: Direction) -> Text {
+  start = "So a {change.noun} in {diagram.name_of(path[0].from)} comes back as"
+  match kind_of(path) {
+    :reinforcing => "{start} a further {change.noun}. The loop feeds on itself."
+    :balancing => "{start} a {change.flipped().noun}. The loop pushes back."
+  }
+}
+
+// Why a loop has its label.
+pub fn loop_reason(path: [Arrow]) -> Text {
+  count = path.count(arrow => arrow.sign == :opposite)
+  parity = if count % 2 == 0 { "even" } else { "odd" }
+  "It has {count.with_noun("opposite arrow", "opposite arrows")}. That's {parity}, so it's {kind_of(path).name}."
+}
+
+// Such as "Backlog → Overtime → Backlog".
+pub fn itinerary(diagram: Diagram, path: [Arrow]) -> Text {
+  ([path[0].from] + path.map(arrow => arrow.to)).map(id => diagram.name_of(id)).join(" → ")
+}
+
+// Such as "4 arrows · 1 delay".
+pub fn measure(path: [Arrow]) -> Text {
+  arrows = path.size.with_noun("arrow", "arrows")
+  delays = path.count(arrow => arrow.is_delayed)
+  if delays == 0 { arrows } else { "{arrows} · {delays.with_noun("delay", "delays")}" }
+}
+
+// What these routes, from the factor called `cause` to the one called `target`, add up to.
+pub fn verdict(cause: Str, target: Str, routes: [List<Arrow>]) -> Text {
+  agreement = match routes.size {
+    1 => "by the one route found"
+    2 => "and both routes found agree"
+    else => "and all {routes.size.with_commas()} routes found agree"
+  }
+
+  raising = routes.count(route => follow(route, :up) == :up)
+  match effect_of(routes) {
+    :no_route => "No route was found from {cause} to {target}."
+    :raises => "A rise in {cause} raises {target}, {agreement}."
+    :lowers => "A rise in {cause} lowers {target}, {agreement}."
+    :ambiguous => "A rise in {cause} raises {target} by {count_routes(raising)}, and lowers it by {count_routes(routes.size - raising)}. The diagram can't say which wins."
+  }
+}
+
+fn count_routes(count: Int) -> Text { count.with_noun("route", "routes") }
