@@ -23,6 +23,8 @@ pub type Diagram {
   pub title: Text = "",
   pub readonly factors: List<Factor>,
   pub readonly arrows: List<Arrow>,
+  // A loop is known by its factors, from the lowest id. So its name outlasts a change of sign.
+  loop_names: Map<List<FactorId>, Text> = Map(),
 }
   // No two factors share an id.
   // allow(slow-guard): A diagram is drawn by hand, so it stays small.
@@ -106,6 +108,7 @@ pub fn Diagram.remove_factor(edit self, id: FactorId) {
 
   @arrows.retain(arrow => arrow.from != id and arrow.to != id)
   @factors.retain(factor => factor.id != id)
+  @loop_names.retain((factors, _) => not factors.has(id))
 }
 
 pub fn Diagram.add_arrow(edit self, arrow: Arrow) {
@@ -138,4 +141,12 @@ pub fn Diagram.remove_arrow(edit self, from: FactorId, to: FactorId) {
   claim @arrows == (old @arrows).filter(arrow => arrow.from != from or arrow.to != to)
 
   @arrows.retain(arrow => not arrow.joins(from, to))
+}
+
+pub fn Diagram.loop_name(self, factors: List<FactorId>) -> Text? { @loop_names.get(factors) }
+
+// A blank name takes the loop's name away.
+pub fn Diagram.name_loop(edit self, factors: List<FactorId>, typed: Str) {
+  name = unicode.trim(typed)
+  if name.is_empty() { _ = @loop_names.swap_remove(factors) } else { @loop_names[factors] = name }
 }
