@@ -1,0 +1,75 @@
+// An arrow is drawn as a quadratic curve from the edge of one card to the edge of another.
+import ../rules/arrow { Arrow, Bend }
+import ./geometry { Area, Point }
+
+const head_length = 13.0
+const card_gap = 5.0
+
+pub data Curve { arrow: Arrow, start: Point, control: Point, end: Point }
+
+// The bend that brings the middle of an arrow closest to this point.
+pub fn bend_through(from: Point, to: Point, point: Point) -> Bend {
+  offset = point.minus(from).dot(from.direction_to(to).turned_left())
+  (100.0 * offset / max(from.distance_to(to), 1.0)).round().to_int_clamped(-100, 100)
+}
+
+pub fn Curve.new(arrow: Arrow, from: Area, to: Area, bend: Int) -> Curve {
+  (start, end) = (from.center, to.center)
+
+  // A quadratic curve gets half of the way to its control point.
+  control = start.toward(end, 0.5).plus(end.minus(start).turned_left().times(F64(bend) / 50.0))
+  whole = Curve { arrow, start, control, end }
+  whole.between(whole.edge_of(from, inside: 0.0), whole.edge_of(to, inside: 1.0))
+}
+
+// Finds where the curve leaves the area by bisection, between one of its ends and its middle.
+fn Curve.edge_of(self, area: Area, inside: F64) -> F64 {
+  var near = inside, far = 0.5
+  for _ in 0..10 {
+    halfway = (near + far) / 2.0
+    if area.distance_to(@at(halfway)) < card_gap { near = halfway } else { far = halfway }
+  }
+
+  far
+}
+
+fn Curve.between(self, first: F64, last: F64) -> Curve {
+  control = @start.toward(@control, first).toward(@control.toward(@end, first), last)
+  Curve { arrow: @arrow, start: @at(first), control, end: @at(last) }
+}
+
+// The point that's this share of the way along.
+pub fn Curve.at(self, share: F64) -> Point {
+  @start.toward(@control, share).toward(@control.toward(@end, share), share)
+}
+
+pub fn Curve.samples(self) -> List<Point> { List.filled_by(13, step => @at(F64(step) / 12.0)) }
+
+fn Curve.direction_at(self, share: F64) -> Point {
+  @start.toward(@control, share).direction_to(@control.toward(@end, share))
+}
+
+// The SVG path of the line, which stops inside the head so that the tip stays sharp.
+pub fn Curve.line(self) -> Text {
+  end = @end.minus(@direction_at(1.0).times(head_length / 2.0))
+  "M {@start.svg()} Q {@control.svg()} {end.svg()}"
+}
+
+pub fn Curve.head(self) -> Text {
+  direction = @direction_at(1.0)
+  base = @end.minus(direction.times(head_length))
+  wing = direction.turned_left().times(6.0)
+  "M {@end.svg()} L {base.plus(wing).svg()} L {base.minus(wing).svg()} Z"
+}
+
+// The SVG path of the two strokes across the line that mark a delay, just before its sign.
+pub fn Curve.delay_mark(self) -> Text {
+  length = max(@start.distance_to(@end), 70.0)
+  [22.0, 29.0]
+    .map(distance => {
+      share = 0.5 - distance / length
+      reach = @direction_at(share).turned_left().times(9.0)
+      "M {@at(share).plus(reach).svg()} L {@at(share).minus(reach).svg()}"
+    })
+    .join(" ")
+}
