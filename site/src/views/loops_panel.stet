@@ -1,0 +1,53 @@
+// The list of feedback loops.
+import ../rules/catalog { Entry }
+import ../rules/loops { Kind }
+import ../rules/sentences { itinerary, measure }
+import ../state/document
+import ../state/study
+import ./limits { EarlyStop, LengthSlider, ShowMore }
+
+pub view LoopsPanel() {
+  var shown = limits.rows_at_a_time
+  live too_long = study.all_loops.paths.size - study.listed.size
+
+  <header>
+    <h2>{study.listed.size.with_noun("feedback loop", "feedback loops")}</h2>
+    <p class="tally">
+      for kind in Kind.all {
+        <span class="tone-{kind.name}">
+          "{study.listed.count(entry => entry.kind == kind).with_commas()} {kind.name}"
+        </span>
+      }
+    </p>
+  </header>
+  <LengthSlider label="Longest loop"/>
+  <EarlyStop found={study.all_loops} things="loops"/>
+  if study.all_loops.paths.is_empty() and study.all_loops.stopped_after is none {
+    <p class="empty">
+      "A loop appears here as soon as the arrows lead from a factor back to itself."
+    </p>
+  }
+  <ul class="loops">
+    for entry in study.listed[..min(@shown, study.listed.size)] { <LoopRow entry={entry}/> }
+  </ul>
+  <ShowMore shown={edit @shown} total={study.listed.size}/>
+  if @too_long > 0 {
+    least = if study.all_loops.stopped_after is none { "" } else { "at least " }
+    <p class="muted">
+      "This length leaves out {least}{@too_long.with_noun("longer loop", "longer loops")}."
+    </p>
+  }
+}
+
+view LoopRow(entry: Entry) {
+  <li class="loop tone-{entry.kind.name}">
+    <div class="summary">
+      <span class="tag">{entry.tag}</span>
+      <span class="about">
+        <strong>{entry.name else "{entry.kind.label} loop"}</strong>
+        <small class="facts"><b>{entry.kind.label}</b>" · {measure(entry.path)}"</small>
+        <small class="itinerary">{itinerary(document.diagram, entry.path)}</small>
+      </span>
+    </div>
+  </li>
+}

@@ -1,0 +1,46 @@
+import test_tabs { css, open_tab }
+import ../rules/helpers { sketch, tangle }
+import ./driver { open_with }
+
+with test_tabs
+
+test "the example's loops are listed once each, shortest first" {
+  tab = open_tab("/")
+  expect tab.texts(css("h2")) == ["5 feedback loops"]
+  expect tab.texts(css(".tally span")) == ["3 reinforcing", "2 balancing"]
+  expect tab.texts(css(".loop .tag")) == ["B1", "R1", "B2", "R2", "R3"]
+  expect tab.texts(css(".facts")) == [
+    "Balancing · 3 arrows",
+    "Reinforcing · 4 arrows · 1 delay",
+    "Balancing · 4 arrows · 1 delay",
+    "Reinforcing · 5 arrows · 1 delay",
+    "Reinforcing · 6 arrows · 2 delays",
+  ]
+  expect tab.texts(css(".itinerary"))[1] == "Overtime → Fatigue → Mistakes → Backlog → Overtime"
+}
+
+test "a shorter length leaves loops out, and says so" {
+  tab = open_tab("/")
+  tab.type("Longest loop", "4")
+  expect tab.texts(css(".loop strong")) == ["Catching up", "Rework", "More hands"]
+  expect tab.texts(css(".tally span")) == ["1 reinforcing", "2 balancing"]
+  expect tab.is_visible("This length leaves out 2 longer loops.")
+}
+
+test "a diagram with no loops says how to get one" {
+  tab = open_with(sketch("A+B"))
+  expect tab.texts(css("h2")) == ["0 feedback loops"] and tab.count(css(".panel .empty")) == 1
+}
+
+test "a tangle is listed as far as the search got, a few rows at a time" {
+  // Twelve factors have 66 loops of two arrows, 440 of three and 2,970 of four.
+  tab = open_with(tangle(12))
+  expect tab.texts(css("h2")) == ["3,476 feedback loops"]
+  expect tab.has_text(css(".alert"), "all the loops of up to 4 arrows")
+  tab.type("Longest loop", "2")
+  expect tab.count(css(".alert")) == 0 and tab.count(css(".loop")) == 30
+  tab.click("Show more (36 left)")
+  tab.click("Show more (6 left)")
+  expect tab.count(css(".loop")) == 66
+  expect tab.is_visible("This length leaves out at least 3,410 longer loops.")
+}
