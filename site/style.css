@@ -16,10 +16,12 @@
 /* Each finding has one color, on the board and in the panel. */
 .tone-reinforcing { --accent-color: light-dark(#b84e08, #f9a055) }
 .tone-balancing { --accent-color: light-dark(#0b7a75, #52cfc4) }
+.tone-up { --accent-color: light-dark(#2f7d32, #7fd082) }
+.tone-down { --accent-color: light-dark(#7446b8, #bd9df2) }
 
 h2, h3, p { margin: 0 }
 
-.tag {
+.tag, .symbol {
   display: inline-grid;
   flex: none;
   place-items: center;
@@ -32,3 +34,5 @@ h2, h3, p { margin: 0 }
   font-size: 0.85rem;
   font-weight: 700;
 }
+
+.symbol { min-width: 1.4rem; height: 1.4rem; padding: 0; font-family: "DejaVu Sans", system-ui; line-height: 1 }

@@ -6,7 +6,7 @@ h1 { display: flex; align-items: center; gap: 0.5rem; margin: 0 0.75rem 0 0; col
 
 .workspace, aside { display: flex; flex-direction: column; height: 100% }
 .panel { display: grid; grid-template-columns: minmax(0, 1fr); align-content: start; gap: 1rem; flex: 1; padding: 1.25rem; overflow-y: auto }
-.panel :global(h2) { font-size: 1.5rem }
+.panel :global(h2) { font: 700 1.6rem / 1.2 var(--font-heading) }
 
 @media (max-width: 760px) {
   header { padding-inline: 0.5rem }

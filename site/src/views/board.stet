@@ -1,6 +1,7 @@
 // The board on which the diagram is drawn.
 import ../drawing/scene { Scene }
 import ../state/document
+import ../state/reading
 import ./pieces { ArrowPiece, FactorPiece }
 
 pub view Board() {
@@ -9,9 +10,9 @@ pub view Board() {
   <div class="board">
     <svg id="board" viewBox={@drawn.overview().view_box()} role="group" aria-label="Diagram">
       for curve in @drawn.curves key (curve.arrow.from, curve.arrow.to) {
-        <ArrowPiece curve={curve}/>
+        <ArrowPiece curve={curve} lit={reading.lit}/>
       }
-      for card in @drawn.cards { <FactorPiece card={card}/> }
+      for card in @drawn.cards { <FactorPiece card={card} lit={reading.lit}/> }
     </svg>
   </div>
 }

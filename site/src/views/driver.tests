@@ -1,10 +1,17 @@
 // Steps that several page tests share.
 import json
-import test_tabs { BrowserTab, open_tab }
+import test_tabs { BrowserTab, css, open_tab }
 import ../rules/diagram { Diagram }
 
 pub fn open_with(diagram: Diagram) -> BrowserTab {
   tab = open_tab("/")
   tab.store(:unsent, "diagram", json.encode(diagram))
   tab
+}
+
+pub fn loop_row(name: Str) -> Text { css(".loop strong", text: name) }
+
+// The factors that the board shows being pushed, such as "Backlog ↑ Focus ↓".
+pub fn outcomes(tab: BrowserTab) -> Text {
+  tab.texts(css(".factor:has(.outcome) .name, .factor .outcome")).join(" ")
 }

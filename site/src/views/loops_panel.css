@@ -6,3 +6,5 @@
 .summary { display: flex; align-items: start; gap: 0.75rem; width: 100%; padding: 0.75rem; border-radius: inherit; text-align: start }
 .about { display: grid; gap: 0.15rem; overflow-wrap: anywhere }
 .about small { color: var(--muted-foreground); font-size: 0.82rem }
+.loop:hover, .loop.open { border-color: var(--accent-color) }
+.loop.open { box-shadow: 0 0 0 1px var(--accent-color) }

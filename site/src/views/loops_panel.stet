@@ -3,8 +3,10 @@ import ../rules/catalog { Entry }
 import ../rules/loops { Kind }
 import ../rules/sentences { itinerary, measure }
 import ../state/document
+import ../state/reading
 import ../state/study
 import ./limits { EarlyStop, LengthSlider, ShowMore }
+import ./loop_reader { LoopReader }
 
 pub view LoopsPanel() {
   var shown = limits.rows_at_a_time
@@ -40,14 +42,17 @@ pub view LoopsPanel() {
 }
 
 view LoopRow(entry: Entry) {
-  <li class="loop tone-{entry.kind.name}">
-    <div class="summary">
+  live is_open = reading.entry?.factors == entry.factors
+
+  <li id="loop-{entry.tag}" class="loop tone-{entry.kind.name}" class.open={@is_open}>
+    <button class="summary plain" aria-expanded={@is_open} on.click={reading.toggle(entry.factors)}>
       <span class="tag">{entry.tag}</span>
       <span class="about">
         <strong>{entry.name else "{entry.kind.label} loop"}</strong>
         <small class="facts"><b>{entry.kind.label}</b>" · {measure(entry.path)}"</small>
         <small class="itinerary">{itinerary(document.diagram, entry.path)}</small>
       </span>
-    </div>
+    </button>
+    if @is_open { <LoopReader entry={entry}/> }
   </li>
 }

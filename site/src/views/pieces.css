@@ -17,3 +17,20 @@ text { text-anchor: middle }
 .sign text { fill: currentColor; font-size: 18px; font-weight: 700 }
 .opposite .sign circle { fill: currentColor }
 .opposite .sign text { fill: var(--paper) }
+
+.factor, .arrow { transition: opacity 0.25s }
+.factor.dim { opacity: 0.4 }
+.arrow.dim { opacity: 0.2 }
+
+.origin { --accent-color: var(--ink) }
+.mark circle { fill: var(--accent-color); stroke: var(--paper); stroke-width: 2 }
+.mark text { fill: var(--paper); font: 700 17px "DejaVu Sans", system-ui }
+
+.band { fill: none; stroke: var(--accent-color); stroke-width: 18; stroke-linecap: round; opacity: 0.27 }
+
+@media (prefers-reduced-motion: no-preference) {
+  .tracing { stroke-dasharray: 1; opacity: 0.55; animation: trace 2s ease-out }
+  .tracing.slow { animation-duration: 4s }
+}
+
+@keyframes trace { from { stroke-dashoffset: 1 } }

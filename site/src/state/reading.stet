@@ -1,0 +1,63 @@
+// The loop that's being read out.
+import ../drawing/spotlight { on_loop }
+import ../rules/arrow { Direction, FactorId }
+import ../rules/catalog { Entry }
+import ../rules/loops { started_at }
+import ../rules/sentences { story }
+import ./document
+import ./study
+
+// pieces.css takes the same times to trace an arrow.
+const step_time = 2s
+const delayed_step_time = 4s
+
+var chosen: List<FactorId> = []
+var start: FactorId = 0
+
+pub var change = Direction.up
+
+// The loop is looked up afresh, so it follows edits, and closes if it's no longer listed.
+pub live entry: Entry? = study.listed.first_where(listed => listed.factors == @chosen)
+pub live path = @entry.map(open => started_at(open.path, open.factors.find(@start) else 0)) else []
+pub live steps = story(document.diagram, @path, @change)
+
+// The step that's being played, if any.
+pub var playing: Int? = none
+
+pub live current_arrow = if @playing is some(at) { @steps.get(at)?.arrow } else { none }
+
+pub live lit = @entry.map(open => {
+  told = min((@playing else @steps.size) + 1, @steps.size)
+  on_loop(open.kind, @steps[..told], @change)
+})
+
+pub fn toggle(factors: List<FactorId>) {
+  if @chosen == factors { return close() }
+  (@chosen, @start, @change) = (factors, factors[0], :up)
+}
+
+pub fn close() { @chosen = [] }
+pub fn start_at(id: FactorId) { @start = id }
+pub fn start_with(direction: Direction) { @change = direction }
+
+pub action play() {
+  restart if running
+
+  for at, step in copy @steps {
+    @playing = at
+    await sleep(if step.arrow.is_delayed { delayed_step_time } else { step_time })
+  }
+
+  @playing = none
+}
+
+pub fn stop() {
+  play.stop()
+  @playing = none
+}
+
+task stop_when_the_story_changes {
+  restart on @steps
+
+  stop()
+}
