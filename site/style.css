@@ -36,3 +36,7 @@ h2, h3, p { margin: 0 }
 }
 
 .symbol { min-width: 1.4rem; height: 1.4rem; padding: 0; font-family: "DejaVu Sans", system-ui; line-height: 1 }
+
+/* A sentence that has choices in it. */
+.phrase { display: grid; grid-template-columns: auto minmax(0, 1fr); align-items: center; gap: 0.5rem 0.75rem }
+.phrase select { width: 100%; text-overflow: ellipsis }

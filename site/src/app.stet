@@ -1,8 +1,8 @@
-import icons { Icon }
 import extra/panes { Pane, Panes }
-import ./state/document
+import widgets/tooltips
 import ./views/board { Board }
-import ./views/loops_panel { LoopsPanel }
+import ./views/sidebar { Sidebar }
+import ./views/top_bar { TopBar }
 
 const side_by_side = [
   Pane { label: "Board", least: 360 },
@@ -24,10 +24,7 @@ task watch_width {
 
 view Page() {
   <div class="app">
-    <header>
-      <h1><Icon name={icons.refresh_cw}/><span>"Causal Loop Workshop"</span></h1>
-      <p class="title">{document.diagram.title}</p>
-    </header>
+    <TopBar/>
     <main>
       <Panes
         key={@is_narrow}
@@ -35,13 +32,10 @@ view Page() {
         is_stacked={@is_narrow}
       >
         view pane(index) {
-          if index == 0 { <div class="workspace"><Board/></div> } else { <Findings/> }
+          if index == 0 { <div class="workspace"><Board/></div> } else { <Sidebar/> }
         }
       </Panes>
     </main>
+    <tooltips.Tooltips/>
   </div>
-}
-
-view Findings() {
-  <aside><div class="panel"><LoopsPanel/></div></aside>
 }

@@ -1,4 +1,5 @@
 // Points and boxes on the board, where y grows downward.
+import ../rules/diagram { Coordinate, board_radius }
 
 pub data Point { x: F64, y: F64 }
 
@@ -20,6 +21,13 @@ pub fn Point.toward(self, other: Point, share: F64) -> Point {
 pub fn Point.direction_to(self, other: Point) -> Point {
   distance = @distance_to(other)
   if distance < 0.001 { Point(1.0, 0.0) } else { other.minus(self).times(1.0 / distance) }
+}
+
+// The nearest place where a factor can be.
+pub fn Point.coordinates(self) -> (Coordinate, Coordinate) { (coordinate(@x), coordinate(@y)) }
+
+fn coordinate(value: F64) -> Coordinate {
+  value.round().to_int_clamped(-board_radius, board_radius)
 }
 
 // The point as an SVG path writes it.

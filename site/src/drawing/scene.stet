@@ -5,7 +5,7 @@ import ./cards { Card }
 import ./curves { Curve, bend_through }
 import ./geometry { Area, Point, average, bounds }
 
-pub data Scene { cards: List<Card>, curves: List<Curve> = [] }
+pub data Scene { cards: List<Card>, curves: List<Curve> = [], arrow_points: List<Point> = [] }
 
 pub fn Scene.new(diagram: Diagram) -> Scene {
   scene = Scene { cards: diagram.factors.map(factor => Card(factor)) }
@@ -14,7 +14,7 @@ pub fn Scene.new(diagram: Diagram) -> Scene {
     scene.route(arrow, middle, is_two_way: diagram.arrow(arrow.to, arrow.from) is not none)
   })
 
-  Scene { ..scene, curves }
+  Scene { ..scene, curves, arrow_points: curves.flat_map(curve => curve.samples()) }
 }
 
 // An arrow bows away from the middle of the diagram, which makes loops look round, unless another
@@ -47,7 +47,33 @@ pub fn Scene.area_of(self, id: FactorId) -> Area {
 
 // An area that shows everything. It's never so small that a few cards would look huge.
 pub fn Scene.overview(self) -> Area {
-  points = @cards.flat_map(card => card.area.corners()) + @curves.flat_map(curve => curve.samples())
+  points = @cards.flat_map(card => card.area.corners()) + @arrow_points
   area = bounds(points, margin: 50.0)
   Area { ..area, width: max(area.width, 760.0), height: max(area.height, 560.0) }
+}
+
+// A place for a new card. Cards go clockwise round a ring that has the first one at its top, and
+// then round wider rings.
+pub fn Scene.free_spot(self) -> Point {
+  first = @cards.first() else return Point(0.0, 0.0)
+  middle = first.area.center.plus(Point(0.0, 230.0))
+  var ring = 1
+  loop {
+    places = 4 + 4 * ring
+    for place in 0..places {
+      angle = (360.0 * F64(place) / F64(places)).to_radians()
+      spot = middle.plus(Point(330.0 * angle.sin(), -230.0 * angle.cos()).times(F64(places) / 8.0))
+      if @clearance(spot) > 100.0 { return spot }
+    }
+
+    ring += 1
+  }
+}
+
+// How far it is from this point to the nearest card or arrow.
+pub fn Scene.clearance(self, point: Point) -> F64 {
+  var least = F64.infinity()
+  for card in @cards { least = min(least, card.area.distance_to(point)) }
+  for sample in @arrow_points { least = min(least, sample.distance_to(point)) }
+  least
 }

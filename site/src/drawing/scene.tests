@@ -34,3 +34,12 @@ test "a long name is wrapped" {
   _ = diagram.add_factor("Pressure to hit the quarterly target", 0, 0)
   expect Scene(diagram).cards[0].lines == ["Pressure to hit", "the quarterly", "target"]
 }
+
+test "new cards don't land on each other" {
+  var diagram = Diagram()
+  for number in 0..40 {
+    (x, y) = Scene(diagram).free_spot().coordinates()
+    expect diagram.factors.all(other => (other.x - x).abs() > 130 or (other.y - y).abs() > 50)
+    _ = diagram.add_factor("Factor {number}", x, y)
+  }
+}

@@ -55,6 +55,9 @@ pub fn Diagram.factor(self, id: FactorId) -> Factor? {
   @factors.first_where(factor => factor.id == id)
 }
 
+// Lets a choice of factor lapse once that factor has gone.
+pub fn Diagram.if_present(self, id: FactorId?) -> FactorId? { @factor(try id)?.id }
+
 pub fn Diagram.name_of(self, id: FactorId) -> Text {
   @factor(id)?.name else panic("the factor isn't in the diagram")
 }
@@ -111,15 +114,19 @@ pub fn Diagram.remove_factor(edit self, id: FactorId) {
   @loop_names.retain((factors, _) => not factors.has(id))
 }
 
+// Why this arrow can't be added, if it can't.
+pub fn Diagram.objection_to(self, arrow: Arrow) -> Refusal? {
+  if not (has_id(@factors, arrow.from) and has_id(@factors, arrow.to)) { return :no_such_factor }
+
+  if arrow.from == arrow.to { return :same_factor }
+  if @arrows.any(other => other.joins(arrow.from, arrow.to)) { return :arrow_exists }
+  none
+}
+
 pub fn Diagram.add_arrow(edit self, arrow: Arrow) {
   claim if fails { identical(self, old self) } else { @arrows == old @arrows + [arrow] }
 
-  if not (has_id(@factors, arrow.from) and has_id(@factors, arrow.to)) {
-    fail Refusal.no_such_factor
-  }
-
-  if arrow.from == arrow.to { fail Refusal.same_factor }
-  if @arrows.any(other => other.joins(arrow.from, arrow.to)) { fail Refusal.arrow_exists }
+  if @objection_to(arrow) is some(refusal) { fail refusal }
   @arrows.push(arrow)
 }
 

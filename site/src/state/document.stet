@@ -1,7 +1,31 @@
-// The diagram that's being worked on.
+// The diagram that's being worked on. Each change is saved at once, and can be undone.
 import storage
+import extra/undo { History }
 import ../examples
+import ../rules/diagram { Diagram }
 
-live saved = storage.slot("diagram", examples.all[0], area: :unsent)
+var history = History<Diagram>.new()
 
-pub live diagram = @saved.value
+// Once another tab has changed the diagram, Undo here would erase that tab's work.
+live saved =
+  storage.slot("diagram", examples.all[0], area: :unsent, on.outside_change: @history.clear())
+
+pub live current = @saved.value
+pub live can_undo = @history.can_undo()
+pub live can_redo = @history.can_redo()
+
+pub fn change<E>(make_change: fn(edit Diagram) fails E) fails E {
+  var next = copy @current
+  @history.change(edit next, make_change)
+  if next != @current { @saved.set(next) }
+}
+
+pub fn step_back() {
+  var next = copy @current
+  if @history.undo(edit next) { @saved.set(next) }
+}
+
+pub fn step_forward() {
+  var next = copy @current
+  if @history.redo(edit next) { @saved.set(next) }
+}

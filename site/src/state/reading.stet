@@ -19,7 +19,7 @@ pub var change = Direction.up
 // The loop is looked up afresh, so it follows edits, and closes if it's no longer listed.
 pub live entry: Entry? = study.listed.first_where(listed => listed.factors == @chosen)
 pub live path = @entry.map(open => started_at(open.path, open.factors.find(@start) else 0)) else []
-pub live steps = story(document.diagram, @path, @change)
+pub live steps = story(document.current, @path, @change)
 
 // The step that's being played, if any.
 pub var playing: Int? = none

@@ -5,14 +5,22 @@ import ./document
 
 const usual_longest = 8
 
+pub table Topic | label: Str {
+  build         | "Build"
+  loops         | "Loops"
+}
+
+pub var topic = Topic.loops
+
 // The most arrows that a listed loop or route may have.
 pub var longest = usual_longest
 
 // No loop has more arrows than there are factors, so the choice needn't go beyond that.
-pub live max_longest = max(max(document.diagram.factors.size, usual_longest), @longest)
+pub live max_longest = max(max(document.current.factors.size, usual_longest), @longest)
 
 // Loops of every length are found, so that the page can say how many the chosen length leaves out.
-pub live all_loops = find_loops(document.diagram)
-pub live listed = catalog.entries(document.diagram, @all_loops.up_to(@longest))
+pub live all_loops = find_loops(document.current)
+pub live listed = catalog.entries(document.current, @all_loops.up_to(@longest))
 
 pub fn set_longest(arrows: Int) { @longest = arrows }
+pub fn show(next: Topic) { @topic = next }

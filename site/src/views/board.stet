@@ -2,17 +2,22 @@
 import ../drawing/scene { Scene }
 import ../state/document
 import ../state/reading
+import ../state/study
 import ./pieces { ArrowPiece, FactorPiece }
 
 pub view Board() {
-  live drawn = Scene(document.diagram)
+  live drawn = Scene(document.current)
+  live lit = match study.topic {
+    :build => none
+    :loops => reading.lit
+  }
 
   <div class="board">
     <svg id="board" viewBox={@drawn.overview().view_box()} role="group" aria-label="Diagram">
       for curve in @drawn.curves key (curve.arrow.from, curve.arrow.to) {
-        <ArrowPiece curve={curve} lit={reading.lit}/>
+        <ArrowPiece curve={curve} lit={@lit}/>
       }
-      for card in @drawn.cards { <FactorPiece card={card} lit={reading.lit}/> }
+      for card in @drawn.cards { <FactorPiece card={card} lit={@lit}/> }
     </svg>
   </div>
 }

@@ -15,3 +15,15 @@ pub fn loop_row(name: Str) -> Text { css(".loop strong", text: name) }
 pub fn outcomes(tab: BrowserTab) -> Text {
   tab.texts(css(".factor:has(.outcome) .name, .factor .outcome")).join(" ")
 }
+
+pub fn add_factor(tab: BrowserTab, name: Str) {
+  tab.type("New factor", name)
+  tab.press("enter")
+}
+
+pub fn add_arrow(tab: BrowserTab, cause: Str, verb: Str, effect: Str) {
+  tab.type("Cause", cause)
+  tab.type("Direction", verb)
+  tab.type("Effect", effect)
+  tab.click("Add arrow")
+}

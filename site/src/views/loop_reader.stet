@@ -28,7 +28,7 @@ pub view LoopReader(entry: Entry) {
         on.change={reading.start_at(value)}
       >
         for id in entry.factors {
-          <option value="{id}">{document.diagram.name_of(id)}</option>
+          <option value="{id}">{document.current.name_of(id)}</option>
         }
       </select>
       <button on.click={if reading.playing is none { reading.play() } else { reading.stop() }}>
@@ -41,7 +41,7 @@ pub view LoopReader(entry: Entry) {
     </div>
     <Story steps={reading.steps} playing={reading.playing}/>
     <p class="conclusion" class.untold={reading.playing is not none}>
-      {loop_conclusion(document.diagram, reading.path, reading.change)}
+      {loop_conclusion(document.current, reading.path, reading.change)}
     </p>
     <p class="reason">{loop_reason(entry.path)}</p>
   </div>

@@ -50,7 +50,7 @@ view LoopRow(entry: Entry) {
       <span class="about">
         <strong>{entry.name else "{entry.kind.label} loop"}</strong>
         <small class="facts"><b>{entry.kind.label}</b>" · {measure(entry.path)}"</small>
-        <small class="itinerary">{itinerary(document.diagram, entry.path)}</small>
+        <small class="itinerary">{itinerary(document.current, entry.path)}</small>
       </span>
     </button>
     if @is_open { <LoopReader entry={entry}/> }

@@ -42,7 +42,7 @@ pub view ArrowPiece(curve: Curve, lit: Spotlight?) {
     class="arrow {arrow.sign.name}"
     class.dim={lit is not none and band is none}
     role="img"
-    aria-label={describe_arrow(document.diagram, arrow)}
+    aria-label={describe_arrow(document.current, arrow)}
   >
     if band is some(tone) {
       <path

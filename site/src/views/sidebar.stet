@@ -1,0 +1,26 @@
+// The panels beside the board.
+import widgets/tabs
+import ../state/study { Topic }
+import ./build_panel { BuildPanel }
+import ./loops_panel { LoopsPanel }
+
+pub view Sidebar() {
+  <aside>
+    <tabs.Tabs
+      id="topics"
+      class="topics"
+      aria-label="Panels"
+      items={Topic.all}
+      selected={study.topic}
+      on.select={study.show(value)}
+    >
+      view label(topic) { {topic.label} }
+    </tabs.Tabs>
+    <tabs.Panel id="topics" class="panel" key={study.topic}>
+      match study.topic {
+        :build => <BuildPanel/>
+        :loops => <LoopsPanel/>
+      }
+    </tabs.Panel>
+  </aside>
+}
