@@ -16,8 +16,10 @@
 /* Each finding has one color, on the board and in the panel. */
 .tone-reinforcing { --accent-color: light-dark(#b84e08, #f9a055) }
 .tone-balancing { --accent-color: light-dark(#0b7a75, #52cfc4) }
-.tone-up { --accent-color: light-dark(#2f7d32, #7fd082) }
-.tone-down { --accent-color: light-dark(#7446b8, #bd9df2) }
+.tone-up, .effect-raises { --accent-color: light-dark(#2f7d32, #7fd082) }
+.tone-down, .effect-lowers { --accent-color: light-dark(#7446b8, #bd9df2) }
+.tone-both, .effect-ambiguous { --accent-color: light-dark(#996500, #f3c74f) }
+.effect-no_route { --accent-color: var(--muted-foreground) }
 
 h2, h3, p { margin: 0 }
 
@@ -40,3 +42,15 @@ h2, h3, p { margin: 0 }
 /* A sentence that has choices in it. */
 .phrase { display: grid; grid-template-columns: auto minmax(0, 1fr); align-items: center; gap: 0.5rem 0.75rem }
 .phrase select { width: 100%; text-overflow: ellipsis }
+
+/* A list of loops or routes, each of which opens to show its details. */
+.findings, .details { display: grid; grid-template-columns: minmax(0, 1fr) }
+.findings { gap: 0.5rem; margin: 0; padding: 0; list-style: none }
+.finding { border: 1px solid var(--border); border-radius: 0.75rem; background: var(--card); scroll-margin: 1rem }
+.finding:hover, .finding.open { border-color: var(--accent-color) }
+.finding.open { box-shadow: 0 0 0 1px var(--accent-color) }
+.summary { display: flex; align-items: start; gap: 0.75rem; width: 100%; padding: 0.75rem; border-radius: inherit; text-align: start }
+.about { display: grid; gap: 0.15rem; overflow-wrap: anywhere }
+.about small { color: var(--muted-foreground); font-size: 0.82rem }
+.facts b { color: var(--accent-color) }
+.details { gap: 0.75rem; padding: 0.75rem; border-top: 1px solid var(--border) }

@@ -8,6 +8,7 @@ pub table Tone | symbol: Str {
   balancing    | "B"
   up           | "↑"
   down         | "↓"
+  both         | "⇅"
 }
 
 pub fn tone_of(direction: Direction) -> Tone {
@@ -30,6 +31,26 @@ pub fn on_loop(kind: Kind, steps: [Step], change: Direction) -> Spotlight {
     arrows: Map.of(steps, step => ((step.arrow.from, step.arrow.to), tone)),
     outcomes: Map.of(steps, step => (step.arrow.to, tone_of(step.outcome))),
   }
+}
+
+// Follows a rise along each route, and colors each arrow and factor by the way that it's pushed.
+pub fn on_routes(origin: FactorId, routes: [List<Arrow>]) -> Spotlight {
+  var light = Spotlight { origin, change: :up }
+  for route in routes {
+    var change = Direction.up
+    for arrow in route {
+      change = arrow.pass_on(change)
+      tone = tone_of(change)
+      light.arrows[(arrow.from, arrow.to)] = blend(light.tone_on(arrow), tone)
+      light.outcomes[arrow.to] = blend(light.outcomes.get(arrow.to), tone)
+    }
+  }
+
+  light
+}
+
+fn blend(earlier: Tone?, tone: Tone) -> Tone {
+  if (earlier else tone) == tone { tone } else { :both }
 }
 
 pub fn Spotlight.tone_on(self, arrow: Arrow) -> Tone? { @arrows.get((arrow.from, arrow.to)) }

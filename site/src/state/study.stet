@@ -8,6 +8,7 @@ const usual_longest = 8
 pub table Topic | label: Str {
   build         | "Build"
   loops         | "Loops"
+  routes        | "Routes"
 }
 
 pub var topic = Topic.loops

@@ -3,6 +3,7 @@ import ../drawing/scene { Scene }
 import ../state/document
 import ../state/reading
 import ../state/study
+import ../state/tracing
 import ./pieces { ArrowPiece, FactorPiece }
 
 pub view Board() {
@@ -10,6 +11,7 @@ pub view Board() {
   live lit = match study.topic {
     :build => none
     :loops => reading.lit
+    :routes => tracing.lit
   }
 
   <div class="board">

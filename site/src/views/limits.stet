@@ -28,6 +28,15 @@ pub view EarlyStop(found: Found, things: Str) {
   }
 }
 
+// Says how many were found that are longer than the chosen length.
+pub view LeftOut(found: Found, count: Int, thing: Str) {
+  if count > 0 {
+    least = if found.stopped_after is none { "" } else { "at least " }
+    things = count.with_noun("longer {thing}", "longer {thing}s")
+    <p class="muted">"This length leaves out {least}{things}."</p>
+  }
+}
+
 // Lengthens a list that shows only its first `shown` rows.
 pub view ShowMore(edit shown: Int, total: Int) {
   if total > @shown {

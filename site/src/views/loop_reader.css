@@ -1,4 +1,3 @@
-.reader { display: grid; grid-template-columns: minmax(0, 1fr); gap: 0.75rem; padding: 0.75rem; border-top: 1px solid var(--border) }
 .opening { display: flex; align-items: center; gap: 0.4rem; white-space: nowrap }
 .opening select, .opening button { flex: none; width: auto }
 .opening .start { flex: 1; min-width: 0; text-overflow: ellipsis }

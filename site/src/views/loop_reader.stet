@@ -8,7 +8,7 @@ import ../state/reading
 import ./story { Story }
 
 pub view LoopReader(entry: Entry) {
-  <div class="reader">
+  <div class="details">
     <div class="opening">
       "Follow"
       <select

@@ -5,7 +5,7 @@ import ../rules/sentences { itinerary, measure }
 import ../state/document
 import ../state/reading
 import ../state/study
-import ./limits { EarlyStop, LengthSlider, ShowMore }
+import ./limits { EarlyStop, LeftOut, LengthSlider, ShowMore }
 import ./loop_reader { LoopReader }
 
 pub view LoopsPanel() {
@@ -29,22 +29,17 @@ pub view LoopsPanel() {
       "A loop appears here as soon as the arrows lead from a factor back to itself."
     </p>
   }
-  <ul class="loops">
+  <ul class="findings">
     for entry in study.listed[..min(@shown, study.listed.size)] { <LoopRow entry={entry}/> }
   </ul>
   <ShowMore shown={edit @shown} total={study.listed.size}/>
-  if @too_long > 0 {
-    least = if study.all_loops.stopped_after is none { "" } else { "at least " }
-    <p class="muted">
-      "This length leaves out {least}{@too_long.with_noun("longer loop", "longer loops")}."
-    </p>
-  }
+  <LeftOut found={study.all_loops} count={@too_long} thing="loop"/>
 }
 
 view LoopRow(entry: Entry) {
   live is_open = reading.entry?.factors == entry.factors
 
-  <li id="loop-{entry.tag}" class="loop tone-{entry.kind.name}" class.open={@is_open}>
+  <li id="loop-{entry.tag}" class="loop finding tone-{entry.kind.name}" class.open={@is_open}>
     <button class="summary plain" aria-expanded={@is_open} on.click={reading.toggle(entry.factors)}>
       <span class="tag">{entry.tag}</span>
       <span class="about">

@@ -3,6 +3,7 @@ import widgets/tabs
 import ../state/study { Topic }
 import ./build_panel { BuildPanel }
 import ./loops_panel { LoopsPanel }
+import ./routes_panel { RoutesPanel }
 
 pub view Sidebar() {
   <aside>
@@ -20,6 +21,7 @@ pub view Sidebar() {
       match study.topic {
         :build => <BuildPanel/>
         :loops => <LoopsPanel/>
+        :routes => <RoutesPanel/>
       }
     </tabs.Panel>
   </aside>

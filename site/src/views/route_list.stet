@@ -1,0 +1,61 @@
+// The routes between two factors, and whether they agree.
+import ../drawing/spotlight { tone_of }
+import ../rules/arrow { Arrow, FactorId, follow, tails }
+import ../rules/routes { Effect, Routes, effect_of }
+import ../rules/sentences { itinerary, measure, verdict }
+import ../state/document
+import ../state/tracing
+import ./limits { LeftOut, ShowMore }
+import ./story { Story }
+
+table label(effect: Effect) -> Str {
+  :ambiguous => "Ambiguous"
+  :raises    => "Raises"
+  :lowers    => "Lowers"
+  :no_route  => "No route"
+}
+
+pub view RouteList(all: Routes, target: FactorId) {
+  var shown = limits.rows_at_a_time
+  live effect = effect_of(tracing.listed)
+  live of_any_length = all.to(target, Int.max_value())
+
+  <div class="verdict effect-{@effect.name}" role="status">
+    <h3>{label(@effect)}</h3>
+    <p>
+      {verdict(
+        document.current.name_of(all.from),
+        document.current.name_of(target),
+        tracing.listed,
+      )}
+    </p>
+  </div>
+  if @effect != :ambiguous and effect_of(@of_any_length) == :ambiguous {
+    <p class="alert warning">"With longer routes, this effect would be ambiguous."</p>
+  }
+  <ul class="findings">
+    for route in tracing.listed[..min(@shown, tracing.listed.size)] key tails(route) {
+      <RouteRow route={route}/>
+    }
+  </ul>
+  <ShowMore shown={edit @shown} total={tracing.listed.size}/>
+  <LeftOut found={all.found} count={@of_any_length.size - tracing.listed.size} thing="route"/>
+}
+
+view RouteRow(route: List<Arrow>) {
+  live is_open = tracing.open_route == route
+  live tone = tone_of(follow(route, :up))
+
+  <li class="route finding tone-{@tone.name}" class.open={@is_open}>
+    <button class="summary plain" aria-expanded={@is_open} on.click={tracing.toggle_route(route)}>
+      <span class="tag" aria-hidden="true">{@tone.symbol}</span>
+      <span class="about">
+        <strong>{itinerary(document.current, route)}</strong>
+        <small class="facts"><b>{label(effect_of([route]))}</b>" · {measure(route)}"</small>
+      </span>
+    </button>
+    if @is_open {
+      <div class="details"><Story steps={sentences.story(document.current, route, :up)}/></div>
+    }
+  </li>
+}

@@ -1,0 +1,79 @@
+import test_tabs { BrowserTab, css, open_tab }
+import ../rules/helpers { tangle }
+import ./driver { open_with, outcomes }
+
+with test_tabs
+
+fn ask(tab: BrowserTab, from: Str, to: Str = "Every other factor") {
+  tab.click("Routes")
+  tab.type("From", from)
+  tab.type("To", to)
+}
+
+test "one factor shows where its change pulls both ways" {
+  tab = open_tab("/")
+  ask(tab, "Hiring")
+
+  // More hands clear the backlog, which lowers overtime and all that follows from it.
+  expect tab.texts(css(".group > *")).join(", ")
+    == "Raised, Work done, Focus, Team size, Lowered, Overtime, Backlog, Fatigue, Mistakes, Resignations"
+  ask(tab, "Overtime")
+  expect tab.texts(css(".effect-ambiguous > *"))
+    == ["Pulled both ways", "Backlog", "Work done", "Team size", "Hiring"]
+  expect outcomes(tab)
+    == "Backlog ⇅ Work done ⇅ Fatigue ↑ Mistakes ↑ Focus ↓ Resignations ↑ Team size ⇅ Hiring ⇅"
+  tab.click("Routes to Focus")
+  expect tab.texts(css(".verdict > *"))
+    == ["Lowers", "A rise in Overtime lowers Focus, by the one route found."]
+}
+
+test "routes that disagree are called ambiguous, and each can be read out" {
+  tab = open_tab("/")
+  ask(tab, "Overtime", to: "Backlog")
+  expect tab.texts(css(".verdict h3")) == ["Ambiguous"]
+  expect tab.has_text(css(".verdict"), "raises Backlog by 3 routes, and lowers it by 1 route.")
+  expect tab.texts(css(".route strong, .route .facts")) == [
+    "Overtime → Work done → Backlog",
+    "Lowers · 2 arrows",
+    "Overtime → Fatigue → Mistakes → Backlog",
+    "Raises · 3 arrows · 1 delay",
+    "Overtime → Fatigue → Focus → Work done → Backlog",
+    "Raises · 4 arrows · 1 delay",
+    "Overtime → Fatigue → Resignations → Team size → Work done → Backlog",
+    "Raises · 5 arrows · 2 delays",
+  ]
+  expect tab.texts(css(".route .tag")) == ["↓", "↑", "↑", "↑"]
+  expect tab.attribute(css(".arrow:has(.tone-both)"), "aria-label")
+    == "A rise in Work done lowers Backlog."
+  tab.click(css(".route strong", text: "Overtime → Work done → Backlog"))
+  expect tab.texts(css(".sentence"))
+    == ["A rise in Overtime raises Work done.", "A rise in Work done lowers Backlog."]
+  expect outcomes(tab) == "Backlog ↓ Work done ↑"
+}
+
+test "a length that hides a disagreement comes with a warning" {
+  tab = open_tab("/")
+  ask(tab, "Overtime", to: "Backlog")
+  expect tab.count(css(".alert")) == 0
+  tab.type("Longest route", "2")
+  expect tab.texts(css(".verdict h3")) == ["Lowers"]
+  expect tab.texts(css(".alert")) == ["With longer routes, this effect would be ambiguous."]
+  expect tab.is_visible("This length leaves out 3 longer routes.")
+  tab.type("To", "Hiring")
+  expect tab.is_visible("No route was found from Overtime to Hiring.")
+}
+
+test "the same factor twice has no verdict" {
+  tab = open_tab("/")
+  ask(tab, "Focus", to: "Focus")
+  expect tab.count(css(".verdict")) == 0 and tab.has_text(css(".empty"), "is a loop")
+}
+
+test "a tangle says how far its routes were searched" {
+  tab = open_with(tangle(12))
+  ask(tab, "A", to: "B")
+  expect tab.has_text(css(".alert"), "all the routes of up to 4 arrows")
+
+  // That's 1 + 10 + 10 × 9 + 10 × 9 × 8.
+  expect tab.is_visible("A rise in A raises B, and all 821 routes found agree.")
+}
