@@ -1,6 +1,8 @@
 import extra/panes { Pane, Panes }
+import widgets/toasts
 import widgets/tooltips
 import ./views/board { Board }
+import ./views/inspector { Inspector }
 import ./views/sidebar { Sidebar }
 import ./views/top_bar { TopBar }
 
@@ -32,10 +34,11 @@ view Page() {
         is_stacked={@is_narrow}
       >
         view pane(index) {
-          if index == 0 { <div class="workspace"><Board/></div> } else { <Sidebar/> }
+          if index == 0 { <div class="workspace"><Board/><Inspector/></div> } else { <Sidebar/> }
         }
       </Panes>
     </main>
     <tooltips.Tooltips/>
+    <toasts.ToastList/>
   </div>
 }

@@ -1,8 +1,9 @@
 // The diagram that's being worked on. Each change is saved at once, and can be undone.
 import storage
 import extra/undo { History }
+import widgets/toasts
 import ../examples
-import ../rules/diagram { Diagram }
+import ../rules/diagram { Diagram, Refusal }
 
 var history = History<Diagram>.new()
 
@@ -18,6 +19,16 @@ pub fn change<E>(make_change: fn(edit Diagram) fails E) fails E {
   var next = copy @current
   @history.change(edit next, make_change)
   if next != @current { @saved.set(next) }
+}
+
+// Makes a change that may be refused. If it is, this says why in a toast, and returns false.
+pub fn attempt(make_change: fn(edit Diagram) fails Refusal) -> Bool {
+  change(make_change) catch refusal {
+    toasts.show(refusal.reason)
+    return false
+  }
+
+  true
 }
 
 pub fn step_back() {

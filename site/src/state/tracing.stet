@@ -30,6 +30,21 @@ pub fn choose(from: FactorId?, to: FactorId?) {
   (@chosen_cause, @chosen_target, @chosen_route) = (from, to, [])
 }
 
+// On the board, the first factor that's picked is the cause, and later ones are the target.
+// Picking either of them again lets go of it.
+pub fn pick(id: FactorId) {
+  if @cause is none { return choose(id, none) }
+  if @cause == id { return choose(none, none) }
+  choose(@cause, if @target == id { none } else { id })
+}
+
 pub fn toggle_route(route: [Arrow]) {
   @chosen_route = if @chosen_route == tails(route) { [] } else { tails(route) }
+}
+
+// A new factor may get a removed one's id, and mustn't then appear to have been chosen.
+task forget_removed_factors {
+  restart on @cause, @target
+
+  (@chosen_cause, @chosen_target) = (@cause, @target)
 }

@@ -27,3 +27,10 @@ pub fn add_arrow(tab: BrowserTab, cause: Str, verb: Str, effect: Str) {
   tab.type("Effect", effect)
   tab.click("Add arrow")
 }
+
+pub fn card(name: Str) -> Text { css(".factor[aria-label=\"{name}\"] rect") }
+
+// The sign on the arrow between two factors.
+pub fn sign(cause: Str, effect: Str) -> Text {
+  css(".arrow[aria-label^=\"A rise in {cause} \"][aria-label*=\"s {effect}\"] .sign")
+}

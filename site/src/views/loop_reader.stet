@@ -44,5 +44,14 @@ pub view LoopReader(entry: Entry) {
       {loop_conclusion(document.current, reading.path, reading.change)}
     </p>
     <p class="reason">{loop_reason(entry.path)}</p>
+    <label class="phrase">
+      "Loop name"
+      <input
+        placeholder="What does the team call it?"
+        maxlength="60"
+        value={entry.name else ""}
+        on.change={document.change(it => it.name_loop(entry.factors, value))}
+      />
+    </label>
   </div>
 }

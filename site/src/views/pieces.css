@@ -1,4 +1,4 @@
-text { text-anchor: middle }
+text { text-anchor: middle; pointer-events: none }
 
 .factor rect {
   fill: var(--paper-card);
@@ -18,9 +18,14 @@ text { text-anchor: middle }
 .opposite .sign circle { fill: currentColor }
 .opposite .sign text { fill: var(--paper) }
 
-.factor, .arrow { transition: opacity 0.25s }
-.factor.dim { opacity: 0.4 }
-.arrow.dim { opacity: 0.2 }
+.factor, .arrow { outline: none; cursor: pointer; transition: opacity 0.25s }
+.factor.dim:not(:hover, :focus-visible, .selected) { opacity: 0.4 }
+.arrow.dim:not(:hover, :focus-visible, .selected) { opacity: 0.2 }
+
+.factor:hover rect { stroke: var(--ink) }
+.factor:is(.selected, :focus-visible) rect { stroke: var(--ink); stroke-width: 2.5 }
+.grip { fill: none; stroke: transparent; stroke-width: 26 }
+.arrow:is(:hover, :focus-visible, .selected) :is(.line, circle) { stroke-width: 4 }
 
 .origin { --accent-color: var(--ink) }
 .mark circle { fill: var(--accent-color); stroke: var(--paper); stroke-width: 2 }

@@ -5,11 +5,24 @@ import ../drawing/spotlight { Spotlight, tone_of }
 import ../rules/sentences { describe_arrow }
 import ../state/document
 import ../state/reading
+import ../state/selection
+
+// SVG has no buttons, so the pieces listen for the keys that would press one.
+fn is_press(event: KeyEvent) -> Bool { event.key == "Enter" or event.key == " " }
 
 pub view FactorPiece(card: Card, lit: Spotlight?) {
   area = card.area
 
-  <g class="factor" class.dim={lit?.reaches(card.id) == false} role="img" aria-label={card.name}>
+  <g
+    class="factor"
+    class.dim={lit?.reaches(card.id) == false}
+    class.selected={selection.factor?.id == card.id}
+    role="button"
+    tabindex="0"
+    on.click={selection.select_factor(card.id)}
+    on.keydown={if is_press(event) { selection.select_factor(card.id) }}
+    aria-label={card.name}
+  >
     <rect x={area.left()} y={area.top()} width={area.width} height={area.height} rx="12"/>
     for at, line in card.lines key at {
       <text class="name" x={area.center.x} y={card.baseline(at)}>{line}</text>
@@ -41,7 +54,11 @@ pub view ArrowPiece(curve: Curve, lit: Spotlight?) {
   <g
     class="arrow {arrow.sign.name}"
     class.dim={lit is not none and band is none}
-    role="img"
+    class.selected={selection.link == arrow}
+    role="button"
+    tabindex="0"
+    on.click={selection.select_arrow(arrow.from, arrow.to)}
+    on.keydown={if is_press(event) { selection.select_arrow(arrow.from, arrow.to) }}
     aria-label={describe_arrow(document.current, arrow)}
   >
     if band is some(tone) {
@@ -53,6 +70,7 @@ pub view ArrowPiece(curve: Curve, lit: Spotlight?) {
         d={curve.line()}
       />
     }
+    <path class="grip" d={curve.line()}/>
     <path class="line" d={curve.line()}/>
     <path class="head" d={curve.head()}/>
     if arrow.is_delayed { <path class="delay" d={curve.delay_mark()}/> }

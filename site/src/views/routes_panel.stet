@@ -38,7 +38,7 @@ pub view RoutesPanel() {
     }
   } else {
     <p class="empty">
-      "Choose a factor to see what it raises, what it lowers and what it pulls both ways."
+      "Choose a factor, here or on the board, to see what it raises, what it lowers and what it pulls both ways."
     </p>
   }
 }

@@ -1,0 +1,99 @@
+// The bar under the board. It edits what's selected, and otherwise explains the board.
+import icons { Icon }
+import ../rules/arrow { Arrow }
+import ../rules/diagram { Factor }
+import ../rules/sentences { describe_arrow }
+import ../state/document
+import ../state/selection
+import ../state/study
+import ../state/tracing
+
+pub view Inspector() {
+  <div class="inspector">
+    if selection.factor is some(factor) {
+      <FactorTools key={(factor.id, factor.name)} factor={factor}/>
+    } else if selection.link is some(link) {
+      <ArrowTools link={link}/>
+    } else {
+      <Legend/>
+    }
+  </div>
+}
+
+view FactorTools(factor: Factor) {
+  var name = factor.name
+
+  fn rename() {
+    typed = replace(edit @name, factor.name)
+    _ = document.attempt(it => it.rename_factor(factor.id, typed))
+  }
+
+  fn trace_effects() {
+    tracing.choose(factor.id, none)
+    study.show(:routes)
+  }
+
+  <input
+    id="factor-name"
+    aria-label="Name"
+    autocomplete="off"
+    value={edit @name}
+    on.change={rename()}
+  />
+  <div class="tools">
+    <button on.click={trace_effects()}><Icon name={icons.route}/>"Trace its effects"</button>
+    <DeleteButton label="Delete factor"/>
+  </div>
+}
+
+view ArrowTools(link: Arrow) {
+  <p class="meaning">{describe_arrow(document.current, link)}</p>
+  <div class="tools">
+    <div class="segmented" role="group" aria-label="Sign">
+      <button
+        aria-pressed={link.sign == :same}
+        on.click={selection.change_arrow(it => it.sign = :same)}
+      >
+        "+ Same"
+      </button>
+      <button
+        aria-pressed={link.sign == :opposite}
+        on.click={selection.change_arrow(it => it.sign = :opposite)}
+      >
+        "− Opposite"
+      </button>
+    </div>
+    <label>
+      <input
+        type="checkbox"
+        checked={link.is_delayed}
+        on.change={selection.change_arrow(it => it.is_delayed = checked)}
+      />
+      "Delay"
+    </label>
+    <button
+      class="icon"
+      aria-label="Reverse arrow"
+      data-tip="Reverse arrow"
+      on.click={selection.reverse()}
+    >
+      <Icon name={icons.arrow_left_right}/>
+    </button>
+    <DeleteButton label="Delete arrow"/>
+  </div>
+}
+
+view DeleteButton(label: Str) {
+  <button class="icon" aria-label={label} data-tip={label} on.click={selection.remove()}>
+    <Icon name={icons.trash_2}/>
+  </button>
+}
+
+view Legend() {
+  <p class="legend">
+    <span><b class="same">"+"</b>"same way"</span>
+    <span><b class="opposite">"−"</b>"opposite way"</span>
+    <span><b class="delay"></b>"delay"</span>
+  </p>
+  <p class="hint">"Select a factor or an arrow to change it."</p>
+}

@@ -1,0 +1,71 @@
+import test_tabs { css, open_tab }
+import ../rules/helpers { sketch }
+import ./driver { add_factor, card, loop_row, open_with, sign }
+
+with test_tabs
+
+test "changing one sign reclasses the open loop" {
+  tab = open_tab("/")
+  tab.click(loop_row("Rework"))
+  tab.click(sign("Mistakes", "Backlog"))
+  tab.click("− Opposite")
+  tab.click("Delay")
+  expect tab.texts(css(".meaning")) == ["A rise in Mistakes lowers Backlog, after a delay."]
+  expect tab.texts(css(".open .facts")) == ["Balancing · 4 arrows · 2 delays"]
+  tab.click("Delete arrow")
+  expect tab.texts(css(".loop strong")) == ["Catching up", "More hands", "Burnout", "Exodus"]
+  expect tab.count(css(".open, .dim, .meaning")) == 0
+}
+
+test "an arrow is reversed, unless there's already one that way" {
+  tab = open_with(sketch("A+B B+A B-C"))
+  tab.click(sign("B", "C"))
+  tab.click("Reverse arrow")
+  expect tab.texts(css(".meaning")) == ["A rise in C lowers B."]
+  tab.click(sign("A", "B"))
+  tab.click("Reverse arrow")
+  expect tab.is_visible("There's already an arrow that way between those factors.")
+  expect tab.texts(css(".meaning")) == ["A rise in A raises B."]
+}
+
+test "a factor is renamed everywhere, but not to a name that's taken" {
+  tab = open_tab("/")
+  tab.click(card("Backlog"))
+  tab.type("Name", "Focus")
+  tab.press("enter")
+  expect tab.is_visible("There's already a factor with that name.")
+    and tab.value("Name") == "Backlog"
+
+  // Going straight to another factor still renames the first.
+  tab.type("Name", "Queue")
+  tab.click(card("Hiring"))
+  expect tab.texts(css(".itinerary"))[2] == "Queue → Hiring → Team size → Work done → Queue"
+}
+
+test "deleting a factor ends its loops, and Undo brings them back with their names" {
+  tab = open_tab("/")
+  tab.click(loop_row("Burnout"))
+  tab.type("Loop name", "Running on empty")
+  tab.click("Play")
+  tab.click(card("Fatigue"))
+  tab.click("Delete factor")
+  expect tab.texts(css(".loop strong")) == ["Catching up", "More hands"]
+  expect tab.count(css(".arrow")) == 9
+  tab.click("Undo")
+  expect tab.texts(css(".loop strong"))[3] == "Running on empty"
+}
+
+test "factors that are picked on the board choose the routes" {
+  tab = open_tab("/")
+  tab.click(card("Fatigue"))
+  tab.click("Trace its effects")
+  tab.click(card("Hiring"))
+  expect tab.is_visible("A rise in Fatigue raises Hiring, and all 3 routes found agree.")
+  tab.click("Delete factor")
+  tab.click("Build")
+  add_factor(tab, "Morale")
+  tab.click("Routes")
+  expect tab.texts(css(".effect-no_route > *")) == ["No route found", "Morale"]
+  tab.click(card("Fatigue"))
+  expect tab.count(css(".group, .dim")) == 0
+}
