@@ -57,9 +57,13 @@ pub data Area { center: Point, width: F64, height: F64 }
 
 pub fn Area.left(self) -> F64 { @center.x - @width / 2.0 }
 pub fn Area.top(self) -> F64 { @center.y - @height / 2.0 }
+pub fn Area.right(self) -> F64 { @center.x + @width / 2.0 }
+pub fn Area.bottom(self) -> F64 { @center.y + @height / 2.0 }
 
-pub fn Area.corners(self) -> List<Point> {
-  [Point(@left(), @top()), Point(@left() + @width, @top() + @height)]
+pub fn Area.corners(self) -> List<Point> { [Point(@left(), @top()), Point(@right(), @bottom())] }
+
+pub fn Area.scaled(self, factor: F64) -> Area {
+  Area { center: @center, width: @width * factor, height: @height * factor }
 }
 
 // It's 0 for a point that's inside.

@@ -12,4 +12,6 @@
   height: 100%;
   outline: none;
   user-select: none;
+  touch-action: none;
+  cursor: grab;
 }

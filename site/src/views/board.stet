@@ -1,25 +1,49 @@
 // The board on which the diagram is drawn.
+import extra/gestures
+import extra/zoomable/buttons
 import ../drawing/scene { Scene }
-import ../state/document
+import ../state/camera
+import ../state/pointer
 import ../state/reading
 import ../state/study
 import ../state/tracing
-import ./pieces { ArrowPiece, FactorPiece }
+import ./pieces { ArrowPiece, FactorPiece, Sketch }
 
 pub view Board() {
-  live drawn = Scene(document.current)
+  <div class="board">
+    <svg
+      id="board"
+      viewBox={camera.frame.view_box()}
+      role="group"
+      aria-label="Diagram"
+      tabindex="-1"
+      on.pointerdown={pointer.press(event)}
+      on.pointermove={pointer.move(event)}
+      on.pointerup={pointer.lift(event)}
+      on.pointercancel={pointer.cancel(event)}
+      on.wheel.prevent={camera.follow(gestures.wheel(event), event)}
+    >
+      <Picture/>
+    </svg>
+    <buttons.Buttons
+      can_zoom_in={camera.can_zoom_in}
+      can_zoom_out={camera.has_moved}
+      on.zoom={camera.zoom(value)}
+    />
+  </div>
+}
+
+view Picture() {
+  live drawn = Scene(pointer.preview)
   live lit = match study.topic {
     :build => none
     :loops => reading.lit
     :routes => tracing.lit
   }
 
-  <div class="board">
-    <svg id="board" viewBox={@drawn.overview().view_box()} role="group" aria-label="Diagram">
-      for curve in @drawn.curves key (curve.arrow.from, curve.arrow.to) {
-        <ArrowPiece curve={curve} lit={@lit}/>
-      }
-      for card in @drawn.cards { <FactorPiece card={card} lit={@lit}/> }
-    </svg>
-  </div>
+  for curve in @drawn.curves key (curve.arrow.from, curve.arrow.to) {
+    <ArrowPiece curve={curve} lit={@lit}/>
+  }
+  for card in @drawn.cards { <FactorPiece card={card} lit={@lit}/> }
+  if pointer.sketch is some(curve) { <Sketch curve={curve}/> }
 }

@@ -39,3 +39,13 @@ text { text-anchor: middle; pointer-events: none }
 }
 
 @keyframes trace { from { stroke-dashoffset: 1 } }
+
+.handle { opacity: 0; pointer-events: none; cursor: crosshair }
+.factor:is(:hover, .selected) .handle { opacity: 1; pointer-events: auto }
+.handle circle { fill: var(--same); stroke: transparent; stroke-width: 14 }
+.handle path { fill: none; stroke: var(--paper); stroke-width: 2; stroke-linecap: round; stroke-linejoin: round }
+.sketch { stroke-dasharray: 5 6; pointer-events: none }
+
+@media (pointer: coarse) {
+  .handle > * { scale: 1.7 }
+}

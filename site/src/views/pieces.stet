@@ -1,65 +1,94 @@
 // The things that are drawn on the board.
 import ../drawing/cards { Card }
 import ../drawing/curves { Curve }
+import ../drawing/drag { Grip }
 import ../drawing/spotlight { Spotlight, tone_of }
 import ../rules/sentences { describe_arrow }
 import ../state/document
+import ../state/pointer
 import ../state/reading
 import ../state/selection
 
-// SVG has no buttons, so the pieces listen for the keys that would press one.
-fn is_press(event: KeyEvent) -> Bool { event.key == "Enter" or event.key == " " }
+// SVG has no buttons, so this stands in for one. The board finds a pointer's taps itself, which
+// leaves the keys, and the clicks that a screen reader makes.
+view Piece(grip: Grip, label: Str, children: view(), ...g) {
+  <g
+    role="button"
+    tabindex="0"
+    aria-label={label}
+    on.pointerdown={pointer.touch(grip)}
+    on.click={if event.click_count == 0 { pointer.tap(grip) }}
+    on.keydown.enter={pointer.tap(grip)}
+    on.keydown.space={pointer.tap(grip)}
+    ...
+  >
+    children()
+  </g>
+}
 
 pub view FactorPiece(card: Card, lit: Spotlight?) {
   area = card.area
 
-  <g
+  <Piece
+    grip={:factor(card.id)}
+    label={card.name}
     class="factor"
     class.dim={lit?.reaches(card.id) == false}
     class.selected={selection.factor?.id == card.id}
-    role="button"
-    tabindex="0"
-    on.click={selection.select_factor(card.id)}
-    on.keydown={if is_press(event) { selection.select_factor(card.id) }}
-    aria-label={card.name}
   >
     <rect x={area.left()} y={area.top()} width={area.width} height={area.height} rx="12"/>
     for at, line in card.lines key at {
       <text class="name" x={area.center.x} y={card.baseline(at)}>{line}</text>
     }
-    if lit is some(light) {
-      if light.origin == card.id {
-        <g class="mark origin">
-          <Mark x={area.left()} y={area.top()} symbol={tone_of(light.change).symbol}/>
-        </g>
-      }
-      if light.outcomes.get(card.id) is some(tone) {
-        <g class="mark outcome tone-{tone.name}">
-          <Mark x={area.left() + area.width} y={area.top()} symbol={tone.symbol}/>
-        </g>
-      }
-    }
-  </g>
+    if lit is some(light) { <Marks card={card} light={light}/> }
+    <g
+      class="handle"
+      transform="translate({area.right()} {area.bottom()})"
+      on.pointerdown={pointer.touch(:handle(card.id))}
+    >
+      <circle r="12"/>
+      <path d="M -6 0 H 6 M 1 -5 L 6 0 L 1 5"/>
+    </g>
+  </Piece>
 }
 
-view Mark(x: F64, y: F64, symbol: Str) {
-  <circle cx={x} cy={y} r="13"/>
-  <text x={x} y={y + 6.0}>{symbol}</text>
+// The change that starts at a factor is on its left, and one that arrives there is on its right.
+view Marks(card: Card, light: Spotlight) {
+  if light.origin == card.id {
+    <Mark
+      class="origin"
+      x={card.area.left()}
+      y={card.area.top()}
+      symbol={tone_of(light.change).symbol}
+    />
+  }
+  if light.outcomes.get(card.id) is some(tone) {
+    <Mark
+      class="outcome tone-{tone.name}"
+      x={card.area.right()}
+      y={card.area.top()}
+      symbol={tone.symbol}
+    />
+  }
+}
+
+view Mark(x: F64, y: F64, symbol: Str, ...g) {
+  <g class="mark" ...>
+    <circle cx={x} cy={y} r="14"/>
+    <text x={x} y={y + 6.0}>{symbol}</text>
+  </g>
 }
 
 pub view ArrowPiece(curve: Curve, lit: Spotlight?) {
   arrow = curve.arrow
   band = lit?.tone_on(arrow)
 
-  <g
+  <Piece
+    grip={:arrow(arrow.from, arrow.to)}
+    label={describe_arrow(document.current, arrow)}
     class="arrow {arrow.sign.name}"
     class.dim={lit is not none and band is none}
     class.selected={selection.link == arrow}
-    role="button"
-    tabindex="0"
-    on.click={selection.select_arrow(arrow.from, arrow.to)}
-    on.keydown={if is_press(event) { selection.select_arrow(arrow.from, arrow.to) }}
-    aria-label={describe_arrow(document.current, arrow)}
   >
     if band is some(tone) {
       <path
@@ -77,8 +106,15 @@ pub view ArrowPiece(curve: Curve, lit: Spotlight?) {
     <g class="sign" transform="translate({curve.at(0.5).svg()})">
       <circle r="11"/>
       <text y="6">
-        if arrow.sign == :same { "+" } else { "−" }
+        {if arrow.sign == :same { "+" } else { "−" }}
       </text>
     </g>
+  </Piece>
+}
+
+pub view Sketch(curve: Curve) {
+  <g class="sketch same">
+    <path class="line" d={curve.line()}/>
+    <path class="head" d={curve.head()}/>
   </g>
 }

@@ -1,0 +1,86 @@
+// Turns presses on the board into selections, drags, pans and pinches. A drag is only a preview
+// until it's let go, so it's one step to undo, and one that's interrupted changes nothing.
+import extra/gestures
+import ../drawing/drag { Drag, Grip }
+import ../drawing/framing { point_under }
+import ../drawing/geometry { Point }
+import ../rules/arrow { Arrow, FactorId }
+import ./camera
+import ./document
+import ./selection
+
+var pointers = gestures.Pointers.new()
+var touched = Grip.background
+var pressed: (Grip, Point)? = none
+var dragged: Drag? = none
+
+pub live preview = {
+  var diagram = copy document.current
+  if @dragged is some(held) { held.apply(edit diagram) }
+  diagram
+}
+
+pub live sketch = @dragged?.sketch(document.current)
+
+// A piece calls this as its press bubbles up to the board, which then calls `press`. The innermost
+// piece wins.
+pub fn touch(grip: Grip) {
+  if @touched is :background { @touched = grip }
+}
+
+pub fn press(event: PointerEvent) {
+  grip = replace(edit @touched, :background)
+  if event.button != 0 { return }
+
+  // This makes a field save its text, before a new selection can remove it.
+  Window.focus("board")
+  @pointers.press(event)
+  if @pointers.count() == 1 {
+    @pressed = (grip, point_under(camera.frame, event))
+  } else {
+    let_go()
+  }
+}
+
+pub fn move(event: PointerEvent) {
+  motion = @pointers.move(event) else return
+  if motion.pointer_count > 1 { return camera.follow(motion, event) }
+  (grip, start) = copy (@pressed else return)
+  if grip is :background { return camera.follow(motion, event) }
+  camera.hold_still()
+  @dragged = Drag { grip, start, now: point_under(camera.frame, event) }
+}
+
+pub fn lift(event: PointerEvent) {
+  is_tap = @pointers.lift(event)
+  (grip, _) = @pressed.take() else return
+  if @dragged.take() is some(held) { finish(held) } else if is_tap { tap(grip) }
+}
+
+pub fn cancel(event: PointerEvent) {
+  @pointers.cancel(event)
+  let_go()
+}
+
+// Abandons the drag, if there is one.
+pub fn let_go() { (@pressed, @dragged) = (none, none) }
+
+pub fn tap(grip: Grip) {
+  match grip {
+    :background => selection.clear()
+    :factor(id) | :handle(id) => selection.select_factor(id)
+    :arrow(from, to) => selection.select_arrow(from, to)
+  }
+}
+
+fn finish(held: Drag) {
+  :handle(from) = held.grip else return document.change(it => held.apply(edit it))
+  if held.target(document.current) is some(to) { connect(from, to) }
+}
+
+// The arrow is selected even if it was there already, so that its sign can be set next.
+fn connect(from: FactorId, to: FactorId) {
+  if from == to { return }
+  _ = document.attempt(it => it.add_arrow(Arrow { from, to, sign: :same }))
+  selection.select_arrow(from, to)
+}

@@ -1,0 +1,84 @@
+import json
+import test_tabs { BrowserTab, css }
+import ../rules/diagram { Diagram }
+import ../rules/helpers { sketch }
+import ./driver { card, open_with, sign }
+
+with test_tabs
+
+// In a sketch, A is at (0, 0), B at (200, 200), C at (400, 0), D at (600, 200) and E at (800, 0).
+fn board() -> Text { css("#board") }
+
+fn is_saved_near(tab: BrowserTab, name: Str, x: Int, y: Int) -> Bool {
+  saved = json.decode<Diagram>(tab.stored(:unsent, "diagram") else "")
+  saved.factors.any(it => it.name == name and (it.x - x).abs() <= 2 and (it.y - y).abs() <= 2)
+}
+
+fn hold(tab: BrowserTab, target: Str, x: F64, y: F64) {
+  tab.hover(target)
+  tab.pointer_down()
+  tab.point_at(board(), x, y)
+}
+
+fn pull_arrow(tab: BrowserTab, from: Str, x: F64, y: F64) {
+  tab.hover(card(from))
+  hold(tab, css(".factor[aria-label={from}] .handle"), x, y)
+  tab.pointer_up()
+}
+
+test "a factor follows the pointer, and its move is one step to undo" {
+  tab = open_with(sketch("A+B"))
+  hold(tab, card("B"), 250.0, 250.0)
+  tab.point_at(board(), 320.0, 300.0)
+  tab.pointer_up()
+  expect is_saved_near(tab, "B", 320, 300)
+  tab.click("Undo")
+  expect is_saved_near(tab, "B", 200, 200) and tab.is_disabled("Undo")
+}
+
+test "an arrow is pulled from a handle, and closes a loop" {
+  tab = open_with(sketch("A+B"))
+  pull_arrow(tab, "B", 200.0, 200.0)
+  pull_arrow(tab, "A", 200.0, 200.0)
+  expect tab.count(css(".arrow")) == 1 and tab.is_disabled("Undo")
+  pull_arrow(tab, "B", 0.0, 0.0)
+  expect tab.texts(css(".meaning")) == ["A rise in B raises A."]
+  expect tab.texts(css(".facts")) == ["Reinforcing · 2 arrows"]
+}
+
+test "an arrow bends to where it's dragged" {
+  tab = open_with(sketch("A+C"))
+  hold(tab, sign("A", "C"), 200.0, 100.0)
+  tab.pointer_up()
+  expect tab.attribute(sign("A", "C"), "transform") == "translate(200.0 100.0)"
+}
+
+test "a second finger abandons a drag, and pinches" {
+  tab = open_with(sketch(""))
+  width = tab.bounding_box(card("C")).width
+  tab.finger_down(board(), 200.0, 200.0)
+  tab.finger_move(board(), 300.0, 100.0)
+  tab.finger_down(board(), 450.0, 100.0, finger: 2)
+  tab.finger_move(board(), 600.0, 100.0, finger: 2)
+  tab.finger_up(2)
+  tab.finger_up()
+  expect is_saved_near(tab, "B", 200, 200)
+  expect tab.bounding_box(card("C")).width > 1.5 * width
+}
+
+test "the pointer still lands in the right place after a zoom and a pan" {
+  tab = open_with(sketch(""))
+  whole = tab.attribute(board(), "viewBox")
+  tab.click("Zoom in")
+  zoomed = tab.attribute(board(), "viewBox")
+  tab.point_at(board(), 400.0, 100.0)
+  tab.pointer_down()
+  tab.point_at(board(), 450.0, 130.0)
+  tab.pointer_up()
+  expect whole != zoomed and zoomed != tab.attribute(board(), "viewBox")
+  hold(tab, card("C"), 350.0, 90.0)
+  tab.pointer_up()
+  expect is_saved_near(tab, "C", 350, 90)
+  tab.click("Zoom out")
+  expect tab.attribute(board(), "viewBox") == whole
+}
