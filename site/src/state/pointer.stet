@@ -7,9 +7,11 @@ import ../drawing/geometry { Point }
 import ../rules/arrow { Arrow, FactorId }
 import ./camera
 import ./document
+import ./draft
 import ./selection
 
 var pointers = gestures.Pointers.new()
+var taps = gestures.Taps.new()
 var touched = Grip.background
 var pressed: (Grip, Point)? = none
 var dragged: Drag? = none
@@ -20,7 +22,7 @@ pub live preview = {
   diagram
 }
 
-pub live sketch = @dragged?.sketch(document.current)
+pub live sketch = if @dragged is some(held) { held.sketch(document.current) } else { draft.sketch }
 
 // A piece calls this as its press bubbles up to the board, which then calls `press`. The innermost
 // piece wins.
@@ -53,8 +55,10 @@ pub fn move(event: PointerEvent) {
 
 pub fn lift(event: PointerEvent) {
   is_tap = @pointers.lift(event)
-  (grip, _) = @pressed.take() else return
-  if @dragged.take() is some(held) { finish(held) } else if is_tap { tap(grip) }
+  (grip, place) = @pressed.take() else return
+  if @dragged.take() is some(held) { return finish(held) }
+  if not is_tap { return }
+  if @taps.is_double(event) { double_tap(grip, place) } else { tap(grip) }
 }
 
 pub fn cancel(event: PointerEvent) {
@@ -73,9 +77,21 @@ pub fn tap(grip: Grip) {
   }
 }
 
+fn double_tap(grip: Grip, place: Point) {
+  match grip {
+    :background => draft.begin(place)
+    :factor(_) => Window.focus("factor-name")
+    else => {}
+  }
+}
+
 fn finish(held: Drag) {
   :handle(from) = held.grip else return document.change(it => held.apply(edit it))
-  if held.target(document.current) is some(to) { connect(from, to) }
+  if held.target(document.current) is some(to) {
+    connect(from, to)
+  } else {
+    draft.begin(held.now, from)
+  }
 }
 
 // The arrow is selected even if it was there already, so that its sign can be set next.

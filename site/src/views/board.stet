@@ -3,10 +3,13 @@ import extra/gestures
 import extra/zoomable/buttons
 import ../drawing/scene { Scene }
 import ../state/camera
+import ../state/document
+import ../state/draft
 import ../state/pointer
 import ../state/reading
 import ../state/study
 import ../state/tracing
+import ./draft_card { DraftCard }
 import ./pieces { ArrowPiece, FactorPiece, Sketch }
 
 pub view Board() {
@@ -24,7 +27,16 @@ pub view Board() {
       on.wheel.prevent={camera.follow(gestures.wheel(event), event)}
     >
       <Picture/>
+      if draft.area is some(area) { <DraftCard area={area}/> }
     </svg>
+    if document.current.factors.is_empty() and draft.area is none {
+      <div class="invitation">
+        <strong>"Start with the thing that worries you"</strong>
+        <p>
+          "Double-click anywhere to add it as a factor. Then ask what raises it, and what it leads to."
+        </p>
+      </div>
+    }
     <buttons.Buttons
       can_zoom_in={camera.can_zoom_in}
       can_zoom_out={camera.has_moved}

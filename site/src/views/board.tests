@@ -82,3 +82,33 @@ test "the pointer still lands in the right place after a zoom and a pan" {
   tab.click("Zoom out")
   expect tab.attribute(board(), "viewBox") == whole
 }
+
+test "a double click adds a factor, unless it's left blank or escaped" {
+  tab = open_with(Diagram())
+  expect tab.count(css(".invitation")) == 1
+  tab.double_click(board())
+  expect tab.is_focused("Name the new factor")
+  tab.press("enter")
+  tab.double_click(board())
+  tab.type("Name the new factor", "Doubt")
+  tab.press("escape")
+  expect tab.count(css(".factor")) == 0
+  tab.double_click(board())
+  tab.type("Name the new factor", "Morale")
+  tab.click("Build")
+  expect is_saved_near(tab, "Morale", 0, 0) and tab.count(css(".invitation")) == 0
+}
+
+test "an arrow that's pulled to an empty place ends at a new factor" {
+  tab = open_with(sketch(""))
+  pull_arrow(tab, "B", 400.0, 300.0)
+  tab.type("Name the new factor", "a")
+  tab.press("enter")
+  expect tab.is_visible("There's already a factor with that name.")
+  tab.type("Name the new factor", "Morale")
+  tab.press("enter")
+  expect tab.texts(css(".meaning")) == ["A rise in B raises Morale."]
+  expect is_saved_near(tab, "Morale", 400, 300)
+  tab.click("Undo")
+  expect tab.count(css(".factor")) == 5 and tab.count(css(".arrow, .sketch")) == 0
+}

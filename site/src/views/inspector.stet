@@ -95,5 +95,5 @@ view Legend() {
     <span><b class="opposite">"−"</b>"opposite way"</span>
     <span><b class="delay"></b>"delay"</span>
   </p>
-  <p class="hint">"Drag a factor's blue handle to draw an arrow."</p>
+  <p class="hint">"Double-click to add a factor. Drag its blue handle to draw an arrow."</p>
 }

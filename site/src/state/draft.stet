@@ -1,0 +1,42 @@
+// A factor that's been placed on the board, and is waiting for its name.
+import ../drawing/drag { sketch_to }
+import ../drawing/geometry { Area, Point }
+import ../rules/arrow { Arrow, FactorId }
+import ./camera
+import ./document
+import ./selection
+
+pub var area: Area? = none
+
+// The factor whose arrow was pulled to this place, if there was one.
+var cause: FactorId? = none
+
+pub live sketch = if @area is some(head) and @cause is some(from) {
+  sketch_to(document.current, from, head)
+} else {
+  none
+}
+
+pub fn begin(place: Point, from: FactorId? = none) {
+  camera.hold_still()
+  selection.clear()
+  (@area, @cause) = (Area { center: place, width: 180.0, height: 44.0 }, from)
+}
+
+pub fn abandon() { @area = none }
+
+// A name that's refused leaves the draft open, so that it can be corrected.
+pub fn finish(name: Str) {
+  (x, y) = (@area else return).center.coordinates()
+  if name.is_blank() { return abandon() }
+  source = document.current.if_present(@cause)
+  var id = 0
+  was_added = document.attempt(it => {
+    id = it.add_factor(name, x, y)
+    if source is some(from) { it.add_arrow(Arrow { from, to: id, sign: :same }) }
+  })
+
+  if not was_added { return }
+  abandon()
+  if source is some(from) { selection.select_arrow(from, id) }
+}
