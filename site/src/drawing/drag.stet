@@ -6,7 +6,12 @@ import ./curves { Curve, bend_through }
 import ./geometry { Area, Point }
 
 // What a press landed on. A factor's handle is where a new arrow is pulled from.
-pub type Grip = background | factor(FactorId) | handle(FactorId) | arrow(FactorId, FactorId)
+pub type Grip =
+  | background
+  | factor(FactorId)
+  | handle(FactorId)
+  | arrow(FactorId, FactorId)
+  | marker(List<FactorId>)
 
 pub data Drag { grip: Grip, start: Point, now: Point }
 

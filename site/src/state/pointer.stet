@@ -8,6 +8,7 @@ import ../rules/arrow { Arrow, FactorId }
 import ./camera
 import ./document
 import ./draft
+import ./reading
 import ./selection
 
 var pointers = gestures.Pointers.new()
@@ -74,6 +75,7 @@ pub fn tap(grip: Grip) {
     :background => selection.clear()
     :factor(id) | :handle(id) => selection.select_factor(id)
     :arrow(from, to) => selection.select_arrow(from, to)
+    :marker(factors) => reading.toggle(factors)
   }
 }
 

@@ -34,6 +34,7 @@ pub live lit = @entry.map(open => {
 pub fn toggle(factors: List<FactorId>) {
   if @chosen == factors { return close() }
   (@chosen, @start, @change) = (factors, factors[0], :up)
+  if @entry is some(open) { Window.scroll_into_view("loop-{open.tag}") }
 }
 
 pub fn close() { @chosen = [] }

@@ -1,6 +1,7 @@
 // The board on which the diagram is drawn.
 import extra/gestures
 import extra/zoomable/buttons
+import ../drawing/markers { place_markers }
 import ../drawing/scene { Scene }
 import ../state/camera
 import ../state/document
@@ -10,7 +11,7 @@ import ../state/reading
 import ../state/study
 import ../state/tracing
 import ./draft_card { DraftCard }
-import ./pieces { ArrowPiece, FactorPiece, Sketch }
+import ./pieces { ArrowPiece, FactorPiece, MarkerPiece, Sketch }
 
 pub view Board() {
   <div class="board">
@@ -53,6 +54,11 @@ view Picture() {
     :routes => tracing.lit
   }
 
+  if study.topic == :loops {
+    for marker in place_markers(@drawn, study.listed) key marker.entry.factors {
+      <MarkerPiece marker={marker}/>
+    }
+  }
   for curve in @drawn.curves key (curve.arrow.from, curve.arrow.to) {
     <ArrowPiece curve={curve} lit={@lit}/>
   }

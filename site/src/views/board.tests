@@ -112,3 +112,9 @@ test "an arrow that's pulled to an empty place ends at a new factor" {
   tab.click("Undo")
   expect tab.count(css(".factor")) == 5 and tab.count(css(".arrow, .sketch")) == 0
 }
+
+test "a loop's marker opens it" {
+  tab = open_with(sketch("A+C C-B B+A"))
+  tab.click("Loop B1")
+  expect tab.texts(css(".sentence"))[1] == "A rise in C lowers B."
+}

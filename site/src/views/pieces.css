@@ -18,9 +18,9 @@ text { text-anchor: middle; pointer-events: none }
 .opposite .sign circle { fill: currentColor }
 .opposite .sign text { fill: var(--paper) }
 
-.factor, .arrow { outline: none; cursor: pointer; transition: opacity 0.25s }
+.factor, .arrow, .marker { outline: none; cursor: pointer; transition: opacity 0.25s }
 .factor.dim:not(:hover, :focus-visible, .selected) { opacity: 0.4 }
-.arrow.dim:not(:hover, :focus-visible, .selected) { opacity: 0.2 }
+:is(.arrow, .marker).dim:not(:hover, :focus-visible, .selected) { opacity: 0.2 }
 
 .factor:hover rect { stroke: var(--ink) }
 .factor:is(.selected, :focus-visible) rect { stroke: var(--ink); stroke-width: 2.5 }
@@ -49,3 +49,10 @@ text { text-anchor: middle; pointer-events: none }
 @media (pointer: coarse) {
   .handle > * { scale: 1.7 }
 }
+
+.marker { color: var(--accent-color) }
+.marker circle { fill: transparent }
+.marker:is(:hover, :focus-visible) circle { fill: color-mix(in srgb, currentColor 18%, transparent) }
+.marker path { fill: none; stroke: currentColor; stroke-width: 2.25; stroke-linecap: round; stroke-linejoin: round }
+.marker text { fill: currentColor; font-size: 15px; font-weight: 700 }
+.marker .nickname { font: italic 16px var(--font-heading) }

@@ -2,6 +2,7 @@
 import ../drawing/cards { Card }
 import ../drawing/curves { Curve }
 import ../drawing/drag { Grip }
+import ../drawing/markers { Marker }
 import ../drawing/spotlight { Spotlight, tone_of }
 import ../rules/sentences { describe_arrow }
 import ../state/document
@@ -117,4 +118,22 @@ pub view Sketch(curve: Curve) {
     <path class="line" d={curve.line()}/>
     <path class="head" d={curve.head()}/>
   </g>
+}
+
+pub view MarkerPiece(marker: Marker) {
+  entry = marker.entry
+  is_dim = reading.entry is some(open) and open.factors != entry.factors
+
+  <Piece
+    grip={:marker(entry.factors)}
+    label="Loop {entry.tag}"
+    class="marker tone-{entry.kind.name}"
+    class.dim={is_dim}
+    transform="translate({marker.center.svg()})"
+  >
+    <circle r="26"/>
+    <path d={marker.ring()}/>
+    <text y="5">{entry.tag}</text>
+    if entry.name is some(name) { <text class="nickname" y="41">{name}</text> }
+  </Piece>
 }

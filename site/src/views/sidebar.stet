@@ -15,7 +15,12 @@ pub view Sidebar() {
       selected={study.topic}
       on.select={study.show(value)}
     >
-      view label(topic) { {topic.label} }
+      view label(topic) {
+        {topic.label}
+        if topic == :loops {
+          <span class="badge" aria-hidden="true">{study.listed.size.with_commas()}</span>
+        }
+      }
     </tabs.Tabs>
     <tabs.Panel id="topics" class="panel" key={study.topic}>
       match study.topic {
