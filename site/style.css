@@ -41,6 +41,7 @@ h2, h3, p { margin: 0 }
 
 /* A sentence that has choices in it. */
 .phrase { display: grid; grid-template-columns: auto minmax(0, 1fr); align-items: center; gap: 0.5rem 0.75rem }
+.phrase > * { grid-column: auto }
 .phrase select { width: 100%; text-overflow: ellipsis }
 
 /* A list of loops or routes, each of which opens to show its details. */
@@ -49,7 +50,7 @@ h2, h3, p { margin: 0 }
 .finding { border: 1px solid var(--border); border-radius: 0.75rem; background: var(--card); scroll-margin: 1rem }
 .finding:hover, .finding.open { border-color: var(--accent-color) }
 .finding.open { box-shadow: 0 0 0 1px var(--accent-color) }
-.summary { display: flex; align-items: start; gap: 0.75rem; width: 100%; padding: 0.75rem; border-radius: inherit; text-align: start }
+.summary { display: flex; align-items: start; justify-content: start; gap: 0.75rem; width: 100%; padding: 0.75rem; border-radius: inherit; text-align: start }
 .about { display: grid; gap: 0.15rem; overflow-wrap: anywhere }
 .about small { color: var(--muted-foreground); font-size: 0.82rem }
 .facts b { color: var(--accent-color) }

@@ -1,4 +1,5 @@
 import extra/panes { Pane, Panes }
+import widgets/dialog
 import widgets/toasts
 import widgets/tooltips
 import ./views/board { Board }
@@ -11,7 +12,10 @@ const side_by_side = [
   Pane { label: "Findings", size: 420, least: 320 },
 ]
 
-const stacked = [Pane { label: "Board", least: 200 }, Pane { label: "Findings", least: 100 }]
+const stacked = [
+  Pane { label: "Board", least: 200 },
+  Pane { label: "Findings", size: 310, least: 100 },
+]
 
 const narrow_window = "(max-width: 760px)"
 
@@ -40,5 +44,6 @@ view Page() {
     </main>
     <tooltips.Tooltips/>
     <toasts.ToastList/>
+    <dialog.ConfirmDialog/>
   </div>
 }

@@ -12,7 +12,7 @@ pub fn Card.new(factor: Factor) -> Card {
   lines = wrap(factor.name)
   area = Area {
     center: Point(F64(factor.x), F64(factor.y)),
-    width: max(lines.map(line => text_width(line)).max() else 0.0, 30.0) + 34.0,
+    width: max(lines.map(line => text_width(line)).max() else 0.0, 30.0) + 44.0,
     height: F64(lines.size) * line_height + 22.0,
   }
 

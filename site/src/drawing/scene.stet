@@ -48,7 +48,7 @@ pub fn Scene.area_of(self, id: FactorId) -> Area {
 // An area that shows everything. It's never so small that a few cards would look huge.
 pub fn Scene.overview(self) -> Area {
   points = @cards.flat_map(card => card.area.corners()) + @arrow_points
-  area = bounds(points, margin: 50.0)
+  area = bounds(points, margin: 36.0)
   Area { ..area, width: max(area.width, 760.0), height: max(area.height, 560.0) }
 }
 

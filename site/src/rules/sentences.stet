@@ -56,7 +56,7 @@ pub fn measure(path: [Arrow]) -> Text {
 // What these routes, from the factor called `cause` to the one called `target`, add up to.
 pub fn verdict(cause: Str, target: Str, routes: [List<Arrow>]) -> Text {
   agreement = match routes.size {
-    1 => "by the one route found"
+    1 => "along the one route found"
     2 => "and both routes found agree"
     else => "and all {routes.size.with_commas()} routes found agree"
   }
@@ -66,7 +66,7 @@ pub fn verdict(cause: Str, target: Str, routes: [List<Arrow>]) -> Text {
     :no_route => "No route was found from {cause} to {target}."
     :raises => "A rise in {cause} raises {target}, {agreement}."
     :lowers => "A rise in {cause} lowers {target}, {agreement}."
-    :ambiguous => "A rise in {cause} raises {target} by {count_routes(raising)}, and lowers it by {count_routes(routes.size - raising)}. The diagram can't say which wins."
+    :ambiguous => "A rise in {cause} raises {target} along {count_routes(raising)}, and lowers it along {count_routes(routes.size - raising)}. The diagram can't say which wins."
   }
 }
 

@@ -25,9 +25,9 @@ fn verdict_on(arrows: Str) -> Text { verdict("A", "D", Routes(sketch(arrows), fr
 
 test "a verdict counts the routes on each side" {
   expect verdict_on("D+A") == "No route was found from A to D."
-  expect verdict_on("A-D") == "A rise in A lowers D, by the one route found."
+  expect verdict_on("A-D") == "A rise in A lowers D, along the one route found."
   expect verdict_on("A+D A-B B-D") == "A rise in A raises D, and both routes found agree."
   expect verdict_on("A+D A-B B-D A+C C+D") == "A rise in A raises D, and all 3 routes found agree."
   expect verdict_on("A+D A-B B+D A+C C-D")
-    == "A rise in A raises D by 1 route, and lowers it by 2 routes. The diagram can't say which wins."
+    == "A rise in A raises D along 1 route, and lowers it along 2 routes. The diagram can't say which wins."
 }

@@ -10,6 +10,7 @@ import ./document
 import ./draft
 import ./reading
 import ./selection
+import ./study
 
 var pointers = gestures.Pointers.new()
 var taps = gestures.Taps.new()
@@ -75,7 +76,11 @@ pub fn tap(grip: Grip) {
     :background => selection.clear()
     :factor(id) | :handle(id) => selection.select_factor(id)
     :arrow(from, to) => selection.select_arrow(from, to)
-    :marker(factors) => reading.toggle(factors)
+    :marker(factors) => if study.topic == :loops {
+      reading.toggle(factors)
+    } else {
+      reading.show(factors)
+    }
   }
 }
 

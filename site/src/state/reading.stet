@@ -32,7 +32,11 @@ pub live lit = @entry.map(open => {
 })
 
 pub fn toggle(factors: List<FactorId>) {
-  if @chosen == factors { return close() }
+  if @chosen == factors { close() } else { show(factors) }
+}
+
+pub fn show(factors: List<FactorId>) {
+  study.show(:loops)
   (@chosen, @start, @change) = (factors, factors[0], :up)
   if @entry is some(open) { Window.scroll_into_view("loop-{open.tag}") }
 }

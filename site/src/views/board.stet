@@ -54,7 +54,7 @@ view Picture() {
     :routes => tracing.lit
   }
 
-  if study.topic == :loops {
+  if study.topic != :routes {
     for marker in place_markers(@drawn, study.listed) key marker.entry.factors {
       <MarkerPiece marker={marker}/>
     }

@@ -1,6 +1,7 @@
 // Forms for building the diagram from what a team says, with no need for a pointer.
 import ../drawing/scene { Scene }
 import ../rules/arrow { Arrow, FactorId, Sign }
+import ../state/camera
 import ../state/document
 import ./factor_select { FactorSelect }
 
@@ -27,6 +28,7 @@ view FactorForm() {
     }
 
     @name = ""
+    camera.show_all()
     Window.focus("new-factor")
   }
 

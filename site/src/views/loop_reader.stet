@@ -45,7 +45,7 @@ pub view LoopReader(entry: Entry) {
     </p>
     <p class="reason">{loop_reason(entry.path)}</p>
     <label class="phrase">
-      "Loop name"
+      <span>"Loop name"</span>
       <input
         placeholder="What does the team call it?"
         maxlength="60"

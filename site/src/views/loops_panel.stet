@@ -33,6 +33,11 @@ pub view LoopsPanel() {
     for entry in study.listed[..min(@shown, study.listed.size)] { <LoopRow entry={entry}/> }
   </ul>
   <ShowMore shown={edit @shown} total={study.listed.size}/>
+  if not study.listed.is_empty() and reading.entry is none {
+    <p class="muted">
+      "Open a loop to read it out. A reinforcing loop feeds a change, and a balancing one resists it."
+    </p>
+  }
   <LeftOut found={study.all_loops} count={@too_long} thing="loop"/>
 }
 

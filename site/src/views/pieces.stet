@@ -9,6 +9,7 @@ import ../state/document
 import ../state/pointer
 import ../state/reading
 import ../state/selection
+import ../state/study
 
 // SVG has no buttons, so this stands in for one. The board finds a pointer's taps itself, which
 // leaves the keys, and the clicks that a screen reader makes.
@@ -58,16 +59,16 @@ view Marks(card: Card, light: Spotlight) {
   if light.origin == card.id {
     <Mark
       class="origin"
-      x={card.area.left()}
-      y={card.area.top()}
+      x={card.area.left() + 6.0}
+      y={card.area.center.y}
       symbol={tone_of(light.change).symbol}
     />
   }
   if light.outcomes.get(card.id) is some(tone) {
     <Mark
       class="outcome tone-{tone.name}"
-      x={card.area.right()}
-      y={card.area.top()}
+      x={card.area.right() - 6.0}
+      y={card.area.center.y}
       symbol={tone.symbol}
     />
   }
@@ -75,7 +76,7 @@ view Marks(card: Card, light: Spotlight) {
 
 view Mark(x: F64, y: F64, symbol: Str, ...g) {
   <g class="mark" ...>
-    <circle cx={x} cy={y} r="14"/>
+    <circle cx={x} cy={y} r="13"/>
     <text x={x} y={y + 6.0}>{symbol}</text>
   </g>
 }
@@ -122,7 +123,7 @@ pub view Sketch(curve: Curve) {
 
 pub view MarkerPiece(marker: Marker) {
   entry = marker.entry
-  is_dim = reading.entry is some(open) and open.factors != entry.factors
+  is_dim = study.topic == :loops and reading.entry is some(open) and open.factors != entry.factors
 
   <Piece
     grip={:marker(entry.factors)}

@@ -48,7 +48,7 @@ view RouteRow(route: List<Arrow>) {
 
   <li class="route finding tone-{@tone.name}" class.open={@is_open}>
     <button class="summary plain" aria-expanded={@is_open} on.click={tracing.toggle_route(route)}>
-      <span class="tag" aria-hidden="true">{@tone.symbol}</span>
+      <span class="symbol" aria-hidden="true">{@tone.symbol}</span>
       <span class="about">
         <strong>{itinerary(document.current, route)}</strong>
         <small class="facts"><b>{label(effect_of([route]))}</b>" · {measure(route)}"</small>

@@ -24,14 +24,17 @@ test "one factor shows where its change pulls both ways" {
     == "Backlog ⇅ Work done ⇅ Fatigue ↑ Mistakes ↑ Focus ↓ Resignations ↑ Team size ⇅ Hiring ⇅"
   tab.click("Routes to Focus")
   expect tab.texts(css(".verdict > *"))
-    == ["Lowers", "A rise in Overtime lowers Focus, by the one route found."]
+    == ["Lowers", "A rise in Overtime lowers Focus, along the one route found."]
 }
 
 test "routes that disagree are called ambiguous, and each can be read out" {
   tab = open_tab("/")
   ask(tab, "Overtime", to: "Backlog")
   expect tab.texts(css(".verdict h3")) == ["Ambiguous"]
-  expect tab.has_text(css(".verdict"), "raises Backlog by 3 routes, and lowers it by 1 route.")
+  expect tab.has_text(
+    css(".verdict"),
+    "raises Backlog along 3 routes, and lowers it along 1 route.",
+  )
   expect tab.texts(css(".route strong, .route .facts")) == [
     "Overtime → Work done → Backlog",
     "Lowers · 2 arrows",
@@ -42,7 +45,7 @@ test "routes that disagree are called ambiguous, and each can be read out" {
     "Overtime → Fatigue → Resignations → Team size → Work done → Backlog",
     "Raises · 5 arrows · 2 delays",
   ]
-  expect tab.texts(css(".route .tag")) == ["↓", "↑", "↑", "↑"]
+  expect tab.texts(css(".route .symbol")) == ["↓", "↑", "↑", "↑"]
   expect tab.attribute(css(".arrow:has(.tone-both)"), "aria-label")
     == "A rise in Work done lowers Backlog."
   tab.click(css(".route strong", text: "Overtime → Work done → Backlog"))

@@ -5,6 +5,8 @@ h1 { display: flex; align-items: center; gap: 0.5rem; margin: 0 0.5rem 0 0; colo
 
 @media (max-width: 760px) {
   header { flex-wrap: wrap; gap: 0; padding: 0.25rem 0.5rem }
-  h1 { flex: 1; min-width: 0; overflow: hidden; font-size: 0.8rem }
+  header :global(button) { padding-inline: 0.45rem }
+  h1 { flex: 1; margin: 0 0.25rem }
+  h1 span { position: absolute; clip-path: inset(50%) }
   .title { flex-basis: 100%; order: 1; padding-inline: 0.25rem; font-size: 1.15rem }
 }

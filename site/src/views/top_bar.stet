@@ -1,10 +1,15 @@
 // The diagram's title, and the commands that apply to all of it.
 import icons { Icon }
+import uploads
+import widgets/menus
+import ../examples
+import ../rules/diagram { Diagram }
 import ../state/document
+import ../state/library
 
 pub view TopBar() {
   <header>
-    <h1><Icon name={icons.refresh_cw}/>"Causal Loop Workshop"</h1>
+    <h1><Icon name={icons.refresh_cw}/><span>"Causal Loop Workshop"</span></h1>
     <input
       class="title"
       aria-label="Title"
@@ -30,5 +35,33 @@ pub view TopBar() {
     >
       <Icon name={icons.redo_2}/>
     </button>
+    <NewMenu/>
+    <uploads.FileButton
+      class="ghost"
+      accept=".json"
+      multiple={false}
+      on.files={for file in value { library.open_file(file) }}
+    >
+      <Icon name={icons.folder_open}/>"Open"
+    </uploads.FileButton>
+    <SaveMenu/>
   </header>
+}
+
+view NewMenu() {
+  <menus.Menu class="ghost">
+    view label() { <Icon name={icons.file_plus}/>"New" }
+    <menus.MenuItem on.click={library.open(Diagram())}>"Blank diagram"</menus.MenuItem>
+    <hr/>
+    for example in examples.all key example.title {
+      <menus.MenuItem on.click={library.open(example)}>"Example: {example.title}"</menus.MenuItem>
+    }
+  </menus.Menu>
+}
+
+view SaveMenu() {
+  <menus.Menu class="ghost">
+    view label() { <Icon name={icons.download}/>"Save" }
+    <menus.MenuItem on.click={library.save_file()}>"File to open here later"</menus.MenuItem>
+  </menus.Menu>
 }

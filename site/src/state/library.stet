@@ -1,0 +1,75 @@
+// Starts, opens and saves whole diagrams.
+import browser
+import json
+import unicode
+import widgets/dialog
+import widgets/toasts
+import ../examples
+import ../rules/diagram { Diagram }
+import ./camera
+import ./document
+import ./draft
+import ./reading
+import ./selection
+import ./study
+import ./tracing
+
+// A file of this size has thousands of arrows. Checking a larger one could freeze the page.
+const max_file_bytes = 500_000
+
+pub action open(next: Diagram) {
+  skip if running
+
+  if is_own_work(document.current) and not await confirm_replacing() { return }
+  document.change(it => it = copy next)
+  draft.abandon()
+  selection.clear()
+  reading.close()
+  tracing.choose(none, none)
+  camera.show_all()
+  study.show(if next.arrows.is_empty() { :build } else { :loops })
+}
+
+fn is_own_work(diagram: Diagram) -> Bool {
+  not diagram.factors.is_empty() and not examples.all.has(diagram)
+}
+
+fn confirm_replacing() -> Bool {
+  await dialog.confirm(
+    "Replace this diagram?",
+    detail: "Undo brings it back until you leave this page. To keep it for longer, save it to a file first.",
+    accept: "Replace",
+  )
+}
+
+pub action open_file(file: File) {
+  queue if running
+
+  if Files.size(file) > max_file_bytes {
+    return toasts.show("That file is too large to open.", kind: :error)
+  }
+
+  text = (await Files.read_text(file)) else ""
+  match json.try_decode<Diagram>(text) {
+    some(diagram) => open(diagram)
+    none => toasts.show("That file isn't a diagram that this page can read.", kind: :error)
+  }
+}
+
+pub fn save_file() { download(json.encode(document.current), "json") }
+
+fn download(text: Str, extension: Str) {
+  Files.download(File([text], "{file_stem(document.current.title)}.{extension}"))
+}
+
+fn file_stem(title: Str) -> Text {
+  var letters = ""
+  for letter in unicode.lower(title.first_bytes(100)).chars {
+    letters.push_char(if letter is 'a'..='z' | '0'..='9' or letter >= 'À' { letter } else { ' ' })
+  }
+
+  if letters.is_blank() { "causal-loops" } else { letters.words().list().join("-") }
+}
+
+expect file_stem("Qualité / cost?") == "qualité-cost"
+expect file_stem("?") == "causal-loops"

@@ -1,0 +1,61 @@
+import test_tabs { BrowserTab, css, open_tab }
+import ./driver { add_factor, loop_row }
+
+with test_tabs
+
+fn start(tab: BrowserTab, choice: Str) {
+  tab.click("New")
+  tab.click(choice)
+}
+
+fn choose_file(tab: BrowserTab, name: Str, text: Str) {
+  tab.add_file(name, "application/json", text.bytes)
+  tab.type(css("input[type=file]"), name)
+}
+
+test "an example opens with nothing left over from the last diagram" {
+  tab = open_tab("/")
+  tab.click(loop_row("Rework"))
+  tab.click("Routes")
+  tab.type("From", "Overtime")
+  start(tab, "Example: Why has our growth stalled?")
+  expect tab.texts(css(".loop strong")) == ["Staffing up", "Word of mouth", "Growing pains"]
+  expect tab.value("Title") == "Why has our growth stalled?"
+  tab.click("Routes")
+  expect tab.value("From") == ""
+}
+
+test "a team's own work is only replaced once they agree, and Undo brings it back" {
+  tab = open_tab("/")
+  start(tab, "Blank diagram")
+  add_factor(tab, "Morale")
+  start(tab, "Blank diagram")
+  tab.click("Cancel")
+  expect tab.texts(css(".factor")) == ["Morale"]
+  start(tab, "Blank diagram")
+  tab.click("Replace")
+  expect tab.count(css(".factor")) == 0
+  tab.click("Undo")
+  expect tab.texts(css(".factor")) == ["Morale"]
+}
+
+test "a saved file opens as it was" {
+  tab = open_tab("/")
+  before = tab.texts(css(".loop, .factor, .sign"))
+  tab.click("Save")
+  tab.click("File to open here later")
+  saved = tab.downloads()[0]
+  expect saved.name == "why-does-overtime-keep-rising.json"
+  start(tab, "Blank diagram")
+  choose_file(tab, saved.name, saved.text())
+  expect tab.texts(css(".loop, .factor, .sign")) == before
+}
+
+test "a file that isn't a diagram changes nothing" {
+  tab = open_tab("/")
+  choose_file(tab, "other.json", `{"title":"Shopping"}`)
+  expect tab.is_visible("That file isn't a diagram that this page can read.")
+  choose_file(tab, "huge.json", " ".repeat(500_001))
+  expect tab.is_visible("That file is too large to open.")
+  expect tab.count(css(".factor")) == 9 and tab.is_disabled("Undo")
+}
