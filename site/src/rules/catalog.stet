@@ -11,6 +11,8 @@ pub data Entry {
   name: Text?,
 }
 
+pub fn Entry.title(self) -> Text { @name else "{@kind.label} loop" }
+
 // Numbers the loops of each kind in the order given.
 pub fn entries(diagram: Diagram, found: [List<Arrow>]) -> List<Entry> {
   claim result.map(entry => entry.path) == found

@@ -5,6 +5,8 @@ import unicode
 import widgets/dialog
 import widgets/toasts
 import ../examples
+import ../export/handout
+import ../export/picture
 import ../rules/diagram { Diagram }
 import ./camera
 import ./document
@@ -57,6 +59,15 @@ pub action open_file(file: File) {
 }
 
 pub fn save_file() { download(json.encode(document.current), "json") }
+
+pub fn save_picture() {
+  download(picture.draw(document.current, study.listed).text(), "svg")
+}
+
+pub fn save_handout() {
+  longest = min(study.longest, study.all_loops.stopped_after else study.longest)
+  download(handout.write(document.current, study.listed, longest).text(), "html")
+}
 
 fn download(text: Str, extension: Str) {
   Files.download(File([text], "{file_stem(document.current.title)}.{extension}"))

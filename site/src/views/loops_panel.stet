@@ -48,7 +48,7 @@ view LoopRow(entry: Entry) {
     <button class="summary plain" aria-expanded={@is_open} on.click={reading.toggle(entry.factors)}>
       <span class="tag">{entry.tag}</span>
       <span class="about">
-        <strong>{entry.name else "{entry.kind.label} loop"}</strong>
+        <strong>{entry.title()}</strong>
         <small class="facts"><b>{entry.kind.label}</b>" · {measure(entry.path)}"</small>
         <small class="itinerary">{itinerary(document.current, entry.path)}</small>
       </span>

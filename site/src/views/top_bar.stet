@@ -63,5 +63,9 @@ view SaveMenu() {
   <menus.Menu class="ghost">
     view label() { <Icon name={icons.download}/>"Save" }
     <menus.MenuItem on.click={library.save_file()}>"File to open here later"</menus.MenuItem>
+    <menus.MenuItem on.click={library.save_picture()}>"Picture (SVG)"</menus.MenuItem>
+    <menus.MenuItem on.click={library.save_handout()}>
+      "Handout with the loops in words"
+    </menus.MenuItem>
   </menus.Menu>
 }

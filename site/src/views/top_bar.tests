@@ -59,3 +59,18 @@ test "a file that isn't a diagram changes nothing" {
   expect tab.is_visible("That file is too large to open.")
   expect tab.count(css(".factor")) == 9 and tab.is_disabled("Undo")
 }
+
+test "the handout and the picture have the loops that are listed" {
+  tab = open_tab("/")
+  tab.type("Longest loop", "4")
+  for choice in ["Handout with the loops in words", "Picture (SVG)"] {
+    tab.click("Save")
+    tab.click(choice)
+  }
+
+  (handout, picture) = (tab.downloads()[0].text(), tab.downloads()[1].text())
+  expect handout.contains("<h2>3 feedback loops of up to 4 arrows</h2>")
+  expect handout.contains("<h3>B2 More hands</h3>") and not handout.contains("Burnout")
+  expect handout.contains("<li>A fall in Backlog lowers Overtime.</li>")
+  expect picture.starts_with("<svg") and picture.contains(">Rework<") and handout.contains(picture)
+}

@@ -1,0 +1,40 @@
+// A page for the team to take away: the picture, and each loop in words.
+import markup
+import ../rules/catalog { Entry }
+import ../rules/diagram { Diagram }
+import ../rules/sentences { loop_conclusion, loop_reason, story }
+import ./picture
+
+const style: Html = embed "handout_style.html"
+
+// `loops` are all those that have at most `longest` arrows.
+pub fn write(diagram: Diagram, loops: [Entry], longest: Int) -> Html {
+  title = if diagram.title.is_empty() { "Causal loops" } else { diagram.title }
+  count = loops.size.with_noun("feedback loop", "feedback loops")
+  """
+    <!doctype html>
+    <html lang="en">
+    <meta charset="utf-8">
+    <meta name="viewport" content="width=device-width, initial-scale=1">
+    <title>{title}</title>
+    {style}
+    <h1>{title}</h1>
+    {picture.draw(diagram, loops)}
+    <p>An arrow with + pushes the same way, and one with − the opposite way. Two strokes mark a delay.</p>
+    <h2>{count} of up to {longest.with_noun("arrow", "arrows")}</h2>
+    {loops.map(entry => write_loop(diagram, entry))}
+    </html>
+    """
+}
+
+fn write_loop(diagram: Diagram, entry: Entry) -> Html {
+  var steps = List<Html>()
+  for step in story(diagram, entry.path, :up) { steps.push("<li>{step.sentence}</li>") }
+  """
+    <section class="{entry.kind.name}">
+      <h3>{entry.tag} {entry.title()}</h3>
+      <ol>{steps}</ol>
+      <p><b>{loop_conclusion(diagram, entry.path, :up)}</b> {loop_reason(entry.path)}</p>
+    </section>
+    """
+}
