@@ -2,7 +2,9 @@ import extra/panes { Pane, Panes }
 import widgets/dialog
 import widgets/toasts
 import widgets/tooltips
+import ./state/commands
 import ./views/board { Board }
+import ./views/help { Help }
 import ./views/inspector { Inspector }
 import ./views/sidebar { Sidebar }
 import ./views/top_bar { TopBar }
@@ -29,7 +31,7 @@ task watch_width {
 }
 
 view Page() {
-  <div class="app">
+  <div class="app" on.keydown={commands.press(event)}>
     <TopBar/>
     <main>
       <Panes
@@ -42,6 +44,7 @@ view Page() {
         }
       </Panes>
     </main>
+    if commands.shows_help { <Help/> }
     <tooltips.Tooltips/>
     <toasts.ToastList/>
     <dialog.ConfirmDialog/>

@@ -8,3 +8,35 @@ test "a new visitor sees the overtime example, with its signs and delays" with t
   expect tab.count(css(".arrow .delay")) == 3
   expect tab.count(css(`.arrow[aria-label$="after a delay."] .delay`)) == 3
 }
+
+test "shortcuts work, but not while a name is being typed" with test_tabs {
+  tab = open_tab("/")
+  tab.press_in("Hiring", "enter")
+  tab.press_in("Name", "delete")
+  expect tab.count(css(".factor")) == 9
+  tab.press_in("Hiring", "backspace")
+  expect tab.count(css(".factor")) == 8
+  tab.press("ctrl+z")
+  expect tab.count(css(".factor")) == 9
+  tab.press("?")
+  expect tab.has_text(css("dialog"), "an even number of opposite arrows is reinforcing")
+  tab.click("Close")
+  tab.press("n")
+  expect tab.is_focused("New factor")
+}
+
+test "the page fits a phone" with test_tabs {
+  tab = open_tab("/")
+  tab.resize(360, 740)
+  tab.click(css(".loop strong", text: "Exodus"))
+  for topic in ["Loops", "Build", "Routes"] {
+    tab.click(topic)
+    expect not tab.overflows_horizontally(css("html"))
+    expect not tab.overflows_horizontally(css(".panel"))
+  }
+}
+
+test "random use never breaks the page" with test_tabs {
+  set_time_limit(5m)
+  open_tab("/").run_random_steps(300)
+}

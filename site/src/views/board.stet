@@ -4,6 +4,7 @@ import extra/zoomable/buttons
 import ../drawing/markers { place_markers }
 import ../drawing/scene { Scene }
 import ../state/camera
+import ../state/commands
 import ../state/document
 import ../state/draft
 import ../state/pointer
@@ -25,6 +26,7 @@ pub view Board() {
       on.pointermove={pointer.move(event)}
       on.pointerup={pointer.lift(event)}
       on.pointercancel={pointer.cancel(event)}
+      on.keydown={commands.press_on_board(event)}
       on.wheel.prevent={camera.follow(gestures.wheel(event), event)}
     >
       <Picture/>

@@ -118,3 +118,26 @@ test "a loop's marker opens it" {
   tab.click("Loop B1")
   expect tab.texts(css(".sentence"))[1] == "A rise in C lowers B."
 }
+
+test "Escape abandons a drag, and so does deleting what's held" {
+  tab = open_with(sketch("A+B"))
+  hold(tab, card("B"), 300.0, 300.0)
+  tab.press("escape")
+  tab.point_at(board(), 320.0, 320.0)
+  tab.pointer_up()
+  expect is_saved_near(tab, "B", 200, 200) and tab.is_disabled("Undo")
+
+  tab.click(card("A"))
+  hold(tab, css(".selected .handle"), 400.0, 0.0)
+  expect tab.count(css(".sketch")) == 1
+  tab.press("delete")
+  tab.pointer_up()
+  expect tab.count(css(".factor")) == 4 and tab.count(css(".arrow, .sketch")) == 0
+}
+
+test "a factor can be selected and moved with the keys" {
+  tab = open_with(sketch(""))
+  tab.press_in(css(".factor[aria-label=B]"), "enter")
+  for key in ["right", "right", "up"] { tab.press(key) }
+  expect is_saved_near(tab, "B", 240, 180)
+}

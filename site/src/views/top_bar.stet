@@ -4,6 +4,7 @@ import uploads
 import widgets/menus
 import ../examples
 import ../rules/diagram { Diagram }
+import ../state/commands
 import ../state/document
 import ../state/library
 
@@ -45,6 +46,9 @@ pub view TopBar() {
       <Icon name={icons.folder_open}/>"Open"
     </uploads.FileButton>
     <SaveMenu/>
+    <button class="ghost icon" aria-label="Help" data-tip="Help" on.click={commands.set_help(true)}>
+      <Icon name={icons.circle_question_mark}/>
+    </button>
   </header>
 }
 
