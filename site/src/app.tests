@@ -40,3 +40,10 @@ test "random use never breaks the page" with test_tabs {
   set_time_limit(5m)
   open_tab("/").run_random_steps(300)
 }
+
+test "the page says so if it can't read what was saved" with test_tabs {
+  tab = open_tab("/")
+  tab.store(:unsent, "diagram", "[1, 2")
+  tab.reload()
+  expect tab.has_text(css(".toast"), "couldn't be read") and tab.count(css(".factor")) == 9
+}

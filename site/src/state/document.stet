@@ -40,3 +40,13 @@ pub fn step_forward() {
   var next = copy @current
   if @history.redo(edit next) { @saved.set(next) }
 }
+
+task report_unreadable {
+  run while @saved.is_unreadable
+
+  toasts.show(
+    "The diagram that was saved here couldn't be read, so this is the example.",
+    kind: :warning,
+    duration: 0s,
+  )
+}

@@ -88,6 +88,7 @@ fn double_tap(grip: Grip, place: Point) {
   match grip {
     :background => draft.begin(place)
     :factor(_) => Window.focus("factor-name")
+    :arrow(_, _) => selection.change_arrow(it => it.bend = none)
     else => {}
   }
 }

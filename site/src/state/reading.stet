@@ -62,7 +62,7 @@ pub fn stop() {
 }
 
 task stop_when_the_story_changes {
-  restart on @steps
+  restart on @steps, study.topic
 
   stop()
 }

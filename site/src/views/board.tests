@@ -141,3 +141,26 @@ test "a factor can be selected and moved with the keys" {
   for key in ["right", "right", "up"] { tab.press(key) }
   expect is_saved_near(tab, "B", 240, 180)
 }
+
+test "a double click on a factor goes to its name, and one on a bent arrow lets it spring back" {
+  tab = open_with(sketch("A+C"))
+  tab.double_click(card("B"))
+  expect tab.is_focused("Name") and tab.value("Name") == "B"
+  place = tab.attribute(sign("A", "C"), "transform")
+  hold(tab, sign("A", "C"), 200.0, 100.0)
+  tab.pointer_up()
+  tab.double_click(sign("A", "C"))
+  expect tab.attribute(sign("A", "C"), "transform") == place
+}
+
+test "a finger can open a loop and add a factor" {
+  tab = open_with(sketch("A+C C-B B+A"))
+  tab.tap("Loop B1")
+  expect tab.count(css(".sentence")) == 3
+  for _ in 0..2 {
+    tab.finger_down(board(), 400.0, 300.0)
+    tab.finger_up()
+  }
+
+  expect tab.is_focused("Name the new factor")
+}

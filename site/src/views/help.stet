@@ -10,7 +10,8 @@ pub view Help() {
       <p>
         "Double-click the board to add a factor. Point at a factor or tap it, and drag its blue "
         "handle to another to draw an arrow. Select an arrow to make it opposite or delayed, and "
-        "drag it to bend it. The Build tab adds factors and arrows without a pointer."
+        "drag it to bend it, which a double click undoes. The Build tab adds factors and arrows "
+        "without a pointer."
       </p>
     </section>
     <section>

@@ -11,7 +11,7 @@ import ../state/tracing
 pub view Inspector() {
   <div class="inspector">
     if selection.factor is some(factor) {
-      <FactorTools key={(factor.id, factor.name)} factor={factor}/>
+      <FactorTools key={factor.id} factor={factor}/>
     } else if selection.link is some(link) {
       <ArrowTools link={link}/>
     } else {
@@ -22,6 +22,12 @@ pub view Inspector() {
 
 view FactorTools(factor: Factor) {
   var name = factor.name
+
+  task follow_name {
+    restart on factor.name
+
+    @name = factor.name
+  }
 
   fn rename() {
     typed = replace(edit @name, factor.name)

@@ -69,3 +69,13 @@ test "factors that are picked on the board choose the routes" {
   tab.click(card("Fatigue"))
   expect tab.count(css(".group, .dim")) == 0
 }
+
+test "a button that's pressed straight after typing a name still works, and Undo resets the field" {
+  tab = open_tab("/")
+  tab.click(card("Backlog"))
+  tab.type("Name", "Queue")
+  tab.click("Trace its effects")
+  expect tab.texts(css(".factor:has(.origin) .name")) == ["Queue"]
+  tab.click("Undo")
+  expect tab.value("Name") == "Backlog"
+}

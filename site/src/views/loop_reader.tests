@@ -66,3 +66,10 @@ test "opening another loop stops the playing" {
   wait(2s)
   expect tab.is_visible("Play") and tab.count(css(".band")) == 3
 }
+
+test "leaving the loops stops the playing" {
+  tab = open_tab("/")
+  tab.click(loop_row("Exodus"))
+  for button in ["Play", "Routes", "Loops"] { tab.click(button) }
+  expect tab.is_visible("Play")
+}
