@@ -50,13 +50,13 @@ fn rising_overtime() -> Diagram {
 fn wider_roads() -> Diagram {
   var diagram = Diagram("Why don't wider roads end traffic jams?")
   congestion = diagram.add_factor("Congestion", 300, 220)
-  building = diagram.add_factor("Road building", 120, 30)
-  capacity = diagram.add_factor("Road capacity", 500, 30)
+  building = diagram.add_factor("Road building", 130, 0)
+  capacity = diagram.add_factor("Road capacity", 560, 0)
   appeal = diagram.add_factor("Appeal of driving", 540, 330)
   cars = diagram.add_factor("Cars on the road", 270, 440)
-  riders = diagram.add_factor("Bus riders", 560, 580)
-  service = diagram.add_factor("Bus service", 780, 450)
-  sprawl = diagram.add_factor("Suburban sprawl", 30, 320)
+  riders = diagram.add_factor("Bus riders", 530, 600)
+  service = diagram.add_factor("Bus service", 790, 470)
+  sprawl = diagram.add_factor("Suburban sprawl", 20, 300)
   connect(edit diagram, [
     link(congestion, :same, building),
     link(building, :same, capacity, is_delayed: true),
@@ -71,21 +71,21 @@ fn wider_roads() -> Diagram {
     link(sprawl, :same, cars),
   ])
 
-  diagram.name_loop([congestion, building, capacity], "Building our way out")
+  diagram.name_loop([congestion, building, capacity], "More lanes")
   diagram.name_loop([congestion, appeal, cars], "Filling the space")
-  diagram.name_loop([appeal, riders, service], "Emptying the buses")
-  diagram.name_loop([congestion, building, sprawl, cars], "Moving further out")
+  diagram.name_loop([appeal, riders, service], "Empty buses")
+  diagram.name_loop([congestion, building, sprawl, cars], "Moving out")
   diagram
 }
 
 fn word_of_mouth() -> Diagram {
   var diagram = Diagram("Why has our growth stalled?")
-  customers = diagram.add_factor("Customers", 320, 0)
-  referrals = diagram.add_factor("Referrals", 40, 150)
-  sign_ups = diagram.add_factor("Sign-ups", 280, 320)
-  wait = diagram.add_factor("Wait for support", 580, 150)
-  reputation = diagram.add_factor("Reputation", 530, 400)
-  staff = diagram.add_factor("Support staff", 820, 340)
+  customers = diagram.add_factor("Customers", 330, 130)
+  referrals = diagram.add_factor("Referrals", 0, 270)
+  sign_ups = diagram.add_factor("Sign-ups", 280, 480)
+  wait = diagram.add_factor("Wait for support", 610, 280)
+  reputation = diagram.add_factor("Reputation", 560, 560)
+  staff = diagram.add_factor("Support staff", 760, -40)
   connect(edit diagram, [
     link(customers, :same, referrals),
     link(referrals, :same, sign_ups),

@@ -49,7 +49,7 @@ pub fn Scene.area_of(self, id: FactorId) -> Area {
 pub fn Scene.overview(self) -> Area {
   points = @cards.flat_map(card => card.area.corners()) + @arrow_points
   area = bounds(points, margin: 36.0)
-  Area { ..area, width: max(area.width, 760.0), height: max(area.height, 560.0) }
+  Area { ..area, width: max(area.width, 840.0), height: max(area.height, 680.0) }
 }
 
 // A place for a new card. Cards go clockwise round a ring that has the first one at its top, and

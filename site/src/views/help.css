@@ -1,3 +1,3 @@
 .help { width: min(38rem, 100vw - 2rem) }
-h2 { outline: none; font: 700 1.6rem var(--font-heading) }
+h2 { margin-bottom: 1rem; outline: none; font: 700 1.6rem var(--font-heading) }
 b { color: var(--accent-color) }

@@ -10,7 +10,7 @@ import ./story { Story }
 pub view LoopReader(entry: Entry) {
   <div class="details">
     <div class="opening">
-      "Follow"
+      <span class="wide-only">"Follow"</span>
       <select
         aria-label="First change"
         value={reading.change}
