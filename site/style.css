@@ -37,20 +37,50 @@ h2, h3, p { margin: 0 }
   font-weight: 700;
 }
 
-.symbol { min-width: 1.4rem; height: 1.4rem; padding: 0; font-family: "DejaVu Sans", system-ui; line-height: 1 }
+.symbol {
+  min-width: 1.4rem;
+  height: 1.4rem;
+  padding: 0;
+  font-family: "DejaVu Sans", system-ui;
+  line-height: 1;
+}
 
 /* A sentence that has choices in it. */
-.phrase { display: grid; grid-template-columns: auto minmax(0, 1fr); align-items: center; gap: 0.5rem 0.75rem }
+.phrase {
+  display: grid;
+  grid-template-columns: auto minmax(0, 1fr);
+  align-items: center;
+  gap: 0.5rem 0.75rem;
+}
+
 .phrase > * { grid-column: auto }
 .phrase select { width: 100%; text-overflow: ellipsis }
 
 /* A list of loops or routes, each of which opens to show its details. */
 .findings, .details { display: grid; grid-template-columns: minmax(0, 1fr) }
 .findings { gap: 0.5rem; margin: 0; padding: 0; list-style: none }
-.finding { border: 1px solid var(--border); border-radius: 0.75rem; background: var(--card); scroll-margin: 1rem }
+
+.finding {
+  border: 1px solid var(--border);
+  border-radius: 0.75rem;
+  background: var(--card);
+  scroll-margin: 1rem;
+}
+
 .finding:hover, .finding.open { border-color: var(--accent-color) }
 .finding.open { box-shadow: 0 0 0 1px var(--accent-color) }
-.summary { display: flex; align-items: start; justify-content: start; gap: 0.75rem; width: 100%; padding: 0.75rem; border-radius: inherit; text-align: start }
+
+.summary {
+  display: flex;
+  align-items: start;
+  justify-content: start;
+  gap: 0.75rem;
+  width: 100%;
+  padding: 0.75rem;
+  border-radius: inherit;
+  text-align: start;
+}
+
 .about { display: grid; gap: 0.15rem; overflow-wrap: anywhere }
 .about small { color: var(--muted-foreground); font-size: 0.82rem }
 .facts b { color: var(--accent-color) }

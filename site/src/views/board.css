@@ -16,5 +16,16 @@
   cursor: grab;
 }
 
-.invitation { position: absolute; inset: 0; display: grid; place-content: center; gap: 0.5rem; padding: 2rem; color: var(--muted-foreground); text-align: center; pointer-events: none }
+.invitation {
+  position: absolute;
+  inset: 0;
+  display: grid;
+  place-content: center;
+  gap: 0.5rem;
+  padding: 2rem;
+  color: var(--muted-foreground);
+  text-align: center;
+  pointer-events: none;
+}
+
 .invitation strong { color: var(--ink); font: 700 1.75rem var(--font-heading) }

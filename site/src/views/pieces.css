@@ -31,7 +31,13 @@ text { text-anchor: middle; pointer-events: none }
 .mark circle { fill: var(--accent-color); stroke: var(--paper); stroke-width: 2 }
 .mark text { fill: var(--paper); font: 700 17px "DejaVu Sans", system-ui }
 
-.band { fill: none; stroke: var(--accent-color); stroke-width: 18; stroke-linecap: round; opacity: 0.27 }
+.band {
+  fill: none;
+  stroke: var(--accent-color);
+  stroke-width: 18;
+  stroke-linecap: round;
+  opacity: 0.27;
+}
 
 @media (prefers-reduced-motion: no-preference) {
   .tracing { stroke-dasharray: 1; opacity: 0.55; animation: trace 2s ease-out }
@@ -43,7 +49,15 @@ text { text-anchor: middle; pointer-events: none }
 .handle { opacity: 0; pointer-events: none; cursor: crosshair }
 .factor:is(:hover, .selected) .handle { opacity: 1; pointer-events: auto }
 .handle circle { fill: var(--same); stroke: transparent; stroke-width: 14 }
-.handle path { fill: none; stroke: var(--paper); stroke-width: 2; stroke-linecap: round; stroke-linejoin: round }
+
+.handle path {
+  fill: none;
+  stroke: var(--paper);
+  stroke-width: 2;
+  stroke-linecap: round;
+  stroke-linejoin: round;
+}
+
 .sketch { stroke-dasharray: 5 6; pointer-events: none }
 
 @media (pointer: coarse) {
@@ -52,7 +66,18 @@ text { text-anchor: middle; pointer-events: none }
 
 .marker { color: var(--accent-color) }
 .marker circle { fill: transparent }
-.marker:is(:hover, :focus-visible) circle { fill: color-mix(in srgb, currentColor 18%, transparent) }
-.marker path { fill: none; stroke: currentColor; stroke-width: 2.25; stroke-linecap: round; stroke-linejoin: round }
+
+.marker:is(:hover, :focus-visible) circle {
+  fill: color-mix(in srgb, currentColor 18%, transparent);
+}
+
+.marker path {
+  fill: none;
+  stroke: currentColor;
+  stroke-width: 2.25;
+  stroke-linecap: round;
+  stroke-linejoin: round;
+}
+
 .marker text { fill: currentColor; font-size: 15px; font-weight: 700 }
 .marker .nickname { font: italic 16px var(--font-heading) }

@@ -2,4 +2,8 @@
 li { display: flex; gap: 0.6rem; transition: opacity 0.3s }
 .sentence { font: 1.1rem / 1.3 var(--font-heading); overflow-wrap: anywhere }
 .untold { opacity: 0.3 }
-[aria-current=step] .sentence { text-decoration: underline 2px var(--accent-color); text-underline-offset: 4px }
+
+[aria-current=step] .sentence {
+  text-decoration: underline 2px var(--accent-color);
+  text-underline-offset: 4px;
+}

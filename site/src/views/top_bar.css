@@ -1,5 +1,22 @@
-header { display: flex; align-items: center; gap: 0.25rem; padding: 0.5rem 1rem; border-bottom: 1px solid var(--border) }
-h1 { display: flex; align-items: center; gap: 0.5rem; margin: 0 0.5rem 0 0; color: var(--muted-foreground); font: 600 0.9rem var(--font-sans); letter-spacing: 0; white-space: nowrap }
+header {
+  display: flex;
+  align-items: center;
+  gap: 0.25rem;
+  padding: 0.5rem 1rem;
+  border-bottom: 1px solid var(--border);
+}
+
+h1 {
+  display: flex;
+  align-items: center;
+  gap: 0.5rem;
+  margin: 0 0.5rem 0 0;
+  color: var(--muted-foreground);
+  font: 600 0.9rem var(--font-sans);
+  letter-spacing: 0;
+  white-space: nowrap;
+}
+
 .title { flex: 1; min-width: 0; font: 700 1.4rem var(--font-heading); text-overflow: ellipsis }
 .title:not(:hover, :focus) { border-color: transparent; background: none; box-shadow: none }
 
