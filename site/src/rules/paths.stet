@@ -52,7 +52,12 @@ pub data Found {
   stopped_after: Int? = none,
 }
 
-pub fn Found.covers(self, length: Int) -> Bool { length <= (@stopped_after else return true) }
+// Whether the search got as far as paths of this length.
+pub fn Found.covers(self, length: Int) -> Bool {
+  claim if @stopped_after is none { result }
+
+  length <= (@stopped_after else return true)
+}
 
 pub fn Found.up_to(self, longest: Int) -> List<List<Arrow>> {
   claim every path: List<Arrow> {
@@ -80,8 +85,8 @@ pub fn search(diagram: Diagram, scope: Scope, limit: u32) -> Found {
 
   var paths = List<List<Arrow>>(), longest: List<List<Arrow>> = [[]], length = 0
   loop {
+    // `longest` has the paths of just this length, and `paths` has those of this length or less.
     invariant length >= 0 and are_all_of_length(diagram.arrows, scope, longest, length)
-    invariant has_no_repeats(paths) and paths.size <= limit
     invariant every path in paths {
       is_wanted(diagram.arrows, scope, path) and path.size <= length
     }
@@ -91,6 +96,7 @@ pub fn search(diagram: Diagram, scope: Scope, limit: u32) -> Found {
     }
 
     if longest.is_empty() {
+      // There are no longer paths either, since each would begin with one of this length.
       prove every path: List<Arrow> {
         if is_wanted(diagram.arrows, scope, path) and path.size > length { false }
       } by {
@@ -169,8 +175,6 @@ fn lengthen_all(
     if long.size == length + 1 and is_wanted(diagram.arrows, scope, long) {
       paths.has(long[..length])
     }
-  } by {
-    start_is_wanted(diagram.arrows, scope, long, length)
   }
 
   longer

@@ -72,5 +72,6 @@ test "the handout and the picture have the loops that are listed" {
   expect handout.contains("<h2>3 feedback loops of up to 4 arrows</h2>")
   expect handout.contains("<h3>B2 More hands</h3>") and not handout.contains("Burnout")
   expect handout.contains("<li>A fall in Backlog lowers Overtime.</li>")
+  expect handout.contains(`.balancing { --color:`)
   expect picture.starts_with("<svg") and picture.contains(">Rework<") and handout.contains(picture)
 }

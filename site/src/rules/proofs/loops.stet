@@ -12,8 +12,9 @@ proof fn has_a_lowest_start(arrows: [Arrow], path: [Arrow]) {
   start = lowest_at(path)
   turned = path[start..] + path[..start]
   turning_keeps_a_loop(arrows, path, start)
-  prove is_same_loop(path, turned)
-  prove is_wanted(arrows, :from_lowest_id, turned)
+
+  // This is the reading that the claim asks for.
+  prove is_same_loop(path, turned) and is_wanted(arrows, :from_lowest_id, turned)
 }
 
 // No other reading of it starts there.
