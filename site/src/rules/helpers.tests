@@ -5,7 +5,7 @@ pub type SmallId = Int where 0 <= it < 5
 pub data Link { from: SmallId, to: SmallId, sign: Sign }
 
 // The factors are called A, B, C and so on, and their ids count from 0.
-fn with_factors(count: Int) -> Diagram {
+pub fn with_factors(count: Int) -> Diagram {
   var diagram = Diagram()
   for id in 0..count {
     _ = diagram.add_factor("{Char(u8(65 + id))}", id * 200, id % 2 * 200)

@@ -164,3 +164,9 @@ test "a finger can open a loop and add a factor" {
 
   expect tab.is_focused("Name the new factor")
 }
+
+test "an arrow's head is at its effect" {
+  tab = open_with(sketch("C+A"))
+  (head, effect) = (tab.bounding_box(css(".head")), tab.bounding_box(card("A")))
+  expect head.width < 20.0 and (head.x - effect.x - effect.width).abs() < 20.0
+}

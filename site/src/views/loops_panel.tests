@@ -1,5 +1,6 @@
 import test_tabs { css, open_tab }
-import ../rules/helpers { sketch, tangle }
+import ../rules/arrow { Arrow }
+import ../rules/helpers { sketch, tangle, with_factors }
 import ./driver { open_with }
 
 with test_tabs
@@ -37,10 +38,25 @@ test "a tangle is listed as far as the search got, a few rows at a time" {
   tab = open_with(tangle(12))
   expect tab.texts(css("h2")) == ["3,476 feedback loops"]
   expect tab.has_text(css(".alert"), "all the loops of up to 4 arrows")
+  tab.type("Longest loop", "4")
+  expect tab.count(css(".alert")) == 0
   tab.type("Longest loop", "2")
   expect tab.count(css(".alert")) == 0 and tab.count(css(".loop")) == 30
   tab.click("Show more (36 left)")
   tab.click("Show more (6 left)")
   expect tab.count(css(".loop")) == 66
   expect tab.is_visible("This length leaves out at least 3,410 longer loops.")
+}
+
+test "the length can be raised to take in a loop through every factor" {
+  var ring = with_factors(20)
+  for from in 0..20 {
+    ring.add_arrow(Arrow { from, to: (from + 1) % 20, sign: :opposite })
+  }
+
+  tab = open_with(ring)
+  expect tab.texts(css(".badge")) == ["0"]
+    and tab.is_visible("This length leaves out 1 longer loop.")
+  tab.type("Longest loop", "20")
+  expect tab.texts(css(".badge, .facts")) == ["1", "Reinforcing · 20 arrows"]
 }

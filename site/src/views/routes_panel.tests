@@ -80,3 +80,14 @@ test "a tangle says how far its routes were searched" {
   // That's 1 + 10 + 10 × 9 + 10 × 9 × 8.
   expect tab.is_visible("A rise in A raises B, and all 821 routes found agree.")
 }
+
+test "the chosen length limits the overview and the board alike" {
+  tab = open_tab("/")
+  ask(tab, "Hiring")
+  tab.type("Longest route", "3")
+  expect tab.texts(css(".group > *"))
+    .join(", ")
+    .starts_with("Raised, Work done, Team size, Lowered, Backlog, No route found")
+  expect outcomes(tab) == "Backlog ↓ Work done ↑ Team size ↑"
+  expect tab.is_visible("This length leaves out 5 longer routes.")
+}

@@ -1,5 +1,6 @@
 import test_tabs { BrowserTab, css, open_tab }
-import ./driver { add_factor, loop_row }
+import ../rules/helpers { tangle }
+import ./driver { add_factor, loop_row, open_with }
 
 with test_tabs
 
@@ -74,4 +75,11 @@ test "the handout and the picture have the loops that are listed" {
   expect handout.contains("<li>A fall in Backlog lowers Overtime.</li>")
   expect handout.contains(`.balancing { --color:`)
   expect picture.starts_with("<svg") and picture.contains(">Rework<") and handout.contains(picture)
+}
+
+test "a tangle's handout claims no more than was searched" {
+  tab = open_with(tangle(12))
+  tab.click("Save")
+  tab.click("Handout with the loops in words")
+  expect tab.downloads()[0].text().contains("<h2>3,476 feedback loops of up to 4 arrows</h2>")
 }
