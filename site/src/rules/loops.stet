@@ -1,7 +1,7 @@
 // Finds a diagram's feedback loops, and classes them.
 import ./arrow { Arrow, Direction, follow }
 import ./diagram { Diagram }
-import ./paths { Found, has_more_paths_than, is_path, is_wanted, search }
+import ./paths { Found, has_more_paths_than, is_path, is_shortest_first, is_wanted, search }
 
 part proofs/loops
 
@@ -59,7 +59,11 @@ pub fn find_loops(diagram: Diagram, limit: u32 = paths.usual_limit) -> Found {
     has_one_lowest_start(diagram.arrows, result.paths[i], result.paths[j])
   }
 
-  claim result.stopped_after is none or has_more_paths_than(diagram.arrows, :from_lowest_id, limit)
+  claim is_shortest_first(result.paths)
+  claim every path in result.paths { result.covers(path.size) }
+  claim if result.stopped_after is some(reached) {
+    has_more_paths_than(diagram.arrows, :from_lowest_id, limit, reached + 1)
+  }
 
   var found = search(diagram, :from_lowest_id, limit)
   found.paths.retain(path => path[path.size - 1].to == path[0].from)

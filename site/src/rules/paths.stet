@@ -22,6 +22,12 @@ pub spec fn has_no_repeats(paths: [List<Arrow>]) -> Bool {
   }
 }
 
+pub spec fn is_shortest_first(paths: [List<Arrow>]) -> Bool {
+  every j in 0..paths.size {
+    every i in 0..j { paths[i].size <= paths[j].size }
+  }
+}
+
 // Which paths a search wants.
 pub type Scope =
   | from_lowest_id  // Those that start at the lowest id on them. Each loop has just one of these.
@@ -38,8 +44,13 @@ pub spec fn is_wanted(arrows: [Arrow], scope: Scope, path: [Arrow]) -> Bool {
   is_path(arrows, path) and every i in 0..path.size { scope.allows(path[0].from, path[i].to) }
 }
 
-pub spec fn has_more_paths_than(arrows: [Arrow], scope: Scope, limit: Int) -> Bool {
-  any paths: List<List<Arrow>> { paths.size > limit and are_wanted(arrows, scope, paths) }
+// Whether more than `limit` of the wanted paths have at most `length` arrows.
+pub spec fn has_more_paths_than(arrows: [Arrow], scope: Scope, limit: Int, length: Int) -> Bool {
+  any paths: List<List<Arrow>> {
+    paths.size > limit
+      and are_wanted(arrows, scope, paths)
+      and every path in paths { path.size <= length }
+  }
 }
 
 spec fn are_wanted(arrows: [Arrow], scope: Scope, paths: [List<Arrow>]) -> Bool {
@@ -54,7 +65,7 @@ pub data Found {
 
 // Whether the search got as far as paths of this length.
 pub fn Found.covers(self, length: Int) -> Bool {
-  claim if @stopped_after is none { result }
+  claim result == not (@stopped_after is some(reached) and reached < length)
 
   length <= (@stopped_after else return true)
 }
@@ -65,6 +76,7 @@ pub fn Found.up_to(self, longest: Int) -> List<List<Arrow>> {
   }
 
   claim if has_no_repeats(@paths) { has_no_repeats(result) }
+  claim if is_shortest_first(@paths) { is_shortest_first(result) }
 
   @paths.filter(path => path.size <= longest)
 }
@@ -79,9 +91,16 @@ pub fn search(diagram: Diagram, scope: Scope, limit: u32) -> Found {
   }
 
   claim has_no_repeats(result.paths)
+  claim is_shortest_first(result.paths)
+  claim result.paths.size <= limit
 
-  // It only stops early if there really are too many.
-  claim result.stopped_after is none or has_more_paths_than(diagram.arrows, scope, limit)
+  // It only stops at a length if the very next one would take it past the limit.
+  claim if result.stopped_after is some(reached) {
+    has_more_paths_than(diagram.arrows, scope, limit, reached + 1)
+  }
+
+  // It keeps nothing of a length that it didn't finish.
+  claim every path in result.paths { result.covers(path.size) }
 
   var paths = List<List<Arrow>>(), longest: List<List<Arrow>> = [[]], length = 0
   loop {

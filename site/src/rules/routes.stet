@@ -1,7 +1,7 @@
 // Finds the routes from one factor to the others, and says whether their effects agree.
 import ./arrow { Arrow, FactorId, follow }
 import ./diagram { Diagram }
-import ./paths { Found, has_more_paths_than, has_no_repeats, is_path, search }
+import ./paths { Found, has_more_paths_than, has_no_repeats, is_path, is_shortest_first, search }
 
 // What a rise in one factor does to another.
 pub type Effect = no_route | raises | lowers | ambiguous
@@ -21,11 +21,13 @@ pub type Routes { arrows: List<Arrow>, pub readonly from: FactorId, pub readonly
     }
   }
   claim has_no_repeats(@found.paths)
+  claim is_shortest_first(@found.paths)
 
 pub fn Routes.new(diagram: Diagram, from: FactorId, limit: u32 = paths.usual_limit) -> Routes {
   claim result.arrows == diagram.arrows and result.from == from
-  claim result.found.stopped_after is none
-    or has_more_paths_than(diagram.arrows, :leaving(from), limit)
+  claim if result.found.stopped_after is some(reached) {
+    has_more_paths_than(diagram.arrows, :leaving(from), limit, reached + 1)
+  }
 
   Routes { arrows: diagram.arrows, from, found: search(diagram, :leaving(from), limit) }
 }
@@ -40,6 +42,7 @@ pub fn Routes.to(self, to: FactorId, longest: Int) -> List<List<Arrow>> {
   }
 
   claim has_no_repeats(result)
+  claim is_shortest_first(result)
 
   @found.paths.filter(path => path.size <= longest and path[path.size - 1].to == to)
 }
