@@ -22,6 +22,7 @@ pub type Routes { arrows: List<Arrow>, pub readonly from: FactorId, pub readonly
   }
   claim has_no_repeats(@found.paths)
   claim is_shortest_first(@found.paths)
+  claim every path in @found.paths { @found.covers(path.size) }
 
 pub fn Routes.new(diagram: Diagram, from: FactorId, limit: u32 = paths.usual_limit) -> Routes {
   claim result.arrows == diagram.arrows and result.from == from
@@ -45,6 +46,31 @@ pub fn Routes.to(self, to: FactorId, longest: Int) -> List<List<Arrow>> {
   claim is_shortest_first(result)
 
   @found.paths.filter(path => path.size <= longest and path[path.size - 1].to == to)
+}
+
+// What the search found of the routes to `to`, whatever their length.
+pub fn Routes.found_to(self, to: FactorId) -> Found {
+  claim result.paths == @to(to, Int.max_value()) and result.stopped_after == @found.stopped_after
+
+  Found { paths: @to(to, Int.max_value()), stopped_after: @found.stopped_after }
+}
+
+// Whether the effect on `to` is only clear because the longer routes are left out.
+pub fn Routes.hides_disagreement(self, to: FactorId, longest: Int) -> Bool {
+  // Any two routes that disagree, as far as the search got, lead to a verdict or a warning.
+  claim (result or effect_of(@to(to, longest)) == :ambiguous) == any one: List<Arrow> {
+    any other: List<Arrow> {
+      @has_reached(one, to) and @has_reached(other, to) and is_even(one) != is_even(other)
+    }
+  }
+
+  claim not (result and effect_of(@to(to, longest)) == :ambiguous)
+
+  effect_of(@to(to, longest)) != :ambiguous and effect_of(@found_to(to).paths) == :ambiguous
+}
+
+spec fn Routes.has_reached(self, path: [Arrow], to: FactorId) -> Bool {
+  is_route(@arrows, path, @from, to) and @found.covers(path.size)
 }
 
 spec fn is_even(route: [Arrow]) -> Bool { route.count(arrow => arrow.sign == :opposite) % 2 == 0 }

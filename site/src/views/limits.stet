@@ -1,4 +1,5 @@
 // How far the searches go, and what they leave out.
+import ../rules/omissions { omission }
 import ../rules/paths { Found }
 import ../state/study
 
@@ -21,19 +22,26 @@ pub view LengthSlider(label: Str) {
 
 // Warns if a search gave up before the length that was asked for.
 pub view EarlyStop(found: Found, things: Str) {
-  if found.stopped_after is some(length) and length < study.longest {
+  if omission(found, study.longest) is :cut_short(length) {
     <p class="alert warning">
       "This diagram is too tangled to search in full. These are all the {things} of up to {length.with_noun("arrow", "arrows")}, and there may be longer ones."
     </p>
   }
 }
 
-// Says how many were found that are longer than the chosen length.
-pub view LeftOut(found: Found, count: Int, thing: Str) {
-  if count > 0 {
-    least = if found.stopped_after is none { "" } else { "at least " }
-    things = count.with_noun("longer {thing}", "longer {thing}s")
-    <p class="muted">"This length leaves out {least}{things}."</p>
+// Says how many are longer than the chosen length, as far as that's known.
+pub view LeftOut(found: Found, thing: Str) {
+  longer = "longer {thing}"
+
+  match omission(found, study.longest) {
+    :exactly(count) => <p class="muted">"This length leaves out {count.with_noun(longer)}."</p>
+    :at_least(count) => <p class="muted">
+      "This length leaves out at least {count.with_noun(longer)}."
+    </p>
+    :unknown => <p class="muted">
+      "There may be {longer}s. This diagram is too tangled to count them."
+    </p>
+    :nothing | :cut_short(_) => {}  // EarlyStop warns of the second.
   }
 }
 

@@ -10,7 +10,6 @@ import ./loop_reader { LoopReader }
 
 pub view LoopsPanel() {
   var shown = limits.rows_at_a_time
-  live too_long = study.all_loops.paths.size - study.listed.size
 
   <header>
     <h2>{study.listed.size.with_noun("feedback loop", "feedback loops")}</h2>
@@ -38,7 +37,7 @@ pub view LoopsPanel() {
       "Open a loop to read it out. A reinforcing loop feeds a change, and a balancing one resists it."
     </p>
   }
-  <LeftOut found={study.all_loops} count={@too_long} thing="loop"/>
+  <LeftOut found={study.all_loops} thing="loop"/>
 }
 
 view LoopRow(entry: Entry) {

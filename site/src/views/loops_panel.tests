@@ -26,6 +26,8 @@ test "a shorter length leaves loops out, and says so" {
   expect tab.texts(css(".loop strong")) == ["Catching up", "Rework", "More hands"]
   expect tab.texts(css(".tally span")) == ["1 reinforcing", "2 balancing"]
   expect tab.is_visible("This length leaves out 2 longer loops.")
+  tab.type("Longest loop", "6")
+  expect not tab.has_text(css(".panel"), "longer")
 }
 
 test "a diagram with no loops says how to get one" {
@@ -40,6 +42,9 @@ test "a tangle is listed as far as the search got, a few rows at a time" {
   expect tab.has_text(css(".alert"), "all the loops of up to 4 arrows")
   tab.type("Longest loop", "4")
   expect tab.count(css(".alert")) == 0
+  expect tab.is_visible("There may be longer loops. This diagram is too tangled to count them.")
+  tab.type("Longest loop", "3")
+  expect tab.is_visible("This length leaves out at least 2,970 longer loops.")
   tab.type("Longest loop", "2")
   expect tab.count(css(".alert")) == 0 and tab.count(css(".loop")) == 30
   tab.click("Show more (36 left)")

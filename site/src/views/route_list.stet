@@ -4,6 +4,7 @@ import ../rules/arrow { Arrow, FactorId, follow, tails }
 import ../rules/routes { Effect, Routes, effect_of }
 import ../rules/sentences { itinerary, measure, verdict }
 import ../state/document
+import ../state/study
 import ../state/tracing
 import ./limits { LeftOut, ShowMore }
 import ./story { Story }
@@ -18,7 +19,6 @@ table label(effect: Effect) -> Str {
 pub view RouteList(all: Routes, target: FactorId) {
   var shown = limits.rows_at_a_time
   live effect = effect_of(tracing.listed)
-  live of_any_length = all.to(target, Int.max_value())
 
   <div class="verdict effect-{@effect.name}" role="status">
     <h3>{label(@effect)}</h3>
@@ -30,7 +30,7 @@ pub view RouteList(all: Routes, target: FactorId) {
       )}
     </p>
   </div>
-  if @effect != :ambiguous and effect_of(@of_any_length) == :ambiguous {
+  if all.hides_disagreement(target, study.longest) {
     <p class="alert warning">"With longer routes, this effect would be ambiguous."</p>
   }
   <ul class="findings">
@@ -39,7 +39,7 @@ pub view RouteList(all: Routes, target: FactorId) {
     }
   </ul>
   <ShowMore shown={edit @shown} total={tracing.listed.size}/>
-  <LeftOut found={all.found} count={@of_any_length.size - tracing.listed.size} thing="route"/>
+  <LeftOut found={all.found_to(target)} thing="route"/>
 }
 
 view RouteRow(route: List<Arrow>) {

@@ -66,10 +66,6 @@ view Overview(all: Routes) {
       }
     </section>
   }
-  <LeftOut
-    found={all.found}
-    count={all.found.paths.count(route => route.size > study.longest)}
-    thing="route"
-  />
+  <LeftOut found={all.found} thing="route"/>
   <p class="muted">"Choose a second factor to see the routes to it."</p>
 }

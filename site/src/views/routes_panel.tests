@@ -1,4 +1,5 @@
 import test_tabs { BrowserTab, css, open_tab }
+import ../rules/arrow { Arrow }
 import ../rules/helpers { tangle }
 import ./driver { open_with, outcomes }
 
@@ -79,6 +80,27 @@ test "a tangle says how far its routes were searched" {
 
   // That's 1 + 10 + 10 × 9 + 10 × 9 × 8.
   expect tab.is_visible("A rise in A raises B, and all 821 routes found agree.")
+
+  tab.type("Longest route", "4")
+  for to in ["B", "Every other factor"] {
+    tab.type("To", to)
+    expect tab.is_visible("There may be longer routes. This diagram is too tangled to count them.")
+  }
+}
+
+test "a factor beyond where the search stopped isn't passed off as out of reach" {
+  // The shortest route from A to P is A, L, M, N, O, P, and the search stops after four arrows.
+  var diagram = tangle(12)
+  for name in ["M", "N", "O", "P"] {
+    id = diagram.add_factor(name, diagram.factors.size * 200, 0)
+    diagram.add_arrow(Arrow { from: id - 1, to: id, sign: :same })
+  }
+
+  tab = open_with(diagram)
+  tab.type("Longest loop", "2")
+  ask(tab, "A", to: "P")
+  expect tab.is_visible("No route was found from A to P.")
+  expect tab.is_visible("There may be longer routes. This diagram is too tangled to count them.")
 }
 
 test "the chosen length limits the overview and the board alike" {
