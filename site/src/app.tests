@@ -1,4 +1,5 @@
 import test_tabs { css, open_tab }
+import ./rules/helpers { file_with_names }
 
 test "a new visitor sees the overtime example, with its signs and delays" with test_tabs {
   tab = open_tab("/")
@@ -46,4 +47,12 @@ test "the page says so if it can't read what was saved" with test_tabs {
   tab.store(:unsent, "diagram", "[1, 2")
   tab.reload()
   expect tab.has_text(css(".toast"), "couldn't be read") and tab.count(css(".factor")) == 9
+}
+
+test "a diagram that was kept with repeated names isn't lost" with test_tabs {
+  tab = open_tab("/")
+  tab.store(:unsent, "diagram", file_with_names(["A", "A", ""]))
+  tab.reload()
+  expect tab.texts(css(".factor .name")) == ["A", "A 2", "Factor 3"]
+  expect tab.texts(css(".itinerary")) == ["A → A 2 → A"]
 }

@@ -2,7 +2,12 @@
 import ./rules/arrow { Arrow, FactorId, Sign }
 import ./rules/diagram { Diagram }
 
-pub const all: List<Diagram> = [rising_overtime(), wider_roads(), word_of_mouth()]
+// This isn't a constant, since the prover can't work out the keys of a constant's names.
+pub fn all() -> List<Diagram> {
+  ([rising_overtime(), wider_roads(), word_of_mouth()]) catch _ {
+    panic("an example breaks a rule")
+  }
+}
 
 fn link(from: FactorId, sign: Sign, to: FactorId, is_delayed: Bool = false) -> Arrow {
   Arrow { from, to, sign, is_delayed }

@@ -7,7 +7,7 @@ fn titles(diagram: Diagram) -> Text {
 }
 
 test "each example has just the loops that it names" {
-  expect all.map(titles) == [
+  expect all().map(titles) == [
     "B1 Catching up, R1 Rework, B2 More hands, R2 Burnout, R3 Exodus",
     "B1 More lanes, B2 Filling the space, R1 Empty buses, R2 Moving out",
     "B1 Staffing up, R1 Word of mouth, B2 Growing pains",

@@ -3,7 +3,7 @@ import ../rules/catalog
 import ../rules/loops { find_loops }
 
 test "each of the overtime example's markers is in its own loop, and turns the same way" {
-  diagram = examples.all[0]
+  diagram = examples.all()[0]
   markers = place_markers(Scene(diagram), catalog.entries(diagram, find_loops(diagram).paths))
   expect markers.map(marker => marker.is_clockwise) == [true, false, false, true, true]
 

@@ -2,6 +2,8 @@
 import json { Json }
 import unicode
 import ./arrow { Arrow, FactorId }
+import ./names { name_key, tidy }
+import ./old_saves { with_names_mended }
 
 pub const max_name_length = 60
 pub const board_radius = 100_000
@@ -27,25 +29,81 @@ pub type Diagram {
   loop_names: Map<List<FactorId>, Text> = Map(),
 }
   // No two factors share an id.
-  // allow(slow-guard): A diagram is drawn by hand, so it stays small.
   claim every j in 0..@factors.size {
     every i in 0..j { @factors[i].id != @factors[j].id }
   }
+  // Sentences tell factors apart by name, so each has one of its own.
+  claim every factor in @factors { name_key(factor.name) != "" }
+  claim every j in 0..@factors.size {
+    every i in 0..j { name_key(@factors[i].name) != name_key(@factors[j].name) }
+  }
   // Every arrow joins two different factors that are in the diagram.
-  // allow(slow-guard): A diagram is drawn by hand, so it stays small.
   claim every arrow in @arrows {
     arrow.from != arrow.to and has_id(@factors, arrow.from) and has_id(@factors, arrow.to)
   }
   // At most one arrow leads from one factor to another.
-  // allow(slow-guard): A diagram is drawn by hand, so it stays small.
   claim every j in 0..@arrows.size {
     every i in 0..j {
       @arrows[i].from != @arrows[j].from or @arrows[i].to != @arrows[j].to
     }
   }
 
+// What a file or the browser holds, which may break a Diagram's rules.
+pub data Unchecked {
+  title: Text = "",
+  factors: List<Factor>,
+  arrows: List<Arrow>,
+  loop_names: Map<List<FactorId>, Text> = Map(),
+}
+
 pub Factor is Json
+pub Unchecked is Json
 pub Diagram is Json
+
+pub Diagram is StandIn {
+  fn stand_in(self) -> Unchecked { @unchecked() }
+  fn from_stand_in(take saved: Unchecked) -> Diagram? {
+    if saved.checked() is some(diagram) { return diagram }
+    with_names_mended(saved).checked()
+  }
+}
+
+fn Diagram.unchecked(self) -> Unchecked {
+  Unchecked { title: @title, factors: @factors, arrows: @arrows, loop_names: @loop_names }
+}
+
+// This is none if a rule is broken. It works out each name's key once, and not once for each pair.
+pub fn Unchecked.checked(self) -> Diagram? {
+  // It changes nothing, and never refuses what a diagram was saved as.
+  claim if result is some(diagram) { identical(diagram.unchecked(), self) }
+  claim every diagram: Diagram {
+    if identical(diagram.unchecked(), self) { result is not none }
+  }
+
+  keys = @factors.map(factor => name_key(factor.name))
+  if keys.has("") or has_repeats(keys) { return none }
+  if has_repeats(@factors.map(factor => factor.id)) { return none }
+  if has_repeats(@arrows.map(arrow => (arrow.from, arrow.to))) { return none }
+  if @arrows.any(arrow => arrow.from == arrow.to) { return none }
+  if not @arrows.all(arrow => has_id(@factors, arrow.from) and has_id(@factors, arrow.to)) {
+    return none
+  }
+
+  Diagram { title: @title, factors: @factors, arrows: @arrows, loop_names: @loop_names }
+}
+
+fn has_repeats<T: Key + Copy>(items: [T]) -> Bool {
+  claim result == not every j in 0..items.size {
+    every i in 0..j { items[i] != items[j] }
+  }
+
+  var seen = Set<T>()
+  for item in items {
+    if not seen.add(item) { return true }
+  }
+
+  false
+}
 
 fn has_id(factors: [Factor], id: FactorId) -> Bool { factors.any(factor => factor.id == id) }
 
@@ -68,11 +126,11 @@ pub fn Diagram.arrow(self, from: FactorId, to: FactorId) -> Arrow? {
 
 // Tidies a name for the factor `id`. Sentences tell factors apart by name, so it has to be new.
 fn Diagram.checked_name(self, id: FactorId, typed: Str) -> Text {
-  name = unicode.trim(typed).words().list().join(" ")
-  if name.is_empty() { fail Refusal.blank_name }
+  name = tidy(typed)
+  key = name_key(name)
+  if key.is_empty() { fail Refusal.blank_name }
   if name.char_count() > max_name_length { fail Refusal.long_name }
-  folded = unicode.lower(name)
-  if @factors.any(other => other.id != id and unicode.lower(other.name) == folded) {
+  if @factors.any(other => other.id != id and name_key(other.name) == key) {
     fail Refusal.name_taken
   }
 

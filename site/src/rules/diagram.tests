@@ -1,3 +1,5 @@
+import ./helpers { file_with_names }
+
 // Backlog (0) raises Overtime (1), which raises Fatigue (2).
 fn sample() -> Diagram {
   var diagram = Diagram()
@@ -50,4 +52,21 @@ test "saved text reads back, unless it breaks a rule" {
   expect json.try_decode<Diagram>(text.replace(`"to":2`, `"to":1`)) is none
   expect json.try_decode<Diagram>(text.replace(`"from":1,"to":2`, `"from":0,"to":1`)) is none
   expect json.try_decode<Diagram>("\{}") is none
+}
+
+fn is_sound(text: Str) -> Bool { json.decode<Unchecked>(text).checked() is not none }
+
+test "a file has to give each factor a name and an id of its own" {
+  sound = file_with_names(["Café", "B", "Cafe"])
+  expect is_sound(sound) and not is_sound(sound.replace(`"id":2`, `"id":1`))
+  third = each("B", "b", " B", "CAFE\u{301}", "", " ")
+  expect not is_sound(file_with_names(["Café", "B", third]))
+}
+
+const first_release_file: Str = embed "first_release.json"
+
+test "a file from the first release is read, and is written the same way" {
+  diagram = json.decode<Diagram>(first_release_file)
+  expect diagram.arrows[..2] == sample().arrows and diagram.loop_name([0, 1]) == "Seesaw"
+  expect json.encode(diagram) == first_release_file.replace("\n", "")
 }

@@ -1,5 +1,6 @@
+import json
 import ./arrow { Arrow, FactorId, Sign }
-import ./diagram { Diagram }
+import ./diagram { Diagram, Factor }
 
 pub type SmallId = Int where 0 <= it < 5
 pub data Link { from: SmallId, to: SmallId, sign: Sign }
@@ -49,6 +50,13 @@ pub fn tangle(count: Int) -> Diagram {
   }
 
   diagram
+}
+
+// A file such as someone might write by hand, in which the first two factors make a loop.
+pub fn file_with_names(names: List<Text>) -> Text {
+  factors = List.filled_by(names.size, id => Factor { id, name: names[id], x: id % 9 * 200, y: 0 })
+  arrows = sketch("A+B B+A").arrows
+  "\{\"factors\":{json.encode(factors)},\"arrows\":{json.encode(arrows)}}"
 }
 
 // A path's factors as letters, such as "ABA".

@@ -214,6 +214,9 @@ fn lengthen(diagram: Diagram, scope: Scope, path: [Arrow]) -> List<List<Arrow>> 
         and is_wanted(diagram.arrows, scope, long) {
       result.has(long)
     }
+  } by {
+    // Such a path is this one and an arrow that can follow it.
+    prove long == path + [long[path.size]] and can_follow(scope, path, long[path.size])
   }
 
   diagram.arrows.filter(arrow => can_follow(scope, path, arrow)).map(arrow => path + [arrow])

@@ -9,7 +9,7 @@ var history = History<Diagram>.new()
 
 // Once another tab has changed the diagram, Undo here would erase that tab's work.
 live saved =
-  storage.slot("diagram", examples.all[0], area: :unsent, on.outside_change: @history.clear())
+  storage.slot("diagram", examples.all()[0], area: :unsent, on.outside_change: @history.clear())
 
 pub live current = @saved.value
 pub live can_undo = @history.can_undo()

@@ -7,7 +7,7 @@ import widgets/toasts
 import ../examples
 import ../export/handout
 import ../export/picture
-import ../rules/diagram { Diagram }
+import ../rules/diagram { Diagram, Unchecked }
 import ./camera
 import ./document
 import ./draft
@@ -33,7 +33,7 @@ pub action open(next: Diagram) {
 }
 
 fn is_own_work(diagram: Diagram) -> Bool {
-  not diagram.factors.is_empty() and not examples.all.has(diagram)
+  not diagram.factors.is_empty() and not examples.all().has(diagram)
 }
 
 fn confirm_replacing() -> Bool {
@@ -52,8 +52,13 @@ pub action open_file(file: File) {
   }
 
   text = (await Files.read_text(file)) else ""
-  match json.try_decode<Diagram>(text) {
+  match json.try_decode<Unchecked>(text)?.checked() {
     some(diagram) => open(diagram)
+    // It only reads as a Diagram because that mends its names.
+    none if json.try_decode<Diagram>(text) is not none => toasts.show(
+      "That file wasn't opened, since each factor needs a name of its own.",
+      kind: :error,
+    )
     none => toasts.show("That file isn't a diagram that this page can read.", kind: :error)
   }
 }

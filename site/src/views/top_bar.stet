@@ -57,7 +57,7 @@ view NewMenu() {
     view label() { <Icon name={icons.file_plus}/>"New" }
     <menus.MenuItem on.click={library.open(Diagram())}>"Blank diagram"</menus.MenuItem>
     <hr/>
-    for example in examples.all key example.title {
+    for example in examples.all() key example.title {
       <menus.MenuItem on.click={library.open(example)}>"Example: {example.title}"</menus.MenuItem>
     }
   </menus.Menu>

@@ -1,5 +1,5 @@
 import test_tabs { BrowserTab, css, open_tab }
-import ../rules/helpers { tangle }
+import ../rules/helpers { file_with_names, tangle }
 import ./driver { add_factor, loop_row, open_with }
 
 with test_tabs
@@ -58,6 +58,13 @@ test "a file that isn't a diagram changes nothing" {
   expect tab.is_visible("That file isn't a diagram that this page can read.")
   choose_file(tab, "huge.json", " ".repeat(500_001))
   expect tab.is_visible("That file is too large to open.")
+  expect tab.count(css(".factor")) == 9 and tab.is_disabled("Undo")
+}
+
+test "a file with a repeated or blank name changes nothing, and the page says why" {
+  tab = open_tab("/")
+  choose_file(tab, "twins.json", file_with_names(["A", "A", ""]))
+  expect tab.is_visible("That file wasn't opened, since each factor needs a name of its own.")
   expect tab.count(css(".factor")) == 9 and tab.is_disabled("Undo")
 }
 

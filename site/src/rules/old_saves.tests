@@ -1,0 +1,29 @@
+import json
+import ./diagram { Diagram }
+import ./helpers { file_with_names }
+
+fn mended(names: List<Text>) -> List<Text>? {
+  (try json.try_decode<Diagram>(file_with_names(names))).factors.map(factor => factor.name)
+}
+
+test "only the names that break the rule are changed" {
+  expect mended(["A", "A", ""])?.join("|") == "A|A 2|Factor 3"
+  expect mended(["A", " a", "A 2"])?.join("|") == "A|a 3|A 2"
+}
+
+test "the rest of a mended diagram is kept" {
+  var diagram = helpers.sketch("A+B B-A~")
+  diagram.title = "Ours"
+  diagram.name_loop([0, 1], "Seesaw")
+  text = json.encode(diagram).replace(`"name":"B"`, `"name":"A"`)
+  diagram.rename_factor(1, "A 2")
+  expect json.try_decode<Diagram>(text) == diagram
+  expect json.try_decode<Diagram>(text.replace(`"to":1`, `"to":7`)) is none
+}
+
+const awkward: List<Text> = ["", " ", "A", "a ", "A 2", "A  3", "Factor 1", "factor 2"]
+
+test "any names can be mended" (picks: List<u8>) {
+  names = ([0, 2] + picks).map(pick => awkward[pick % awkward.size])
+  expect mended(names)?.size == names.size
+}
