@@ -31,6 +31,14 @@ pub fn Direction.flipped(self) -> Direction {
 
 pub fn Arrow.joins(self, from: FactorId, to: FactorId) -> Bool { @from == from and @to == to }
 
+// The arrow stays on the same curve, which now bows to its other side.
+pub fn Arrow.reversed(self) -> Arrow {
+  claim result.from == @to and result.to == @from
+  claim result.sign == @sign and result.is_delayed == @is_delayed
+
+  Arrow { ..self, from: @to, to: @from, bend: @bend.map(bend => -bend) }
+}
+
 // Which way the head moves when the tail moves in this direction.
 pub fn Arrow.pass_on(self, change: Direction) -> Direction {
   claim (result == change) == (@sign == :same)

@@ -105,7 +105,11 @@ fn has_repeats<T: Key + Copy>(items: [T]) -> Bool {
   false
 }
 
-fn has_id(factors: [Factor], id: FactorId) -> Bool { factors.any(factor => factor.id == id) }
+fn has_id(factors: [Factor], id: FactorId) -> Bool {
+  claim result == factors.map(factor => factor.id).has(id)
+
+  factors.any(factor => factor.id == id)
+}
 
 pub fn Diagram.new(title: Str = "") -> Diagram { Diagram { title, factors: [], arrows: [] } }
 
@@ -117,11 +121,38 @@ pub fn Diagram.factor(self, id: FactorId) -> Factor? {
 pub fn Diagram.if_present(self, id: FactorId?) -> FactorId? { @factor(try id)?.id }
 
 pub fn Diagram.name_of(self, id: FactorId) -> Text {
+  claim every factor in @factors { (result == factor.name) == (factor.id == id) }
+
   @factor(id)?.name else panic("the factor isn't in the diagram")
 }
 
 pub fn Diagram.arrow(self, from: FactorId, to: FactorId) -> Arrow? {
   @arrows.first_where(arrow => arrow.joins(from, to))
+}
+
+// Why a factor can't have this name, if it can't. `owner` is none for a new factor.
+spec fn name_refusal(factors: [Factor], owner: FactorId?, name: Str) -> Refusal? {
+  if name_key(name) == "" { return :blank_name }
+  if name.char_count() > 60 { return :long_name }
+  if any other in factors { owner != other.id and name_key(other.name) == name_key(name) } {
+    return :name_taken
+  }
+
+  none
+}
+
+spec fn Diagram.keeps_all_but_factors(self, before: Diagram) -> Bool {
+  @title == before.title and @arrows == before.arrows and identical(@loop_names, before.loop_names)
+}
+
+spec fn Diagram.keeps_all_but_arrows(self, before: Diagram) -> Bool {
+  @title == before.title
+    and @factors == before.factors
+    and identical(@loop_names, before.loop_names)
+}
+
+spec fn has_arrow(arrows: [Arrow], from: FactorId, to: FactorId) -> Bool {
+  any arrow in arrows { arrow.from == from and arrow.to == to }
 }
 
 // Tidies a name for the factor `id`. Sentences tell factors apart by name, so it has to be new.
@@ -138,8 +169,14 @@ fn Diagram.checked_name(self, id: FactorId, typed: Str) -> Text {
 }
 
 pub fn Diagram.add_factor(edit self, typed: Str, x: Coordinate, y: Coordinate) -> FactorId {
-  claim if fails { identical(self, old self) }
-  claim @arrows == old @arrows
+  spec refusal = name_refusal(old @factors, none, tidy(typed))
+  claim succeeds == (refusal is none)
+  claim if fails why { refusal == why and identical(self, old self) }
+  claim if succeeds {
+    @factors == old @factors + [Factor { id: result, name: tidy(typed), x, y }]
+  }
+
+  claim @keeps_all_but_factors(old self)
 
   var id = @factors.size
   while has_id(@factors, id) { id += 1 }
@@ -149,15 +186,36 @@ pub fn Diagram.add_factor(edit self, typed: Str, x: Coordinate, y: Coordinate) -
 }
 
 pub fn Diagram.rename_factor(edit self, id: FactorId, typed: Str) {
-  claim if fails { identical(self, old self) }
-  claim @arrows == old @arrows
+  spec refusal = if has_id(old @factors, id) {
+    name_refusal(old @factors, id, tidy(typed))
+  } else {
+    some(Refusal.no_such_factor)
+  }
+
+  claim succeeds == (refusal is none)
+  claim if fails why { refusal == why and identical(self, old self) }
+  claim if succeeds {
+    @factors == (old @factors).map(factor => if factor.id == id {
+      Factor { ..factor, name: tidy(typed) }
+    } else {
+      factor
+    })
+  }
+
+  claim @keeps_all_but_factors(old self)
 
   at = @factors.find_where(factor => factor.id == id) else fail Refusal.no_such_factor
   @factors[at].name = @checked_name(id, typed)
 }
 
 pub fn Diagram.move_factor(edit self, id: FactorId, x: Coordinate, y: Coordinate) {
-  claim @arrows == old @arrows
+  claim @factors == (old @factors).map(factor => if factor.id == id {
+    Factor { ..factor, x, y }
+  } else {
+    factor
+  })
+
+  claim @keeps_all_but_factors(old self)
 
   at = @factors.find_where(factor => factor.id == id) else return
   @factors[at] = Factor { ..@factors[at], x, y }
@@ -166,6 +224,12 @@ pub fn Diagram.move_factor(edit self, id: FactorId, x: Coordinate, y: Coordinate
 pub fn Diagram.remove_factor(edit self, id: FactorId) {
   claim @factors == (old @factors).filter(factor => factor.id != id)
   claim @arrows == (old @arrows).filter(arrow => arrow.from != id and arrow.to != id)
+  claim @title == old @title
+
+  // Just its own loops lose their names, so a factor that gets its id later can't inherit them.
+  claim every factors: List<FactorId> {
+    @loop_name(factors) == if factors.has(id) { none } else { (old self).loop_name(factors) }
+  }
 
   @arrows.retain(arrow => arrow.from != id and arrow.to != id)
   @factors.retain(factor => factor.id != id)
@@ -174,6 +238,15 @@ pub fn Diagram.remove_factor(edit self, id: FactorId) {
 
 // Why this arrow can't be added, if it can't.
 pub fn Diagram.objection_to(self, arrow: Arrow) -> Refusal? {
+  spec has_ends = has_id(@factors, arrow.from) and has_id(@factors, arrow.to)
+  claim match result {
+    none => has_ends and arrow.from != arrow.to and not has_arrow(@arrows, arrow.from, arrow.to)
+    some(:no_such_factor) => not has_ends
+    some(:same_factor) => arrow.from == arrow.to
+    some(:arrow_exists) => has_arrow(@arrows, arrow.from, arrow.to)
+    else => false
+  }
+
   if not (has_id(@factors, arrow.from) and has_id(@factors, arrow.to)) { return :no_such_factor }
 
   if arrow.from == arrow.to { return :same_factor }
@@ -182,7 +255,10 @@ pub fn Diagram.objection_to(self, arrow: Arrow) -> Refusal? {
 }
 
 pub fn Diagram.add_arrow(edit self, arrow: Arrow) {
+  claim succeeds == (old @objection_to(arrow) is none)
+  claim if fails why { old @objection_to(arrow) == why }
   claim if fails { identical(self, old self) } else { @arrows == old @arrows + [arrow] }
+  claim @keeps_all_but_arrows(old self)
 
   if @objection_to(arrow) is some(refusal) { fail refusal }
   @arrows.push(arrow)
@@ -190,20 +266,44 @@ pub fn Diagram.add_arrow(edit self, arrow: Arrow) {
 
 // Replaces the arrow that has the same two ends.
 pub fn Diagram.update_arrow(edit self, arrow: Arrow) {
+  claim @arrows == (old @arrows).map(other => if other.from == arrow.from and other.to == arrow.to {
+    arrow
+  } else {
+    other
+  })
+
+  claim @keeps_all_but_arrows(old self)
+
   at = @arrows.find_where(other => other.joins(arrow.from, arrow.to)) else return
   @arrows[at] = arrow
 }
 
 pub fn Diagram.reverse_arrow(edit self, from: FactorId, to: FactorId) {
+  claim succeeds == (has_arrow(old @arrows, from, to) and not has_arrow(old @arrows, to, from))
+  claim if fails why {
+    why
+      == if has_arrow(old @arrows, from, to) { Refusal.arrow_exists } else { Refusal.no_such_arrow }
+  }
+
   claim if fails { identical(self, old self) }
+  claim if succeeds {
+    @arrows == (old @arrows).map(arrow => if arrow.from == from and arrow.to == to {
+      arrow.reversed()
+    } else {
+      arrow
+    })
+  }
+
+  claim @keeps_all_but_arrows(old self)
 
   at = @arrows.find_where(arrow => arrow.joins(from, to)) else fail Refusal.no_such_arrow
   if @arrows.any(arrow => arrow.joins(to, from)) { fail Refusal.arrow_exists }
-  @arrows[at] = Arrow { ..@arrows[at], from: to, to: from, bend: @arrows[at].bend.map(b => -b) }
+  @arrows[at] = @arrows[at].reversed()
 }
 
 pub fn Diagram.remove_arrow(edit self, from: FactorId, to: FactorId) {
   claim @arrows == (old @arrows).filter(arrow => arrow.from != from or arrow.to != to)
+  claim @keeps_all_but_arrows(old self)
 
   @arrows.retain(arrow => not arrow.joins(from, to))
 }
@@ -212,6 +312,18 @@ pub fn Diagram.loop_name(self, factors: List<FactorId>) -> Text? { @loop_names.g
 
 // A blank name takes the loop's name away.
 pub fn Diagram.name_loop(edit self, factors: List<FactorId>, typed: Str) {
+  claim if unicode.trim(typed) == "" {
+    @loop_name(factors) is none
+  } else {
+    @loop_name(factors) == unicode.trim(typed)
+  }
+
+  claim every other: List<FactorId> {
+    other == factors or @loop_name(other) == (old self).loop_name(other)
+  }
+
+  claim @title == old @title and @factors == old @factors and @arrows == old @arrows
+
   name = unicode.trim(typed)
   if name.is_empty() { _ = @loop_names.swap_remove(factors) } else { @loop_names[factors] = name }
 }

@@ -45,6 +45,15 @@ test "a factor takes its arrows with it" {
   expect diagram.add_factor("Errors", 0, 0) == 3
 }
 
+test "an edit to something that has gone changes nothing" {
+  var diagram = sample()
+  expect diagram.rename_factor(9, "Errors") fails Refusal.no_such_factor
+  expect diagram.reverse_arrow(1, 0) fails Refusal.no_such_arrow
+  diagram.move_factor(9, 5, 5)
+  diagram.update_arrow(Arrow { from: 1, to: 0, sign: :opposite })
+  expect diagram == sample()
+}
+
 test "saved text reads back, unless it breaks a rule" {
   text = json.encode(sample())
   expect json.try_decode<Diagram>(text) == sample()
