@@ -46,6 +46,8 @@ pub fn Arrow.pass_on(self, change: Direction) -> Direction {
   if @sign == :same { change } else { change.flipped() }
 }
 
+pub spec fn is_even(path: [Arrow]) -> Bool { path.count(arrow => arrow.sign == :opposite) % 2 == 0 }
+
 // Which way the last factor of a path moves when the first moves in this direction.
 pub fn follow(path: [Arrow], change: Direction) -> Direction {
   claim (result == change) == (path.count(arrow => arrow.sign == :opposite) % 2 == 0)

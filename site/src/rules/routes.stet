@@ -1,5 +1,5 @@
 // Finds the routes from one factor to the others, and says whether their effects agree.
-import ./arrow { Arrow, FactorId, follow }
+import ./arrow { Arrow, FactorId, follow, is_even }
 import ./diagram { Diagram }
 import ./paths { Found, has_more_paths_than, has_no_repeats, is_path, is_shortest_first, search }
 
@@ -72,8 +72,6 @@ pub fn Routes.hides_disagreement(self, to: FactorId, longest: Int) -> Bool {
 spec fn Routes.has_reached(self, path: [Arrow], to: FactorId) -> Bool {
   is_route(@arrows, path, @from, to) and @found.covers(path.size)
 }
-
-spec fn is_even(route: [Arrow]) -> Bool { route.count(arrow => arrow.sign == :opposite) % 2 == 0 }
 
 pub fn effect_of(routes: [List<Arrow>]) -> Effect {
   claim (result == :no_route) == routes.is_empty()

@@ -1,6 +1,7 @@
 // Puts arrows, loops and routes into words. A factor's name is never the subject of a verb, so the
-// sentences read properly whether it's "Fatigue" or "Mistakes".
-import ./arrow { Arrow, Direction, follow }
+// sentences read properly whether it's "Fatigue" or "Mistakes". The claims spell their words out
+// and go by the arrows' signs, so that a slip in a table of words can't change both sides.
+import ./arrow { Arrow, Direction, follow, is_even }
 import ./diagram { Diagram }
 import ./loops { kind_of }
 import ./routes { effect_of }
@@ -8,7 +9,20 @@ import ./routes { effect_of }
 // One arrow's part in a story, and which way it moves the factor at its head.
 pub data Step { arrow: Arrow, outcome: Direction, sentence: Text }
 
+spec fn wording(diagram: Diagram, arrow: Arrow, is_rise: Bool) -> [u8] {
+  (cause, effect) = (diagram.name_of(arrow.from), diagram.name_of(arrow.to))
+  end = if arrow.is_delayed { ", after a delay." } else { "." }
+  match (is_rise, arrow.sign) {
+    (true, :same) => "A rise in {cause} raises {effect}{end}"
+    (true, :opposite) => "A rise in {cause} lowers {effect}{end}"
+    (false, :same) => "A fall in {cause} lowers {effect}{end}"
+    (false, :opposite) => "A fall in {cause} raises {effect}{end}"
+  }
+}
+
 pub fn describe_arrow(diagram: Diagram, arrow: Arrow, change: Direction = :up) -> Text {
+  claim result == wording(diagram, arrow, change == :up)
+
   (cause, effect) = (diagram.name_of(arrow.from), diagram.name_of(arrow.to))
   delay = if arrow.is_delayed { ", after a delay" } else { "" }
   "A {change.noun} in {cause} {arrow.pass_on(change).verb} {effect}{delay}."
@@ -16,6 +30,12 @@ pub fn describe_arrow(diagram: Diagram, arrow: Arrow, change: Direction = :up) -
 
 // Follows a change along a path, so that each sentence starts where the one before ended.
 pub fn story(diagram: Diagram, path: [Arrow], first_change: Direction) -> List<Step> {
+  claim result.map(step => step.arrow) == path
+  claim every at, step in result { (step.outcome == first_change) == is_even(path[..at + 1]) }
+  claim every at, step in result {
+    step.sentence == wording(diagram, path[at], (first_change == :up) == is_even(path[..at]))
+  }
+
   var steps = List<Step>(), change = first_change
   for arrow in path {
     sentence = describe_arrow(diagram, arrow, change)
@@ -27,6 +47,16 @@ pub fn story(diagram: Diagram, path: [Arrow], first_change: Direction) -> List<S
 }
 
 pub fn loop_conclusion(diagram: Diagram, path: [Arrow], change: Direction) -> Text {
+  spec name = diagram.name_of(path[0].from)
+  claim match (change, is_even(path)) {
+    (:up, true) =>
+      result == "So a rise in {name} comes back as a further rise. The loop feeds on itself."
+    (:down, true) =>
+      result == "So a fall in {name} comes back as a further fall. The loop feeds on itself."
+    (:up, false) => result == "So a rise in {name} comes back as a fall. The loop pushes back."
+    (:down, false) => result == "So a fall in {name} comes back as a rise. The loop pushes back."
+  }
+
   start = "So a {change.noun} in {diagram.name_of(path[0].from)} comes back as"
   match kind_of(path) {
     :reinforcing => "{start} a further {change.noun}. The loop feeds on itself."
@@ -36,6 +66,12 @@ pub fn loop_conclusion(diagram: Diagram, path: [Arrow], change: Direction) -> Te
 
 // Why a loop has its label.
 pub fn loop_reason(path: [Arrow]) -> Text {
+  spec opposites = decimal_with_commas(path.count(arrow => arrow.sign == :opposite))
+  claim result.starts_with("It has " + opposites + " opposite arrow")
+  claim result.ends_with(
+    if is_even(path) { "even, so it's reinforcing." } else { "odd, so it's balancing." }
+  )
+
   count = path.count(arrow => arrow.sign == :opposite)
   parity = if count % 2 == 0 { "even" } else { "odd" }
   "It has {count.with_noun("opposite arrow", "opposite arrows")}. That's {parity}, so it's {kind_of(path).name}."
@@ -55,6 +91,24 @@ pub fn measure(path: [Arrow]) -> Text {
 
 // What these routes, from the factor called `cause` to the one called `target`, add up to.
 pub fn verdict(cause: Str, target: Str, routes: [List<Arrow>]) -> Text {
+  spec up = routes.count(route => is_even(route))
+  spec down = routes.count(route => not is_even(route))
+  claim match (up > 0, down > 0) {
+    (false, false) => result == "No route was found from {cause} to {target}."
+    (true, false) => result.starts_with("A rise in {cause} raises {target}, ")
+    (false, true) => result.starts_with("A rise in {cause} lowers {target}, ")
+    (true, true) => result.starts_with(
+      "A rise in {cause} raises {target} along {up.with_noun("route")}, and lowers it along {down.with_noun("route")}."
+    )
+  }
+
+  // A team is never left thinking that it's settled while two routes disagree.
+  claim every one in routes {
+    every other in routes {
+      if is_even(one) != is_even(other) { result.ends_with("The diagram can't say which wins.") }
+    }
+  }
+
   agreement = match routes.size {
     1 => "along the one route found"
     2 => "and both routes found agree"
