@@ -1,0 +1,95 @@
+// The proofs stop at the rules' answers. These tests read the page itself, for generated diagrams,
+// and compare it with what's worked out here from the brief, without the search or the sentences.
+import test_tabs { BrowserTab, css }
+import ../rules/arrow { Arrow, FactorId }
+import ../rules/diagram { Diagram }
+import ../rules/helpers { Link, SmallId, brute_force, linked }
+import ./driver { open_with }
+
+with test_tabs
+
+type Length = Int where 2 <= it <= 5
+
+// A ring through all five factors makes sure that there's a loop, and a route between any two.
+fn ringed(links: List<Link>) -> Diagram {
+  ring: List<SmallId> = [0, 1, 2, 3, 4]
+  linked(links + ring.map(from => Link { from, to: (from + 1) % 5, sign: :same }))
+}
+
+fn name(id: FactorId) -> Text { "{Char(u8(65 + id))}" }
+
+fn stops(path: [Arrow]) -> Text {
+  name(path[0].from) + path.map(arrow => " → {name(arrow.to)}").join("")
+}
+
+fn is_even(path: [Arrow]) -> Bool { path.count(arrow => arrow.sign == :opposite) % 2 == 0 }
+
+fn rows(paths: [List<Arrow>], even: Str, odd: Str) -> List<Text> {
+  paths.map(path => "{stops(path)}: {if is_even(path) { even } else { odd }}").sorted()
+}
+
+fn rows_shown(tab: BrowserTab, itineraries: Str) -> List<Text> {
+  more = css(".findings + button")
+  while tab.count(more) > 0 { tab.click(more) }
+  (paths, labels) = (tab.texts(css(itineraries)), tab.texts(css(".facts b")))
+  List.filled_by(paths.size, at => "{paths[at]}: {labels[at]}").sorted()
+}
+
+fn notices(count: Int, thing: Str) -> List<Text> {
+  if count == 0 { return [] }
+  ["This length leaves out {count} longer {thing}{if count > 1 { "s" } else { "" }}."]
+}
+
+fn notices_shown(tab: BrowserTab) -> List<Text> {
+  tab.texts(css(".panel .muted")).filter(text => text.contains("longer"))
+}
+
+test "the page lists each loop once, with its label, and counts the rest" (
+  links: List<Link>,
+  longest: Length,
+) {
+  set_time_limit(10m)
+  diagram = ringed(links)
+  all = brute_force(diagram, is_closed: true)
+    .filter(path => path.all(arrow => arrow.from >= path[0].from))
+  listed = all.filter(path => path.size <= longest)
+
+  tab = open_with(diagram)
+  tab.type("Longest loop", "{longest}")
+  expect rows_shown(tab, ".itinerary") == rows(listed, "Reinforcing", "Balancing")
+  expect Set.of(tab.texts(css(".loop .tag"))).size == listed.size
+  expect notices_shown(tab) == notices(all.size - listed.size, "loop")
+}
+
+fn disagree(routes: [List<Arrow>]) -> Bool {
+  routes.any(route => is_even(route) != is_even(routes[0]))
+}
+
+test "the page lists each route once, and says whether they agree" (
+  links: List<Link>,
+  from: SmallId,
+  step: Length,
+  longest: Length,
+) {
+  set_time_limit(10m)
+  (diagram, to) = (ringed(links), (from + step - 1) % 5)
+  all = brute_force(diagram, is_closed: false)
+    .filter(path => path[0].from == from and path[path.size - 1].to == to)
+  listed = all.filter(path => path.size <= longest)
+  verdict = match listed.first() {
+    none => "No route"
+    some(_) if disagree(listed) => "Ambiguous"
+    some(route) => if is_even(route) { "Raises" } else { "Lowers" }
+  }
+
+  tab = open_with(diagram)
+  tab.click("Routes")
+  tab.type("Longest route", "{longest}")
+  tab.type("From", name(from))
+  tab.type("To", name(to))
+  expect rows_shown(tab, ".route strong") == rows(listed, "Raises", "Lowers")
+  expect tab.texts(css(".verdict h3")) == [verdict]
+  expect notices_shown(tab) == notices(all.size - listed.size, "route")
+  expect tab.is_visible("With longer routes, this effect would be ambiguous.")
+    == (disagree(all) and not disagree(listed))
+}
