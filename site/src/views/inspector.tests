@@ -1,4 +1,4 @@
-import test_tabs { css, open_tab }
+import test_tabs { css, open_tab, wait }
 import ../rules/helpers { sketch }
 import ./driver { add_factor, card, loop_row, open_with, sign }
 
@@ -45,6 +45,7 @@ test "a factor is renamed everywhere, but not to a name that's taken" {
 test "deleting a factor ends its loops, and Undo brings them back with their names" {
   tab = open_tab("/")
   tab.click(loop_row("Burnout"))
+  expect tab.attribute("Loop name", "maxlength") == "60"
   tab.type("Loop name", "Running on empty")
   tab.click("Play")
   tab.click(card("Fatigue"))
@@ -68,6 +69,15 @@ test "factors that are picked on the board choose the routes" {
   expect tab.texts(css(".effect-no_route > *")) == ["No route found", "Morale"]
   tab.click(card("Fatigue"))
   expect tab.count(css(".group, .dim")) == 0
+}
+
+test "the first factor picked is the cause, and picking the target again lets go of it" {
+  tab = open_tab("/")
+  for target in ["Routes", card("Fatigue"), card("Focus")] { tab.click(target) }
+  expect tab.is_visible("A rise in Fatigue lowers Focus, along the one route found.")
+  wait(1s)  // Any sooner would be a double click.
+  tab.click(card("Focus"))
+  expect tab.count(css(".verdict")) == 0 and tab.is_visible("Routes to Focus")
 }
 
 test "a button that's pressed straight after typing a name still works, and Undo resets the field" {

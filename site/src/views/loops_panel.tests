@@ -8,6 +8,7 @@ with test_tabs
 test "the example's loops are listed once each, shortest first" {
   tab = open_tab("/")
   expect tab.texts(css("h2")) == ["5 feedback loops"]
+  expect tab.texts(css(".length output")) == ["8 arrows"]
   expect tab.texts(css(".tally span")) == ["3 reinforcing", "2 balancing"]
   expect tab.texts(css(".loop .tag")) == ["B1", "R1", "B2", "R2", "R3"]
   expect tab.texts(css(".facts")) == [
@@ -51,6 +52,19 @@ test "a tangle is listed as far as the search got, a few rows at a time" {
   tab.click("Show more (6 left)")
   expect tab.count(css(".loop")) == 66
   expect tab.is_visible("This length leaves out at least 3,410 longer loops.")
+}
+
+test "a search that stopped before it found a loop doesn't say that there are none" {
+  // Each factor raises all the later ones, which makes 65,519 paths and no loop.
+  var cascade = with_factors(16)
+  for from in 0..16 {
+    for to in from + 1..16 { cascade.add_arrow(Arrow { from, to, sign: :same }) }
+  }
+
+  // Those of up to six arrows are C(16, 2) + … + C(16, 7) = 26,316, and seven adds 12,870.
+  tab = open_with(cascade)
+  expect tab.texts(css("h2")) == ["0 feedback loops"] and tab.count(css(".panel .empty")) == 0
+  expect tab.has_text(css(".alert"), "all the loops of up to 6 arrows")
 }
 
 test "the length can be raised to take in a loop through every factor" {

@@ -53,6 +53,8 @@ test "routes that disagree are called ambiguous, and each can be read out" {
   expect tab.texts(css(".sentence"))
     == ["A rise in Overtime raises Work done.", "A rise in Work done lowers Backlog."]
   expect outcomes(tab) == "Backlog ↓ Work done ↑"
+  tab.click(css(".route.open strong"))
+  expect tab.count(css(".sentence")) == 0
 }
 
 test "a length that hides a disagreement comes with a warning" {

@@ -61,6 +61,12 @@ test "a file that isn't a diagram changes nothing" {
   expect tab.count(css(".factor")) == 9 and tab.is_disabled("Undo")
 }
 
+test "a file of just the largest size opens" {
+  tab = open_tab("/")
+  choose_file(tab, "padded.json", file_with_names(["A", "B"]).pad_end(500_000))
+  expect tab.texts(css(".itinerary")) == ["A → B → A"]
+}
+
 test "a file with a repeated or blank name changes nothing, and the page says why" {
   tab = open_tab("/")
   choose_file(tab, "twins.json", file_with_names(["A", "A", ""]))
@@ -82,6 +88,7 @@ test "the handout and the picture have the loops that are listed" {
   expect handout.contains("<li>A fall in Backlog lowers Overtime.</li>")
   expect handout.contains(`.balancing { --color:`)
   expect picture.starts_with("<svg") and picture.contains(">Rework<") and handout.contains(picture)
+  for tag in ["B1", "R1", "B2"] { expect picture.contains(">{tag}<") }
 }
 
 test "a tangle's handout claims no more than was searched" {
