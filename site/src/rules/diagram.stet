@@ -114,6 +114,12 @@ fn has_id(factors: [Factor], id: FactorId) -> Bool {
 pub fn Diagram.new(title: Str = "") -> Diagram { Diagram { title, factors: [], arrows: [] } }
 
 pub fn Diagram.factor(self, id: FactorId) -> Factor? {
+  claim if result is some(found) {
+    found.id == id and @factors.has(found)
+  } else {
+    not has_id(@factors, id)
+  }
+
   @factors.first_where(factor => factor.id == id)
 }
 
@@ -127,6 +133,9 @@ pub fn Diagram.name_of(self, id: FactorId) -> Text {
 }
 
 pub fn Diagram.arrow(self, from: FactorId, to: FactorId) -> Arrow? {
+  claim (result is none) == not has_arrow(@arrows, from, to)
+  claim if result is some(found) { found.from == from and found.to == to and @arrows.has(found) }
+
   @arrows.first_where(arrow => arrow.joins(from, to))
 }
 
@@ -281,8 +290,7 @@ pub fn Diagram.update_arrow(edit self, arrow: Arrow) {
 pub fn Diagram.reverse_arrow(edit self, from: FactorId, to: FactorId) {
   claim succeeds == (has_arrow(old @arrows, from, to) and not has_arrow(old @arrows, to, from))
   claim if fails why {
-    why
-      == if has_arrow(old @arrows, from, to) { Refusal.arrow_exists } else { Refusal.no_such_arrow }
+    if has_arrow(old @arrows, from, to) { why == :arrow_exists } else { why == :no_such_arrow }
   }
 
   claim if fails { identical(self, old self) }

@@ -59,6 +59,11 @@ pub fn find_loops(diagram: Diagram, limit: u32 = paths.usual_limit) -> Found {
     has_one_lowest_start(diagram.arrows, result.paths[i], result.paths[j])
   }
 
+  // A loop's name is kept under its factors in this order, so an edit elsewhere can't lose it.
+  claim every path in result.paths {
+    every arrow in path { path[0].from <= arrow.to }
+  }
+
   claim is_shortest_first(result.paths)
   claim every path in result.paths { result.covers(path.size) }
   claim if result.stopped_after is some(reached) {
