@@ -56,6 +56,7 @@ pub fn find_loops(diagram: Diagram, limit: u32 = paths.usual_limit) -> Found {
   claim every j in 0..result.paths.size {
     every i in 0..j { not is_same_loop(result.paths[i], result.paths[j]) }
   } by {
+    // Both start at their lowest id, and only one reading of a loop does.
     has_one_lowest_start(diagram.arrows, result.paths[i], result.paths[j])
   }
 

@@ -11,6 +11,8 @@ proof fn has_a_lowest_start(arrows: [Arrow], path: [Arrow]) {
 
   start = lowest_at(path)
   turned = path[start..] + path[..start]
+
+  // It's still a loop when it's read from there.
   turning_keeps_a_loop(arrows, path, start)
 
   // This is the reading that the claim asks for.
