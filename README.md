@@ -33,36 +33,55 @@ These are **proved**, for every diagram, of the functions in site/src/rules.
   round it, from any factor and in either direction, comes back the way that its label says.
 - Each loop is found once, wherever it starts. Everything that's found is a loop, and none of the chosen
   length or less is missed, as far as the search got.
-- The same goes for the routes between two factors.
+- The same goes for the routes between two factors. Both come shortest first.
 - An effect is ambiguous exactly when two of the routes found disagree. It's never called a rise while
-  one of them lowers, or a fall while one of them raises.
-- A search gets all the way, unless it has more than 30,000 paths to look through. Then it reports a
-  length, and has missed nothing up to that length.
-- Every arrow joins two different factors of the diagram, and at most one leads from one factor to
-  another. That's proved of each edit, and checked each time that a saved diagram is read.
+  one of them lowers, or a fall while one of them raises. If only the chosen length hides a disagreement
+  that the search reached, a warning is called for.
+- A search gets all the way, unless one more length would take it past its limit of paths. Then it
+  reports the length that it finished, and has missed nothing up to there.
+- A list goes without a notice only if it has every loop in the diagram, or every route between the two
+  factors. A count of those left out is only called exact if the search finished.
+- Each sentence of a story, a loop's conclusion and the reason for its label say the rise or fall that
+  the arrows' signs give. So does a verdict, which counts each side when routes disagree.
+- A loop's tag is R or B as its signs say, with its number among that kind. No two in a list share one.
+- Every factor has a name of its own. Every arrow joins two different factors of the diagram, and at
+  most one leads from one factor to another. That holds after each edit, and of any diagram that's read.
+- Each edit to a factor, an arrow or a loop's name does what was asked, and changes nothing else. A
+  removed factor takes its arrows and its loops' names with it.
+- An edit is refused only if it would break one of those rules, if a name is too long, or if what it
+  edits has gone. Then it gives a true reason, and changes nothing.
 
-The proofs are about calls that return, and don't rule out a panic. These are **only tested**:
+The proofs are about calls that return, and don't rule out a panic. A sentence about a factor that isn't
+in the diagram would be one. A file or a saved diagram is **checked as it's read**, and that check is
+proved to pass just those that keep the rules. These are **only tested**:
 
-- That the page passes the right diagram, factors and length to those functions, shows their answers,
-  and warns when a search stopped short.
-- The sentences, the order and numbers of the loops, the marks on the board, and the drawing.
-- Editing, dragging, naming, undo, saving, the picture and the handout.
-
-The tests also compare the search with one that tries every order of five factors.
+- That the page passes the right diagram, factors and length to those functions, and shows their answers,
+  notices and warnings. For generated diagrams of five factors, its lists, labels, verdicts and counts
+  are compared with those from trying every order of the factors.
+- That the limit is 30,000 paths. For loops, those are the paths that start at their lowest id, whether
+  or not they close.
+- Which names count as blank or as the same, and how a name is tidied. The claims take that from
+  rules/names.stet.
+- A loop's or a route's line of factors, its count of arrows and delays, and the count of routes that
+  agree.
+- The marks on the board, the drawing, and the bend of a reversed arrow.
+- The forms, dragging, undo, saving, the JSON itself, mending old names, the picture and the handout.
 
 ## Where the brief was silent
 
 - A length counts arrows. Loops and routes share one chosen length, which starts at 8. The page says how
   many longer ones that leaves out, and warns if those would make the effect between two factors
-  ambiguous.
+  ambiguous. If the search stopped, it says "at least" that many, or that there may be longer ones.
 - A loop or a route visits no factor twice. So a route doesn't go round a loop on its way, and a verdict
   leaves feedback out.
 - A factor can't point at itself, and two arrows can't go the same way between the same two factors. If
   something helps now and hurts later, name the factor through which it hurts.
 - A delay changes the words, and never a label or a verdict.
 - Loops are numbered shortest first, so an edit can change a loop's number. Its name stays with it.
-- A name that's typed has at most 60 characters, and two factors can't be given the same one, in any
-  case. A file can be up to 500 KB.
+- A name that's typed has at most 60 characters. Two factors' names have to differ in more than case,
+  spacing, or how an accent is encoded.
+- A file can be up to 500 KB, and is refused if a factor's name is blank or repeated. If the browser
+  already keeps such a diagram, it opens with those factors numbered, as in "A", "A 2" and "Factor 3".
 - The board marks at most the eight shortest loops, and only those with room inside them.
 
 ## The code
