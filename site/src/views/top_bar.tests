@@ -97,3 +97,11 @@ test "a tangle's handout claims no more than was searched" {
   tab.click("Handout with the loops in words")
   expect tab.downloads()[0].text().contains("<h2>3,476 feedback loops of up to 4 arrows</h2>")
 }
+
+test "a handout says how many loops its length leaves out" {
+  tab = open_tab("/")
+  tab.type("Longest loop", "4")
+  tab.click("Save")
+  tab.click("Handout with the loops in words")
+  expect tab.downloads()[0].text().contains("This length leaves out 2 longer loops.")
+}
