@@ -2,13 +2,16 @@
 import markup
 import ../rules/catalog { Entry }
 import ../rules/diagram { Diagram }
+import ../rules/paths { Found }
 import ../rules/sentences { loop_conclusion, loop_reason, story }
 import ./picture
 
 const style: Html = embed "handout_style.html"
 
-// `loops` are all those that have at most `longest` arrows.
-pub fn write(diagram: Diagram, loops: [Entry], longest: Int) -> Html {
+// Lists the loops that were found, as far as those of `longest` arrows.
+pub fn write(diagram: Diagram, found: Found, longest: Int) -> Html {
+  loops = catalog.entries(diagram, found.up_to(longest))
+  reached = min(longest, found.stopped_after else longest)
   title = if diagram.title.is_empty() { "Causal loops" } else { diagram.title }
   count = loops.size.with_noun("feedback loop", "feedback loops")
   """
@@ -21,7 +24,7 @@ pub fn write(diagram: Diagram, loops: [Entry], longest: Int) -> Html {
     <h1>{title}</h1>
     {picture.draw(diagram, loops)}
     <p>An arrow with + pushes the same way, and one with − the opposite way. Two strokes mark a delay.</p>
-    <h2>{count} of up to {longest.with_noun("arrow", "arrows")}</h2>
+    <h2>{count} of up to {reached.with_noun("arrow", "arrows")}</h2>
     {loops.map(entry => write_loop(diagram, entry))}
     </html>
     """

@@ -70,8 +70,7 @@ pub fn save_picture() {
 }
 
 pub fn save_handout() {
-  longest = min(study.longest, study.all_loops.stopped_after else study.longest)
-  download(handout.write(document.current, study.listed, longest).text(), "html")
+  download(handout.write(document.current, study.all_loops, study.longest).text(), "html")
 }
 
 fn download(text: Str, extension: Str) {
