@@ -2,6 +2,7 @@
 import markup
 import ../rules/catalog { Entry }
 import ../rules/diagram { Diagram }
+import ../rules/omissions { omission }
 import ../rules/paths { Found }
 import ../rules/sentences { loop_conclusion, loop_reason, story }
 import ./picture
@@ -14,6 +15,12 @@ pub fn write(diagram: Diagram, found: Found, longest: Int) -> Html {
   reached = min(longest, found.stopped_after else longest)
   title = if diagram.title.is_empty() { "Causal loops" } else { diagram.title }
   count = loops.size.with_noun("feedback loop", "feedback loops")
+  notice: Html = if omission(found, longest).notice("loop") is some(text) {
+    "<p>{text}</p>"
+  } else {
+    ""
+  }
+
   """
     <!doctype html>
     <html lang="en">
@@ -25,6 +32,7 @@ pub fn write(diagram: Diagram, found: Found, longest: Int) -> Html {
     {picture.draw(diagram, loops)}
     <p>An arrow with + pushes the same way, and one with − the opposite way. Two strokes mark a delay.</p>
     <h2>{count} of up to {reached.with_noun("arrow", "arrows")}</h2>
+    {notice}
     {loops.map(entry => write_loop(diagram, entry))}
     </html>
     """

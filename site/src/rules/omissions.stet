@@ -32,6 +32,20 @@ pub fn omission(found: Found, longest: Int) -> Omission {
   }
 }
 
+// What to tell the reader of a list of `thing`s, on the page or in the handout.
+pub fn Omission.notice(self, thing: Str) -> Text? {
+  claim (result is none) == (self == :nothing)
+
+  longer = "longer {thing}"
+  match self {
+    :nothing => none
+    :exactly(count) => "This length leaves out {count.with_noun(longer)}."
+    :at_least(count) => "This length leaves out at least {count.with_noun(longer)}."
+    :unknown => "There may be {longer}s. This diagram is too tangled to count them."
+    :cut_short(length) => "This diagram is too tangled to search in full. These are all the {thing}s of up to {length.with_noun("arrow")}, and there may be longer ones."
+  }
+}
+
 // A list that owns up to nothing has every loop in the diagram, of any length.
 pub proof fn no_loop_is_left_out_in_silence(diagram: Diagram, limit: u32, longest: Int) {
   claim if find_loops(diagram, limit) returns found and omission(found, longest) == :nothing {

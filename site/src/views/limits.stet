@@ -21,27 +21,20 @@ pub view LengthSlider(label: Str) {
 }
 
 // Warns if a search gave up before the length that was asked for.
-pub view EarlyStop(found: Found, things: Str) {
-  if omission(found, study.longest) is :cut_short(length) {
-    <p class="alert warning">
-      "This diagram is too tangled to search in full. These are all the {things} of up to {length.with_noun("arrow", "arrows")}, and there may be longer ones."
-    </p>
+pub view EarlyStop(found: Found, thing: Str) {
+  left_out = omission(found, study.longest)
+
+  if left_out is :cut_short(_) and left_out.notice(thing) is some(notice) {
+    <p class="alert warning">{notice}</p>
   }
 }
 
 // Says how many are longer than the chosen length, as far as that's known.
 pub view LeftOut(found: Found, thing: Str) {
-  longer = "longer {thing}"
+  left_out = omission(found, study.longest)
 
-  match omission(found, study.longest) {
-    :exactly(count) => <p class="muted">"This length leaves out {count.with_noun(longer)}."</p>
-    :at_least(count) => <p class="muted">
-      "This length leaves out at least {count.with_noun(longer)}."
-    </p>
-    :unknown => <p class="muted">
-      "There may be {longer}s. This diagram is too tangled to count them."
-    </p>
-    :nothing | :cut_short(_) => {}  // EarlyStop warns of the second.
+  if left_out is not :cut_short(_) and left_out.notice(thing) is some(notice) {
+    <p class="muted">{notice}</p>
   }
 }
 

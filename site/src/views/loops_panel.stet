@@ -22,7 +22,7 @@ pub view LoopsPanel() {
     </p>
   </header>
   <LengthSlider label="Longest loop"/>
-  <EarlyStop found={study.all_loops} things="loops"/>
+  <EarlyStop found={study.all_loops} thing="loop"/>
   if study.all_loops.paths.is_empty() and study.all_loops.stopped_after is none {
     <p class="empty">
       "A loop appears here as soon as the arrows lead from a factor back to itself."

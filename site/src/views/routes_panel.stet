@@ -26,7 +26,7 @@ pub view RoutesPanel() {
   </div>
   <LengthSlider label="Longest route"/>
   if tracing.from_cause is some(all) {
-    <EarlyStop found={all.found} things="routes"/>
+    <EarlyStop found={all.found} thing="route"/>
     if tracing.target == all.from {
       <p class="empty">
         "A route from a factor back to itself is a loop. Choose another factor, or see Loops."
