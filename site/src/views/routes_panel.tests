@@ -69,6 +69,17 @@ test "a length that hides a disagreement comes with a warning" {
   expect tab.is_visible("No route was found from Overtime to Hiring.")
 }
 
+test "the overview warns of each disagreement that the length hides" {
+  tab = open_tab("/")
+  ask(tab, "Overtime")
+  expect tab.count(css(".alert")) == 0
+  tab.type("Longest route", "2")
+  expect tab.texts(css(".effect-lowers button")) == ["Backlog", "Focus"]
+  expect tab.texts(css(".alert")) == [
+    "With longer routes, the effect would be ambiguous for Backlog, Work done, Team size, Hiring.",
+  ]
+}
+
 test "the same factor twice has no verdict" {
   tab = open_tab("/")
   ask(tab, "Focus", to: "Focus")
