@@ -93,3 +93,38 @@ test "the page lists each route once, and says whether they agree" (
   expect tab.is_visible("With longer routes, this effect would be ambiguous.")
     == (disagree(all) and not disagree(listed))
 }
+
+test "the overview groups every factor by its routes, and warns wherever longer ones disagree" (
+  links: List<Link>,
+  from: SmallId,
+  longest: Length,
+) {
+  set_time_limit(10m)
+  diagram = ringed(links)
+  leaving = brute_force(diagram, is_closed: false).filter(path => path[0].from == from)
+  var groups = Map<Text, List<Text>>(), doubtful = List<Text>()
+  for to in 0..5 {
+    if to == from { continue }
+    all = leaving.filter(path => path[path.size - 1].to == to)
+    listed = all.filter(path => path.size <= longest)
+    heading = match listed.first() {
+      none => "No route found"
+      some(_) if disagree(listed) => "Pulled both ways"
+      some(route) => if is_even(route) { "Raised" } else { "Lowered" }
+    }
+
+    groups.get_or_insert(heading, []).push(name(to))
+    if disagree(all) and not disagree(listed) { doubtful.push(name(to)) }
+  }
+
+  tab = open_with(diagram)
+  tab.click("Routes")
+  tab.type("Longest route", "{longest}")
+  tab.type("From", name(from))
+  expect tab.texts(css(".group > *"))
+    == ["Pulled both ways", "Raised", "Lowered", "No route found"].flat_map(
+      heading => groups.get(heading).map(names => [Text(heading)] + names) else []
+    )
+  warning = "With longer routes, the effect would be ambiguous for {doubtful.join(", ")}."
+  expect tab.texts(css(".alert")).join("") == if doubtful.is_empty() { "" } else { warning }
+}
