@@ -53,7 +53,12 @@ table heading(effect: Effect) -> Str {
 view Overview(all: Routes) {
   live others = document.current.factors.filter(factor => factor.id != all.from)
   live effects = Map.of(@others, factor => (factor.id, effect_of(all.to(factor.id, study.longest))))
+  live doubtful = @others.filter(factor => all.hides_disagreement(factor.id, study.longest))
 
+  if not @doubtful.is_empty() {
+    names = @doubtful.map(factor => factor.name).join(", ")
+    <p class="alert warning">"With longer routes, the effect would be ambiguous for {names}."</p>
+  }
   for effect in [Effect.ambiguous, :raises, :lowers, :no_route] {
     factors = @others.filter(factor => @effects.get(factor.id) == effect)
     if factors.is_empty() { continue }
