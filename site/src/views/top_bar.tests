@@ -105,3 +105,13 @@ test "a handout says how many loops its length leaves out" {
   tab.click("Handout with the loops in words")
   expect tab.downloads()[0].text().contains("This length leaves out 2 longer loops.")
 }
+
+test "a control character that's pasted into a name doesn't spoil the picture" {
+  tab = open_tab("/")
+  tab.click(loop_row("Rework"))
+  tab.paste("Loop name", "\u{b}again")  // A line break, as a slide copies it.
+  tab.click("Save")
+  tab.click("Picture (SVG)")
+  picture = tab.downloads()[0].text()
+  expect picture.contains("again") and picture.bytes.all(byte => byte >= ' ' or byte == '\n')
+}
