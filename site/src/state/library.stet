@@ -66,7 +66,7 @@ pub action open_file(file: File) {
 pub fn save_file() { download(json.encode(document.current), "json") }
 
 pub fn save_picture() {
-  download(picture.draw(document.current, study.listed).text(), "svg")
+  download(picture.draw(document.current, study.listed).xml(), "svg")
 }
 
 pub fn save_handout() {
