@@ -1,4 +1,8 @@
+import ../drawing/cards { text_width }
+import ../examples
+import ../rules/catalog
 import ../rules/helpers { sketch }
+import ../rules/loops { find_loops }
 
 test "the picture has each sign and delay, and a name can't become markup" {
   var diagram = sketch("A+B B-C~ C-A")
@@ -8,4 +12,25 @@ test "the picture has each sign and delay, and a name can't become markup" {
   expect text.split_text(">−<").list().size == 3 and text.split_text(">+<").list().size == 2
   expect Scene(diagram).curves.map(curve => text.contains(curve.delay_mark()))
     == [false, true, false]
+}
+
+// The tags of the loops whose names run past either side of the picture.
+fn cut_off(diagram: Diagram) -> List<Text> {
+  listed = catalog.entries(diagram, find_loops(diagram).paths)
+  text = draw(diagram, listed).text()
+  view_box = text.split_text(`viewBox="`).list()[1].cut('"').0
+  numbers = view_box.words().list().filter_map(word => word.to_float())
+  (left, right) = (numbers[0], numbers[0] + numbers[2])
+  place_markers(Scene(diagram), listed).filter_map(marker => {
+    // A name is in 15px type, and the estimate is for 17px.
+    reach = text_width(try marker.entry.name) * 15.0 / 17.0 / 2.0
+    if left <= marker.center.x - reach and marker.center.x + reach <= right { return none }
+    some(marker.entry.tag)
+  })
+}
+
+test "a long name of a loop at the edge is all in the picture" {
+  var diagram = copy examples.all()[2]
+  diagram.name_loop([3, 5], "We hire more support staff whenever the queue gets too long")
+  expect cut_off(diagram) == []
 }
