@@ -1,7 +1,7 @@
 import ../drawing/cards { text_width }
 import ../examples
 import ../rules/catalog
-import ../rules/helpers { sketch }
+import ../rules/helpers { Link, linked, sketch }
 import ../rules/loops { find_loops }
 
 test "the picture has each sign and delay, and a name can't become markup" {
@@ -32,5 +32,16 @@ fn cut_off(diagram: Diagram) -> List<Text> {
 test "a long name of a loop at the edge is all in the picture" {
   var diagram = copy examples.all()[2]
   diagram.name_loop([3, 5], "We hire more support staff whenever the queue gets too long")
+  expect cut_off(diagram) == []
+}
+
+type NameLength = Int where 1 <= it <= 60
+
+test "every loop's name is in the picture, wherever it is" (links: List<Link>, size: NameLength) {
+  var diagram = linked(links)
+  for entry in catalog.entries(diagram, find_loops(diagram).paths) {
+    diagram.name_loop(entry.factors, "W".repeat(size))
+  }
+
   expect cut_off(diagram) == []
 }
