@@ -1,8 +1,9 @@
 // The diagram as an SVG file. Its colors are attributes, since programs for slides often ignore
 // styles.
 import markup
-import ../drawing/cards { Card }
+import ../drawing/cards { Card, text_width }
 import ../drawing/curves { Curve }
+import ../drawing/geometry { Point, bounds }
 import ../drawing/markers { Marker, place_markers }
 import ../drawing/scene { Scene }
 import ../rules/catalog { Entry }
@@ -10,15 +11,21 @@ import ../rules/diagram { Diagram }
 
 pub fn draw(diagram: Diagram, loops: [Entry]) -> Html {
   drawn = Scene(diagram)
-  pieces = place_markers(drawn, loops).map(draw_marker)
-    + drawn.curves.map(draw_arrow)
-    + drawn.cards.map(draw_card)
+  markers = place_markers(drawn, loops)
+  frame = bounds(drawn.overview().corners() + markers.flat_map(ends_of_name))
+  pieces = markers.map(draw_marker) + drawn.curves.map(draw_arrow) + drawn.cards.map(draw_card)
   """
-    <svg xmlns="http://www.w3.org/2000/svg" viewBox="{drawn.overview().view_box()}"
+    <svg xmlns="http://www.w3.org/2000/svg" viewBox="{frame.view_box()}"
       font-family="Helvetica, Arial, sans-serif" font-size="17" font-weight="bold" text-anchor="middle">
     {pieces}
     </svg>
     """
+}
+
+// A loop's name isn't wrapped, so it can reach past the cards and the arrows.
+fn ends_of_name(marker: Marker) -> List<Point> {
+  reach = Point(text_width(marker.entry.name else "") / 2.0, 0.0)
+  [marker.center.minus(reach), marker.center.plus(reach)]
 }
 
 fn draw_card(card: Card) -> Html {
