@@ -38,6 +38,18 @@ test "a mistake is explained, and what was entered is kept" {
   expect tab.is_disabled("Add arrow") and tab.is_disabled("Undo")
 }
 
+test "a character that can't be seen doesn't make a name new, or keep it from being blank" {
+  tab = open_tab("/")
+  tab.click("Build")
+  tab.paste("New factor", "Fa\u{ad}tigue")  // A soft hyphen, as web pages have.
+  tab.press("enter")
+  expect tab.texts(css(".danger")) == ["There's already a factor with that name."]
+  tab.type("New factor", "")
+  tab.paste("New factor", "\u{200e}")
+  tab.press("enter")
+  expect tab.count(css(".factor")) == 9
+}
+
 test "undoing a factor takes it out of a half-filled arrow" {
   tab = open_tab("/")
   tab.click("Build")
