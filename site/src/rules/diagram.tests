@@ -22,6 +22,26 @@ test "a name is tidied, and has to be new, short and not blank" {
   expect diagram.factor(0)?.name == "BACKLOG"
 }
 
+// Every character that Unicode says isn't drawn.
+fn unseen_characters() -> List<Char> {
+  List
+    .filled_by(0xe1000, code => code)
+    .filter_map(code => Char.of(code))
+    .filter(
+      letter => unicode.is_default_ignorable(letter) or unicode.category(letter).label == "Cc"
+    )
+    .filter(letter => not letter.is_space())
+}
+
+test "no unseen character makes a name new, or keeps it from being blank" {
+  var diagram = sample()
+  for unseen in unseen_characters() {
+    expect diagram.add_factor("{unseen} {unseen}", 0, 0) fails Refusal.blank_name
+    expect diagram.add_factor("{unseen} Fatigue{unseen}", 0, 0) fails Refusal.name_taken
+    expect diagram.rename_factor(0, "{unseen}fatigue") fails Refusal.name_taken
+  }
+}
+
 test "an arrow needs two different factors that it doesn't already join" {
   var diagram = sample()
   expect diagram.add_arrow(Arrow { from: 0, to: 0, sign: :same }) fails Refusal.same_factor
