@@ -2,7 +2,7 @@
 import json { Json }
 import unicode
 import ./arrow { Arrow, FactorId }
-import ./names { name_key, tidy }
+import ./names { name_key, tidy, visible_part }
 import ./old_saves { with_names_mended }
 
 pub const max_name_length = 60
@@ -141,9 +141,12 @@ pub fn Diagram.arrow(self, from: FactorId, to: FactorId) -> Arrow? {
 
 // Why a factor can't have this name, if it can't. `owner` is none for a new factor.
 spec fn name_refusal(factors: [Factor], owner: FactorId?, name: Str) -> Refusal? {
-  if name_key(name) == "" { return :blank_name }
+  seen = visible_part(name_key(name))
+  if seen == "" { return :blank_name }
   if name.char_count() > 60 { return :long_name }
-  if any other in factors { owner != other.id and name_key(other.name) == name_key(name) } {
+  if any other in factors {
+    owner != other.id and visible_part(name_key(other.name)) == seen
+  } {
     return :name_taken
   }
 
@@ -167,10 +170,10 @@ spec fn has_arrow(arrows: [Arrow], from: FactorId, to: FactorId) -> Bool {
 // Tidies a name for the factor `id`. Sentences tell factors apart by name, so it has to be new.
 fn Diagram.checked_name(self, id: FactorId, typed: Str) -> Text {
   name = tidy(typed)
-  key = name_key(name)
-  if key.is_empty() { fail Refusal.blank_name }
+  seen = visible_part(name_key(name))
+  if seen.is_empty() { fail Refusal.blank_name }
   if name.char_count() > max_name_length { fail Refusal.long_name }
-  if @factors.any(other => other.id != id and name_key(other.name) == key) {
+  if @factors.any(other => other.id != id and visible_part(name_key(other.name)) == seen) {
     fail Refusal.name_taken
   }
 

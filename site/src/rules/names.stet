@@ -16,3 +16,33 @@ test name_key {
   "Maße"             => "maße"
   " \u{3000}"        => ""
 }
+
+// What can be seen of a name's key. A name that's typed or pasted has to be new in this too. One
+// that's read doesn't, so that a diagram which already has such a name still opens.
+pub fn visible_part(key: Str) -> Text {
+  claim if key == "" { result == "" }
+
+  if key == "" { return "" }
+  var kept = "", may_join = false
+  for letter in key.chars {
+    // Joiners and tags change how Persian, Indic scripts and emoji look, but not ASCII.
+    is_joining = may_join and letter is '\u{200c}' | '\u{200d}' | '\u{e0020}'..='\u{e007f}'
+    if is_unseen(letter) and not is_joining { continue }
+    kept.push_char(letter)
+    may_join = letter > '~'
+  }
+
+  name_key(kept)
+}
+
+fn is_unseen(letter: Char) -> Bool {
+  letter < ' ' or letter is '\u{7f}'..='\u{9f}' or unicode.is_default_ignorable(letter)
+}
+
+test visible_part {
+  "fa\u{ad}tigue"              => "fatigue"
+  "a \u{200b} b\u{200d}"       => "a b"
+  "cafe\u{34f}\u{301}"         => "caf\u{e9}"
+  "\u{647}\u{200c}\u{627}"     => "\u{647}\u{200c}\u{627}"
+  "\u{1f469}\u{200d}\u{1f52c}" => "\u{1f469}\u{200d}\u{1f52c}"
+}
