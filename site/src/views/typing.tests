@@ -1,8 +1,33 @@
 // What's been typed in a field mustn't be lost, even if nobody has pressed Enter yet.
-import test_tabs { open_tab }
-import ./driver { loop_row }
+import test_tabs { BrowserTab, css, open_tab }
+import ./driver { card, loop_row }
 
 with test_tabs
+
+table Field   | label: Str {
+  title       | "Title"
+  factor_name | "Name"
+  loop_name   | "Loop name"
+  draft       | "Name the new factor"
+  build_form  | "New factor"
+}
+
+fn start_typing(field: Field, text: Str) -> BrowserTab {
+  tab = open_tab("/")
+  match field {
+    :title => {}
+    :factor_name => tab.click(card("Focus"))
+    :loop_name => tab.click(loop_row("Rework"))
+    :draft => {
+      tab.point_at(css("#board"), 700.0, 20.0)
+      tab.double_click(css("#board"))
+    }
+    :build_form => tab.click("Build")
+  }
+
+  tab.type(field.label, text)
+  tab
+}
 
 test "a loop's name that's being typed outlasts turning a tablet" {
   tab = open_tab("/")
@@ -10,4 +35,13 @@ test "a loop's name that's being typed outlasts turning a tablet" {
   tab.type("Loop name", "Doing it twice")
   tab.resize(744, 1133)
   expect tab.value("Loop name") == "Doing it twice"
+}
+
+test "every field keeps its text and the focus when the layout changes" {
+  field = each(Field.all)
+  tab = start_typing(field, "Morale")
+  for (width, height) in [(744, 1133), (1133, 744)] {
+    tab.resize(width, height)
+    expect tab.value(field.label) == "Morale" and tab.is_focused(field.label)
+  }
 }
