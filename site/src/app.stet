@@ -23,10 +23,15 @@ const narrow_window = "(max-width: 760px)"
 
 var is_narrow = Window.matches_media(narrow_window)
 
+// Each layout starts from its own sizes. A `key` would do that too, but lose what's being typed.
+var pane_sizes: List<Int> = []
+
 task watch_width {
   loop {
     await Window.wait_for(["resize"])
-    @is_narrow = Window.matches_media(narrow_window)
+    if @is_narrow != Window.matches_media(narrow_window) {
+      (@is_narrow, @pane_sizes) = (not @is_narrow, [])
+    }
   }
 }
 
@@ -35,9 +40,9 @@ view Page() {
     <TopBar/>
     <main>
       <Panes
-        key={@is_narrow}
         panes={if @is_narrow { stacked } else { side_by_side }}
         is_stacked={@is_narrow}
+        sizes={edit @pane_sizes}
       >
         view pane(index) {
           if index == 0 { <div class="workspace"><Board/><Inspector/></div> } else { <Sidebar/> }

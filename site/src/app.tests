@@ -37,6 +37,16 @@ test "the page fits a phone" with test_tabs {
   }
 }
 
+test "a divider's place doesn't carry over to the other layout" with test_tabs {
+  tab = open_tab("/")
+  tab.press_in(css("[role=separator][tabindex]"), "home")
+  expect tab.bounding_box(css("aside")).width > 900.0
+  tab.resize(744, 1133)
+  expect tab.bounding_box(css("aside")).height.is_near(310.0, 1.0)
+  tab.resize(1133, 744)
+  expect tab.bounding_box(css("aside")).width.is_near(420.0, 1.0)
+}
+
 test "random use never breaks the page" with test_tabs {
   set_time_limit(5m)
   open_tab("/").run_random_steps(300)
