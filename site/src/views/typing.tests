@@ -45,3 +45,9 @@ test "every field keeps its text and the focus when the layout changes" {
     expect tab.value(field.label) == "Morale" and tab.is_focused(field.label)
   }
 }
+
+test "a title that's being typed outlasts a reload" {
+  tab = start_typing(:title, "Why are we late?")
+  tab.reload()
+  expect tab.value("Title") == "Why are we late?"
+}
