@@ -12,8 +12,8 @@ table Field   | label: Str {
   build_form  | "New factor"
 }
 
-fn start_typing(field: Field, text: Str) -> BrowserTab {
-  tab = open_tab("/")
+fn start_typing(field: Field, text: Str, browser: Str = "tab") -> BrowserTab {
+  tab = open_tab("/", browser)
   match field {
     :title => {}
     :factor_name => tab.click(card("Focus"))
@@ -50,4 +50,16 @@ test "a title that's being typed outlasts a reload" {
   tab = start_typing(:title, "Why are we late?")
   tab.reload()
   expect tab.value("Title") == "Why are we late?"
+}
+
+// The Build form has a button, and adds nothing until that's pressed.
+test "leaving the page keeps just what Enter would, in every field that has no button" {
+  field = each(Field.title, :factor_name, :loop_name, :draft)
+  text = each("Morale", "Backlog")
+  entered = start_typing(field, text, browser: "another")
+  entered.press("enter")
+  left = start_typing(field, text)
+  left.reload()
+  expect left.stored(:unsent, "diagram") == entered.stored(:unsent, "diagram")
+  expect left.screen().contains(text)
 }
