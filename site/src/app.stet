@@ -35,6 +35,14 @@ task watch_width {
   }
 }
 
+// A field saves its text when it loses the focus, which a reload or a closed tab doesn't cause.
+task save_typing_before_leaving {
+  loop {
+    await Window.wait_for(["beforeunload", "pagehide"])
+    Window.focus("board")
+  }
+}
+
 view Page() {
   <div class="app" on.keydown={commands.press(event)}>
     <TopBar/>

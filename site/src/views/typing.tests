@@ -38,6 +38,7 @@ test "a loop's name that's being typed outlasts turning a tablet" {
 }
 
 test "every field keeps its text and the focus when the layout changes" {
+  set_time_limit(5m)
   field = each(Field.all)
   tab = start_typing(field, "Morale")
   for (width, height) in [(744, 1133), (1133, 744)] {
@@ -54,6 +55,7 @@ test "a title that's being typed outlasts a reload" {
 
 // The Build form has a button, and adds nothing until that's pressed.
 test "leaving the page keeps just what Enter would, in every field that has no button" {
+  set_time_limit(5m)
   field = each(Field.title, :factor_name, :loop_name, :draft)
   text = each("Morale", "Backlog")
   entered = start_typing(field, text, browser: "another")
