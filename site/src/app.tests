@@ -1,5 +1,6 @@
 import test_tabs { css, open_tab }
 import ./rules/helpers { file_with_names }
+import ./views/driver { add_factor }
 
 test "a new visitor sees the overtime example, with its signs and delays" with test_tabs {
   tab = open_tab("/")
@@ -65,4 +66,24 @@ test "a diagram that was kept with repeated names isn't lost" with test_tabs {
   tab.reload()
   expect tab.texts(css(".factor .name")) == ["A", "A 2", "Factor 3"]
   expect tab.texts(css(".itinerary")) == ["A → A 2 → A"]
+}
+
+test "the browser asks before leaving, just while there's work that it couldn't save"
+    with test_tabs {
+  tab = open_tab("/")
+  tab.click("Build")
+  tab.set_storage_full(true)
+  add_factor(tab, "Morale")
+  tab.set_storage_full(false)
+  add_factor(tab, "Pay")
+  tab.reload()
+  expect tab.count(css(".factor")) == 11 and tab.browser_messages() == []
+
+  tab.click("Build")
+  tab.set_storage_full(true)
+  for name in ["Meetings", "Trust"] { add_factor(tab, name) }
+  expect tab.count(css(".factor")) == 13
+  tab.click("Dismiss")
+  tab.reload()
+  expect tab.browser_messages() == ["Leave site?"]
 }
