@@ -1,4 +1,5 @@
 // The diagram that's being worked on. Each change is saved at once, and can be undone.
+import router
 import storage
 import extra/undo { History }
 import widgets/toasts
@@ -39,6 +40,12 @@ pub fn step_back() {
 pub fn step_forward() {
   var next = copy @current
   if @history.redo(edit next) { @saved.set(next) }
+}
+
+task guard_unsaved_work {
+  run while @saved.has_failed
+
+  await router.ask_before_leaving("This diagram couldn't be saved here. Leave anyway?")
 }
 
 task report_unreadable {
