@@ -40,6 +40,12 @@ test "a team's own work is only replaced once they agree, and Undo brings it bac
   expect tab.texts(css(".factor")) == ["Morale"]
 }
 
+test "a question that has no factors yet is only replaced once the team agrees" {
+  tab = open_with(Diagram("Why are we late?"))
+  start(tab, "Example: Why has our growth stalled?")
+  expect tab.is_visible("Replace this diagram?")
+}
+
 test "a saved file opens as it was" {
   tab = open_tab("/")
   before = tab.texts(css(".loop, .factor, .sign"))
