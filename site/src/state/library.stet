@@ -33,7 +33,7 @@ pub action open(next: Diagram) {
 }
 
 fn is_own_work(diagram: Diagram) -> Bool {
-  not diagram.factors.is_empty() and not examples.all().has(diagram)
+  diagram != Diagram() and not examples.all().has(diagram)
 }
 
 fn confirm_replacing() -> Bool {
