@@ -73,6 +73,16 @@ test "a file of just the largest size opens" {
   expect tab.texts(css(".itinerary")) == ["A → B → A"]
 }
 
+const too_large_to_reopen =
+  "This file is over 500 KB, so it won't open here. Make the diagram smaller, and save it again."
+
+test "saving a file that's too large to open again comes with a warning" {
+  tab = open_with(Diagram("x".repeat(500_000)))
+  tab.click("Save")
+  tab.click("File to open here later")
+  expect tab.downloads().size == 1 and tab.is_visible(too_large_to_reopen)
+}
+
 test "a file with a repeated or blank name changes nothing, and the page says why" {
   tab = open_tab("/")
   choose_file(tab, "twins.json", file_with_names(["A", "A", ""]))
