@@ -1,3 +1,4 @@
+import json
 import test_tabs { BrowserTab, css, open_tab }
 import ../rules/helpers { file_with_names, tangle }
 import ./driver { add_factor, loop_row, open_with }
@@ -81,6 +82,18 @@ test "saving a file that's too large to open again comes with a warning" {
   tab.click("Save")
   tab.click("File to open here later")
   expect tab.downloads().size == 1 and tab.is_visible(too_large_to_reopen)
+}
+
+test "a saved file opens again just when there was no warning" {
+  bytes = each(499_999, 500_000, 500_001) - json.encode(Diagram()).size
+  title = each("x", "é").repeat(1000)
+  diagram = Diagram(title + "x".repeat(bytes - title.size))
+  tab = open_with(diagram)
+  tab.click("Save")
+  tab.click("File to open here later")
+  later = open_tab("/", browser: "another")
+  choose_file(later, "ours.json", tab.downloads()[0].text())
+  expect (later.value("Title") == diagram.title) != tab.is_visible(too_large_to_reopen)
 }
 
 test "a file with a repeated or blank name changes nothing, and the page says why" {
