@@ -16,7 +16,7 @@ import ./selection
 import ./study
 import ./tracing
 
-// A file of this size has thousands of arrows. Checking a larger one could freeze the page.
+// A file of this size can have thousands of arrows, which stall the page for many seconds.
 const max_file_bytes = 500_000
 
 pub action open(next: Diagram) {
@@ -63,7 +63,17 @@ pub action open_file(file: File) {
   }
 }
 
-pub fn save_file() { download(json.encode(document.current), "json") }
+pub fn save_file() {
+  text = json.encode(document.current)
+  download(text, "json")
+  if text.size > max_file_bytes {
+    toasts.show(
+      "This file is over {max_file_bytes / 1000} KB, so it won't open here. Make the diagram smaller, and save it again.",
+      kind: :warning,
+      duration: 0s,
+    )
+  }
+}
 
 pub fn save_picture() {
   download(picture.draw(document.current, study.listed).xml(), "svg")
