@@ -1,6 +1,6 @@
 import test_tabs { css, open_tab }
 import ../rules/diagram { Diagram }
-import ./driver { add_arrow, add_factor, loop_row, open_with }
+import ./driver { add_arrow, add_factor, card, loop_row, open_with }
 
 with test_tabs
 
@@ -60,6 +60,17 @@ test "undoing a factor takes it out of a half-filled arrow" {
   expect tab.count(css(".factor")) == 9 and tab.is_disabled("Add arrow")
   tab.click("Redo")
   expect tab.count(css(".factor")) == 10 and tab.is_disabled("Redo")
+}
+
+test "a new factor doesn't take a deleted one's place in a half-filled arrow" {
+  tab = open_tab("/")
+  tab.click("Build")
+  tab.type("Cause", "Hiring")
+  tab.type("Effect", "Focus")
+  tab.click(card("Hiring"))
+  tab.click("Delete factor")
+  add_factor(tab, "Morale")
+  expect tab.value("Cause") == "" and tab.is_disabled("Add arrow")
 }
 
 test "two tabs share the diagram, and neither can undo the other's work" {
