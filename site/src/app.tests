@@ -1,6 +1,7 @@
-import test_tabs { css, open_tab }
-import ./rules/helpers { file_with_names }
-import ./views/driver { add_factor }
+import json
+import test_tabs { BrowserTab, css, open_tab }
+import ./rules/helpers { file_with_names, sketch }
+import ./views/driver { add_factor, card, open_with, sign }
 
 test "a new visitor sees the overtime example, with its signs and delays" with test_tabs {
   tab = open_tab("/")
@@ -86,4 +87,50 @@ test "the browser asks before leaving, just while there's work that it couldn't 
   tab.click("Dismiss")
   tab.reload()
   expect tab.browser_messages() == ["Leave site?"]
+}
+
+// The ways in which the page can be holding on to a factor.
+type Hold = selected | on_selected_arrow | in_open_loop | cause | effect | from | to | drafted_from
+
+fn take_hold_of_e(tab: BrowserTab, hold: Hold) {
+  match hold {
+    :selected => tab.click(card("E"))
+    :on_selected_arrow => tab.click(sign("D", "E"))
+    :in_open_loop => tab.click(css(".loop strong"))
+    :cause | :effect => {
+      tab.click("Build")
+      tab.type(if hold == :cause { "Cause" } else { "Effect" }, "E")
+    }
+    :from | :to => {
+      tab.click("Routes")
+      tab.type(if hold == :from { "From" } else { "To" }, "E")
+    }
+    :drafted_from => {
+      tab.hover(card("E"))
+      tab.hover(css(".factor[aria-label=E] .handle"))
+      tab.pointer_down()
+      tab.point_at(css("#board"), 400.0, 300.0)
+      tab.pointer_up()
+    }
+  }
+}
+
+fn holds_something(tab: BrowserTab) -> Bool {
+  tab.count(css("#board .selected, .loop.open, .sketch")) > 0 or tab.screen().contains(`: "4">`)
+}
+
+test "nothing that held a removed factor takes hold of the next one to get its id" with test_tabs {
+  set_time_limit(5m)
+  var diagram = sketch("D+E E+D")
+  tab = open_with(diagram)
+  take_hold_of_e(tab, each(Hold.all))
+  expect holds_something(tab)
+
+  // Another tab makes the edits, so no handler in this one can tidy up after them.
+  diagram.remove_factor(4)
+  tab.store(:unsent, "diagram", json.encode(diagram))
+  expect diagram.add_factor("Morale", 800, 0) == 4
+  for arrow in sketch("D+E E+D").arrows { diagram.add_arrow(arrow) }
+  tab.store(:unsent, "diagram", json.encode(diagram))
+  expect tab.is_visible(card("Morale")) and not holds_something(tab)
 }
