@@ -3,15 +3,16 @@ import ../drawing/drag { sketch_to }
 import ../drawing/geometry { Area, Point }
 import ../rules/arrow { Arrow, FactorId }
 import ./camera
+import ./choice { factor_choice }
 import ./document
 import ./selection
 
 pub var area: Area? = none
 
 // The factor whose arrow was pulled to this place, if there was one.
-var cause: FactorId? = none
+live cause = factor_choice()
 
-pub live sketch = if @area is some(head) and @cause is some(from) {
+pub live sketch = if @area is some(head) and @cause.id is some(from) {
   sketch_to(document.current, from, head)
 } else {
   none
@@ -20,7 +21,8 @@ pub live sketch = if @area is some(head) and @cause is some(from) {
 pub fn begin(place: Point, from: FactorId? = none) {
   camera.hold_still()
   selection.clear()
-  (@area, @cause) = (Area { center: place, width: 180.0, height: 44.0 }, from)
+  @area = Area { center: place, width: 180.0, height: 44.0 }
+  @cause.set(from)
 }
 
 pub fn abandon() { @area = none }
@@ -29,7 +31,7 @@ pub fn abandon() { @area = none }
 pub fn finish(name: Str) {
   (x, y) = (@area else return).center.coordinates()
   if name.is_blank() { return abandon() }
-  source = document.current.if_present(@cause)
+  source = @cause.id
   var id = 0
   was_added = document.attempt(it => {
     id = it.add_factor(name, x, y)

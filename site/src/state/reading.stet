@@ -66,3 +66,10 @@ task stop_when_the_story_changes {
 
   stop()
 }
+
+// A new factor may get a removed one's id, and a loop through it is a different loop.
+task forget_if_removed {
+  run while @chosen.any(id => document.current.factor(id) is none)
+
+  close()
+}

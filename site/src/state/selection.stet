@@ -48,3 +48,10 @@ pub fn change_arrow(make_change: fn(edit Arrow)) {
   make_change(edit changed)
   document.change(it => it.update_arrow(changed))
 }
+
+// A new factor may get a removed one's id, and mustn't then appear to have been selected.
+task forget_if_removed {
+  run while @piece != :nothing and @factor is none and @link is none
+
+  clear()
+}

@@ -2,15 +2,16 @@
 import ../drawing/spotlight { on_routes }
 import ../rules/arrow { Arrow, FactorId, tails }
 import ../rules/routes { Routes }
+import ./choice { factor_choice }
 import ./document
 import ./study
 
-var chosen_cause: FactorId? = none
-var chosen_target: FactorId? = none
+live chosen_cause = factor_choice()
+live chosen_target = factor_choice()
 var chosen_route: List<FactorId> = []
 
-pub live cause = document.current.if_present(@chosen_cause)
-pub live target = document.current.if_present(@chosen_target)
+pub live cause = @chosen_cause.id
+pub live target = @chosen_target.id
 pub live from_cause: Routes? = @cause.map(id => Routes(document.current, id))
 
 pub live listed: List<List<Arrow>> = if @from_cause is some(all) and @target is some(id) {
@@ -27,7 +28,9 @@ pub live lit = @from_cause.map(all => {
 })
 
 pub fn choose(from: FactorId?, to: FactorId?) {
-  (@chosen_cause, @chosen_target, @chosen_route) = (from, to, [])
+  @chosen_cause.set(from)
+  @chosen_target.set(to)
+  @chosen_route = []
 }
 
 // On the board, the first factor that's picked is the cause, and later ones are the target.
@@ -40,11 +43,4 @@ pub fn pick(id: FactorId) {
 
 pub fn toggle_route(route: [Arrow]) {
   @chosen_route = if @chosen_route == tails(route) { [] } else { tails(route) }
-}
-
-// A new factor may get a removed one's id, and mustn't then appear to have been chosen.
-task forget_removed_factors {
-  restart on @cause, @target
-
-  (@chosen_cause, @chosen_target) = (@cause, @target)
 }

@@ -1,7 +1,8 @@
 // Forms for building the diagram from what a team says, with no need for a pointer.
 import ../drawing/scene { Scene }
-import ../rules/arrow { Arrow, FactorId, Sign }
+import ../rules/arrow { Arrow, Sign }
 import ../state/camera
+import ../state/choice { factor_choice }
 import ../state/document
 import ./factor_select { FactorSelect }
 
@@ -50,14 +51,12 @@ view FactorForm() {
 }
 
 view ArrowForm() {
-  var from: FactorId? = none
-  var to: FactorId? = none
   var sign = Sign.same
   var is_delayed = false
 
-  live tail = document.current.if_present(@from)
-  live head = document.current.if_present(@to)
-  live draft: Arrow? = match (@tail, @head) {
+  live tail = factor_choice()
+  live head = factor_choice()
+  live draft: Arrow? = match (@tail.id, @head.id) {
     (some(start), some(end)) => Arrow { from: start, to: end, sign: @sign, is_delayed: @is_delayed }
     else => none
   }
@@ -69,7 +68,9 @@ view ArrowForm() {
     document.change(it => it.add_arrow(added)) catch _ { return }  // The form already says why.
 
     // A team tends to talk in chains, so the next arrow starts where this one ended.
-    (@from, @to, @sign, @is_delayed) = (added.to, none, :same, false)
+    @tail.set(added.to)
+    @head.set(none)
+    (@sign, @is_delayed) = (:same, false)
     Window.focus("direction")
   }
 
@@ -77,12 +78,12 @@ view ArrowForm() {
     <h3>"Add an arrow"</h3>
     <div class="phrase">
       <span>"A rise in"</span>
-      <FactorSelect label="Cause" chosen={@tail} on.choose={@from = value}/>
+      <FactorSelect label="Cause" chosen={@tail.id} on.choose={@tail.set(value)}/>
       <select id="direction" aria-label="Direction" value={edit @sign}>
         <option value="same">"raises"</option>
         <option value="opposite">"lowers"</option>
       </select>
-      <FactorSelect label="Effect" chosen={@head} on.choose={@to = value}/>
+      <FactorSelect label="Effect" chosen={@head.id} on.choose={@head.set(value)}/>
     </div>
     <div class="line">
       <label><input type="checkbox" checked={edit @is_delayed}/>"after a delay"</label>
