@@ -65,3 +65,10 @@ test "leaving the page keeps just what Enter would, in every field that has no b
   expect left.stored(:unsent, "diagram") == entered.stored(:unsent, "diagram")
   expect left.screen().contains(text)
 }
+
+test "the left key in a refused name moves the caret, and not the selected factor" {
+  tab = start_typing(:draft, "Focus")
+  tab.click(card("Hiring"))
+  tab.press_in("Name the new factor", "left")
+  expect tab.is_disabled("Undo")
+}
