@@ -72,3 +72,18 @@ test "the left key in a refused name moves the caret, and not the selected facto
   tab.press_in("Name the new factor", "left")
   expect tab.is_disabled("Undo")
 }
+
+test "no key that edits text does anything to the board, in any field" {
+  set_time_limit(5m)
+  field = each(Field.all)
+  tab = start_typing(field, "Backlog")
+  tab.click(card("Hiring"))
+  (saved, frame) = (tab.stored(:unsent, "diagram"), tab.attribute(css("#board"), "viewBox"))
+  for key in [
+    "left", "shift+left", "up", "right", "down", "backspace", "delete", "0", "b", "n", "?",
+  ] {
+    tab.press_in(field.label, key)
+    expect tab.is_focused(field.label) and tab.stored(:unsent, "diagram") == saved
+    expect tab.attribute(css("#board"), "viewBox") == frame
+  }
+}
