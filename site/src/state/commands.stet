@@ -61,6 +61,7 @@ pub fn press(event: KeyEvent) {
 
 // The board sends its own keys here, since elsewhere the arrow keys belong to sliders and tabs.
 pub fn press_on_board(event: KeyEvent) {
+  if event.in_text_field { return }
   factor = copy (selection.factor else return)
   step = nudge(event.key) else return
   event.prevent_default()
