@@ -142,6 +142,24 @@ test "a factor can be selected and moved with the keys" {
   expect is_saved_near(tab, "B", 240, 180)
 }
 
+test "an arrow can be bent with the keys, and let spring back" {
+  tab = open_with(sketch("A+C"))
+  place = tab.attribute(sign("A", "C"), "transform")
+  tab.press_in(css(".arrow"), "enter")
+  tab.press("up")
+  expect tab.attribute(sign("A", "C"), "transform") != place
+  tab.press("b")
+  expect tab.attribute(sign("A", "C"), "transform") == place
+}
+
+test "the board can be moved with the keys" {
+  tab = open_with(sketch(""))
+  tab.press_in("Zoom in", "enter")
+  zoomed = tab.attribute(board(), "viewBox")
+  tab.press("right")
+  expect tab.attribute(board(), "viewBox") != zoomed
+}
+
 test "a double click on a factor goes to its name, and one on a bent arrow lets it spring back" {
   tab = open_with(sketch("A+C"))
   tab.double_click(card("B"))
