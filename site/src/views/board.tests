@@ -160,6 +160,35 @@ test "the board can be moved with the keys" {
   expect tab.attribute(board(), "viewBox") != zoomed
 }
 
+type Draggable = factor | arrow | arrow_back | background
+
+test "whatever a pointer can drag, each arrow key moves its own way" {
+  set_time_limit(5m)
+  dragged = each(Draggable.all)
+  tab = open_with(sketch("B+C C+B"))
+  (piece, watched) = match dragged {
+    :factor | :background => (css(".factor[aria-label=B]"), card("B"))
+    :arrow => (css(`.arrow[aria-label$="C."]`), sign("B", "C"))
+    :arrow_back => (css(`.arrow[aria-label$="B."]`), sign("C", "B"))
+  }
+
+  // Looking one way moves the diagram the other.
+  (held, way) = if dragged == :background { ("shift+", -1.0) } else { ("", 1.0) }
+  tab.press_in(piece, "enter")
+  for (key, x, y) in [
+    ("left", -1.0, 0.0), ("up", 0.0, -1.0), ("right", 1.0, 0.0), ("down", 0.0, 1.0),
+  ] {
+    before = tab.bounding_box(watched)
+    tab.press("ctrl+{key}")
+    expect tab.bounding_box(watched) == before
+    tab.press("{held}{key}")
+    after = tab.bounding_box(watched)
+    expect way * (x * (after.x - before.x) + y * (after.y - before.y)) > 5.0
+  }
+
+  expect tab.is_disabled("Undo") == (dragged == :background)
+}
+
 test "a double click on a factor goes to its name, and one on a bent arrow lets it spring back" {
   tab = open_with(sketch("A+C"))
   tab.double_click(card("B"))
