@@ -5,7 +5,7 @@ import ./geometry { Area, Point }
 const head_length = 13.0
 const card_gap = 5.0
 
-pub data Curve { arrow: Arrow, start: Point, control: Point, end: Point }
+pub data Curve { arrow: Arrow, bend: Int, start: Point, control: Point, end: Point }
 
 // The bend that brings the middle of an arrow closest to this point.
 pub fn bend_through(from: Point, to: Point, point: Point) -> Bend {
@@ -18,7 +18,7 @@ pub fn Curve.new(arrow: Arrow, from: Area, to: Area, bend: Int) -> Curve {
 
   // A quadratic curve gets half of the way to its control point.
   control = start.toward(end, 0.5).plus(end.minus(start).turned_left().times(F64(bend) / 50.0))
-  whole = Curve { arrow, start, control, end }
+  whole = Curve { arrow, bend, start, control, end }
   whole.between(whole.edge_of(from, inside: 0.0), whole.edge_of(to, inside: 1.0))
 }
 
@@ -35,12 +35,19 @@ fn Curve.edge_of(self, area: Area, inside: F64) -> F64 {
 
 fn Curve.between(self, first: F64, last: F64) -> Curve {
   control = @start.toward(@control, first).toward(@control.toward(@end, first), last)
-  Curve { arrow: @arrow, start: @at(first), control, end: @at(last) }
+  Curve { ..self, start: @at(first), control, end: @at(last) }
 }
 
 // The point that's this share of the way along.
 pub fn Curve.at(self, share: F64) -> Point {
   @start.toward(@control, share).toward(@control.toward(@end, share), share)
+}
+
+// The arrow, bowed a little more toward this direction. A push along its length leaves it alone.
+pub fn Curve.pushed(self, direction: Point) -> Arrow {
+  leftward = @start.direction_to(@end).turned_left().dot(direction)
+  if leftward.abs() < 0.25 { return @arrow }
+  Arrow { ..@arrow, bend: (@bend + if leftward > 0.0 { 6 } else { -6 }).clamp(-100, 100) }
 }
 
 pub fn Curve.samples(self) -> List<Point> { List.filled_by(13, step => @at(F64(step) / 12.0)) }

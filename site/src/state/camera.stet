@@ -1,7 +1,7 @@
 // Which part of the diagram the board shows.
 import extra/gestures { Motion }
 import ../drawing/framing
-import ../drawing/geometry { Area }
+import ../drawing/geometry { Area, Point }
 import ../drawing/scene { Scene }
 import ./document
 
@@ -21,6 +21,11 @@ pub fn hold_still() { @chosen = @frame }
 
 pub fn follow(motion: Motion, event: PointerEvent) {
   @chosen = framing.moved(@frame, motion, event)
+}
+
+// Looks a tenth of the frame's width in this direction.
+pub fn look(direction: Point) {
+  @chosen = Area { ..@frame, center: @frame.center.plus(direction.times(@frame.width / 10.0)) }
 }
 
 // Zooming out ends at the whole diagram, which is also what a factor of 0 asks for.

@@ -1,6 +1,9 @@
 // What the keyboard can do.
 import widgets/shortcuts { Command }
 import ../drawing/geometry { Point }
+import ../drawing/scene { Scene }
+import ../rules/arrow { Arrow }
+import ../rules/diagram { Factor }
 import ./camera
 import ./document
 import ./pointer
@@ -9,11 +12,12 @@ import ./selection
 import ./study
 import ./tracing
 
-pub type Action = new_factor | remove | back_out | undo | redo | show_all | help
+pub type Action = new_factor | remove | spring_back | back_out | undo | redo | show_all | help
 
 pub const listed: List<Command<Action>> = [
   Command { id: :new_factor, label: "Add a factor", keys: "n" },
   Command { id: :remove, label: "Delete what's selected", keys: "delete" },
+  Command { id: :spring_back, label: "Let the selected arrow spring back", keys: "b" },
   Command {
     id: :back_out,
     label: "Cancel a drag, or clear the board's highlights",
@@ -47,6 +51,7 @@ pub fn press(event: KeyEvent) {
       Window.focus("new-factor")
     }
     :remove => selection.remove()
+    :spring_back => selection.change_arrow(it => it.bend = none)
     :back_out => {
       selection.clear()
       reading.close()
@@ -61,21 +66,35 @@ pub fn press(event: KeyEvent) {
 
 // The board sends its own keys here, since elsewhere the arrow keys belong to sliders and tabs.
 pub fn press_on_board(event: KeyEvent) {
-  if event.in_text_field { return }
-  factor = copy (selection.factor else return)
-  step = nudge(event.key) else return
+  if event.in_text_field or event.ctrl or event.alt or event.meta { return }
+  direction = direction_of(event.key) else return
   event.prevent_default()
+  if event.shift { return camera.look(direction) }
   camera.hold_still()
-  (x, y) = Point(F64(factor.x), F64(factor.y)).plus(step).coordinates()
+  match (copy selection.factor, copy selection.link) {
+    (some(factor), _) => nudge(factor, direction)
+    (_, some(link)) => bend(link, direction)
+    else => camera.look(direction)
+  }
+}
+
+fn nudge(factor: Factor, direction: Point) {
+  (x, y) = Point(F64(factor.x), F64(factor.y)).plus(direction.times(20.0)).coordinates()
   document.change(it => it.move_factor(factor.id, x, y))
 }
 
-fn nudge(key: Str) -> Point? {
+fn bend(link: Arrow, direction: Point) {
+  curve = Scene(document.current).curves.first_where(it => it.arrow == link)
+    else panic("the arrow isn't in the scene")
+  document.change(it => it.update_arrow(curve.pushed(direction)))
+}
+
+fn direction_of(key: Str) -> Point? {
   match key {
-    "ArrowLeft" => Point(-20.0, 0.0)
-    "ArrowRight" => Point(20.0, 0.0)
-    "ArrowUp" => Point(0.0, -20.0)
-    "ArrowDown" => Point(0.0, 20.0)
+    "ArrowLeft" => Point(-1.0, 0.0)
+    "ArrowRight" => Point(1.0, 0.0)
+    "ArrowUp" => Point(0.0, -1.0)
+    "ArrowDown" => Point(0.0, 1.0)
     else => none
   }
 }

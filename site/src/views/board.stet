@@ -15,7 +15,7 @@ import ./draft_card { DraftCard }
 import ./pieces { ArrowPiece, FactorPiece, MarkerPiece, Sketch }
 
 pub view Board() {
-  <div class="board">
+  <div class="board" on.keydown={commands.press_on_board(event)}>
     <svg
       id="board"
       viewBox={camera.frame.view_box()}
@@ -26,7 +26,6 @@ pub view Board() {
       on.pointermove={pointer.move(event)}
       on.pointerup={pointer.lift(event)}
       on.pointercancel={pointer.cancel(event)}
-      on.keydown={commands.press_on_board(event)}
       on.wheel.prevent={camera.follow(gestures.wheel(event), event)}
     >
       <Picture/>
