@@ -124,7 +124,11 @@ pub fn Diagram.factor(self, id: FactorId) -> Factor? {
 }
 
 // Lets a choice of factor lapse once that factor has gone.
-pub fn Diagram.if_present(self, id: FactorId?) -> FactorId? { @factor(try id)?.id }
+pub fn Diagram.if_present(self, id: FactorId?) -> FactorId? {
+  claim result == if id is some(chosen) and has_id(@factors, chosen) { id } else { none }
+
+  @factor(try id)?.id
+}
 
 pub fn Diagram.name_of(self, id: FactorId) -> Text {
   claim every factor in @factors { (result == factor.name) == (factor.id == id) }

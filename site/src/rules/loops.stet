@@ -1,5 +1,5 @@
 // Finds a diagram's feedback loops, and classes them.
-import ./arrow { Arrow, Direction, follow }
+import ./arrow { Arrow, Direction, follow, is_even }
 import ./diagram { Diagram }
 import ./paths { Found, has_more_paths_than, is_path, is_shortest_first, is_wanted, search }
 
@@ -21,6 +21,7 @@ pub spec fn is_same_loop(one: [Arrow], other: [Arrow]) -> Bool {
 
 pub fn kind_of(path: [Arrow]) -> Kind {
   claim (result == :reinforcing) == (path.count(arrow => arrow.sign == :opposite) % 2 == 0)
+  claim result.label == if is_even(path) { "Reinforcing" } else { "Balancing" }
 
   if follow(path, :up) == :up { :reinforcing } else { :balancing }
 }
@@ -29,6 +30,7 @@ pub fn kind_of(path: [Arrow]) -> Kind {
 pub fn started_at(path: [Arrow], start: Size) -> List<Arrow> {
   require start < path.size
   claim is_same_loop(path, result)
+  claim result[0] == path[start]
 
   // The label never contradicts the story. Wherever a change starts and whichever way it goes, it
   // comes back the same way round a reinforcing loop, and reversed round a balancing one.

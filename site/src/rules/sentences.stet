@@ -79,6 +79,8 @@ pub fn loop_reason(path: [Arrow]) -> Text {
 
 // Such as "Backlog → Overtime → Backlog".
 pub fn itinerary(diagram: Diagram, path: [Arrow]) -> Text {
+  claim result.ends_with(diagram.name_of(path[path.size - 1].to))
+
   ([path[0].from] + path.map(arrow => arrow.to)).map(id => diagram.name_of(id)).join(" → ")
 }
 
@@ -100,6 +102,10 @@ pub fn verdict(cause: Str, target: Str, routes: [List<Arrow>]) -> Text {
     (true, true) => result.starts_with(
       "A rise in {cause} raises {target} along {up.with_noun("route")}, and lowers it along {down.with_noun("route")}."
     )
+  }
+
+  claim if routes.size > 2 and (up == 0 or down == 0) {
+    result.ends_with("all {routes.size.with_commas()} routes found agree.")
   }
 
   // A team is never left thinking that it's settled while two routes disagree.
