@@ -12,18 +12,32 @@ tried in Chromium.
     stet test           # runs the tests, some of them in Chromium
     stet release        # writes the site to site/dist
 
+## Open questions
+
+- **Should the search go further?** It stops at 30,000 paths, and says so. With 30 factors and 100 arrows,
+  that can be before the usual length of 8. A higher limit would slow every edit of such a diagram.
+- **Should there be a limit on factors and arrows?** There's only one on a file's size. A diagram of 200
+  factors opens in half a second, but one of 4,000 stalls the page for about 20 seconds.
+- **Should a file's names be mended, and not refused?** A file is refused if two names differ only in
+  spacing or in how an accent is encoded, though an early version of the page could save one. And a file
+  may have what can't be typed: a long name, one that's blank or repeated but for unseen characters, or
+  a name for a loop through a missing factor, which a later factor then inherits.
+- **Should a loop's name go when one of its arrows is deleted?** It's kept, so it comes back if the arrow
+  is drawn again. Meanwhile it's in a saved file, though the page doesn't show it.
+
 ## Using it
 
 - **Draw.** Double-click the board to add a factor, and drag its blue handle to draw an arrow. Select
   an arrow to make it opposite or delayed, or drag it to bend it. The **Build** tab adds factors and
-  arrows from the keyboard, and `?` lists the shortcuts.
+  arrows from the keyboard, and `?` lists the shortcuts. On the board, the arrow keys move or bend what's
+  selected. With Shift, or with nothing selected, they move the view.
 - **Loops** lists the loops up to the length that you choose. Open one to read it from any of its
   factors, play it an arrow at a time, or give it the team's name for it.
 - **Routes** takes one factor, and shows what a rise in it raises, lowers and pulls both ways. Choose
   a second to see each route between them, and whether those agree.
 - **Save** gives a file to open later, an SVG picture, or a handout with the loops in words. The
-  browser also keeps the one diagram that's open. Undo lasts until you leave the page, or change the
-  diagram in another tab.
+  browser also keeps the one diagram that's open. If it can't, the page says so, and asks before you
+  leave. Undo goes back 1,000 steps, until you leave the page or change the diagram in another tab.
 
 ## The rules that it keeps
 
@@ -42,36 +56,37 @@ These are **proved**, for every diagram, of the functions in site/src/rules.
 - A list goes without a notice only if it has every loop in the diagram, or every route between the two
   factors. A count of those left out is only called exact if the search finished.
 - Each sentence of a story, a loop's conclusion and the reason for its label say the rise or fall that
-  the arrows' signs give. So does a verdict, which counts each side when routes disagree.
+  the arrows' signs give. So does a verdict, which counts each side when routes disagree, and the
+  routes when three or more agree.
 - A loop's tag is R or B as its signs say, with its number among that kind. No two in a list share one.
 - Every factor has a name of its own. Every arrow joins two different factors of the diagram, and at
   most one leads from one factor to another. That holds after each edit, and of any diagram that's read.
 - Each edit to a factor, an arrow or a loop's name does what was asked, and changes nothing else. A
   removed factor takes its arrows and its loops' names with it.
-- An edit is refused only if it would break one of those rules, if a name is too long, or if what it
-  edits has gone. Then it gives a true reason, and changes nothing.
+- An edit is refused only if it would break one of those rules, if a factor's name is too long or looks
+  blank or taken, or if what it edits has gone. Then it picks a true reason, and changes nothing.
 
 The proofs are about calls that return, and don't rule out a panic. A sentence about a factor that isn't
 in the diagram would be one. A file or a saved diagram is **checked as it's read**, and that check is
 proved to pass just those that keep the rules. These are **only tested**:
 
 - That the page passes the right diagram, factors and length to those functions, and shows their answers,
-  notices and warnings. For generated diagrams of five factors, its lists, labels, verdicts and counts
-  are compared with those from trying every order of the factors.
+  notices and warnings. For generated diagrams of five factors, its lists, labels, verdicts, warnings
+  and counts, and the handout's count, are compared with those from trying every order of the factors.
 - That the limit is 30,000 paths. For loops, those are the paths that start at their lowest id, whether
   or not they close.
 - Which names count as blank or as the same, and how a name is tidied. The claims take that from
   rules/names.stet.
-- A loop's or a route's line of factors, its count of arrows and delays, and the count of routes that
-  agree.
+- A loop's or a route's line of factors, but for where it ends, and its count of arrows and delays.
+- The words of a notice or a refusal, and the limit on a loop's name, which only its field keeps.
 - The marks on the board, the drawing, and the bend of a reversed arrow.
-- The forms, dragging, undo, saving, the JSON itself, mending old names, the picture and the handout.
+- The forms, keys, dragging, undo, saving, the JSON itself, mending old names, the picture and the handout.
 
 ## Where the brief was silent
 
-- A length counts arrows. Loops and routes share one chosen length, which starts at 8. The page says how
-  many longer ones that leaves out, and warns if those would make the effect between two factors
-  ambiguous. If the search stopped, it says "at least" that many, or that there may be longer ones.
+- A length counts arrows. Loops and routes share one chosen length, which starts at 8. The page and the
+  handout say how many longer ones that leaves out. If the search stopped, they say "at least" that
+  many, or that there may be longer ones. The page warns of each effect that those would make ambiguous.
 - A loop or a route visits no factor twice. So a route doesn't go round a loop on its way, and a verdict
   leaves feedback out.
 - A factor can't point at itself, and two arrows can't go the same way between the same two factors. If
@@ -79,9 +94,14 @@ proved to pass just those that keep the rules. These are **only tested**:
 - A delay changes the words, and never a label or a verdict.
 - Loops are numbered shortest first, so an edit can change a loop's number. Its name stays with it.
 - A name that's typed has at most 60 characters. Two factors' names have to differ in more than case,
-  spacing, or how an accent is encoded.
+  spacing, or how an accent is encoded. In a name that's typed, unseen characters don't count either,
+  except joiners after a character that isn't ASCII, which can change how it looks.
+- A title or a name that's being typed is saved as the page is left, unless it would be refused. The
+  Build tab's forms add nothing until they're submitted.
 - A file can be up to 500 KB, and is refused if a factor's name is blank or repeated. If the browser
   already keeps such a diagram, it opens with those factors numbered, as in "A", "A 2" and "Factor 3".
+  A larger file can be saved, with a warning that it won't open.
+- Opening another diagram asks first, unless this one is blank or an untouched example.
 - The board marks at most the eight shortest loops, and only those with room inside them.
 
 ## The code
