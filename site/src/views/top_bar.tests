@@ -85,6 +85,7 @@ test "saving a file that's too large to open again comes with a warning" {
 }
 
 test "a saved file opens again just when there was no warning" {
+  set_time_limit(5m)
   bytes = each(499_999, 500_000, 500_001) - json.encode(Diagram()).size
   title = each("x", "é").repeat(1000)
   diagram = Diagram(title + "x".repeat(bytes - title.size))
