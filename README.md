@@ -12,19 +12,6 @@ tried in Chromium.
     stet test           # runs the tests, some of them in Chromium
     stet release        # writes the site to site/dist
 
-## Open questions
-
-- **Should the search go further?** It stops at 30,000 paths, and says so. With 30 factors and 100 arrows,
-  that can be before the usual length of 8. A higher limit would slow every edit of such a diagram.
-- **Should there be a limit on factors and arrows?** There's only one on a file's size. A diagram of 200
-  factors opens in half a second, but one of 4,000 stalls the page for about 20 seconds.
-- **Should a file's names be mended, and not refused?** A file is refused if two names differ only in
-  spacing or in how an accent is encoded, though an early version of the page could save one. And a file
-  may have what can't be typed: a long name, one that's blank or repeated but for unseen characters, or
-  a name for a loop through a missing factor, which a later factor then inherits.
-- **Should a loop's name go when one of its arrows is deleted?** It's kept, so it comes back if the arrow
-  is drawn again. Meanwhile it's in a saved file, though the page doesn't show it.
-
 ## Using it
 
 - **Draw.** Double-click the board to add a factor, and drag its blue handle to draw an arrow. Select
@@ -87,12 +74,18 @@ proved to pass just those that keep the rules. These are **only tested**:
 - A length counts arrows. Loops and routes share one chosen length, which starts at 8. The page and the
   handout say how many longer ones that leaves out. If the search stopped, they say "at least" that
   many, or that there may be longer ones. The page warns of each effect that those would make ambiguous.
+- The search stops at 30,000 paths, and says so. With 30 factors and 100 arrows, that can be before the
+  usual length of 8.
+- There's no limit on factors or arrows. A diagram of 200 factors opens in half a second, but one of
+  4,000 stalls the page for about 20 seconds.
 - A loop or a route visits no factor twice. So a route doesn't go round a loop on its way, and a verdict
   leaves feedback out.
 - A factor can't point at itself, and two arrows can't go the same way between the same two factors. If
   something helps now and hurts later, name the factor through which it hurts.
 - A delay changes the words, and never a label or a verdict.
 - Loops are numbered shortest first, so an edit can change a loop's number. Its name stays with it.
+  A name also outlasts the deletion of one of the loop's arrows. It stays in saved files, and comes back
+  if the arrow is drawn again.
 - A name that's typed has at most 60 characters. Two factors' names have to differ in more than case,
   spacing, or how an accent is encoded. In a name that's typed, unseen characters don't count either,
   except joiners after a character that isn't ASCII, which can change how it looks.

@@ -1,7 +1,7 @@
 import json
 import test_tabs { BrowserTab, css, open_tab }
 import ../rules/helpers { file_with_names, tangle }
-import ./driver { add_factor, loop_row, open_with }
+import ./driver { add_arrow, add_factor, loop_row, open_with, sign }
 
 with test_tabs
 
@@ -57,6 +57,19 @@ test "a saved file opens as it was" {
   start(tab, "Blank diagram")
   choose_file(tab, saved.name, saved.text())
   expect tab.texts(css(".loop, .factor, .sign")) == before
+}
+
+test "a loop's name outlasts the deletion of an arrow, even in a saved file" {
+  tab = open_tab("/")
+  tab.click(sign("Mistakes", "Backlog"))
+  for choice in ["Delete arrow", "Save", "File to open here later"] { tab.click(choice) }
+  later = open_tab("/", browser: "another")
+  choose_file(later, "ours.json", tab.downloads()[0].text())
+  expect later.count(loop_row("Rework")) == 0
+  later.click("Build")
+  add_arrow(later, "Mistakes", "raises", "Backlog")
+  later.click("Loops")
+  expect later.texts(css(".loop strong"))[1] == "Rework"
 }
 
 test "a file that isn't a diagram changes nothing" {
