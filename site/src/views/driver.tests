@@ -34,3 +34,9 @@ pub fn card(name: Str) -> Text { css(".factor[aria-label=\"{name}\"] rect") }
 pub fn sign(cause: Str, effect: Str) -> Text {
   css(".arrow[aria-label^=\"A rise in {cause} \"][aria-label*=\"s {effect}\"] .sign")
 }
+
+pub fn factor(name: Str) -> Text { css(".factor[aria-label=\"{name}\"]") }
+
+pub fn arrow(cause: Str, effect: Str) -> Text {
+  css(".arrow[aria-label^=\"A rise in {cause} \"][aria-label*=\"s {effect}\"]")
+}
