@@ -35,8 +35,8 @@ pub fn sign(cause: Str, effect: Str) -> Text {
   css(".arrow[aria-label^=\"A rise in {cause} \"][aria-label*=\"s {effect}\"] .sign")
 }
 
-pub fn factor(name: Str) -> Text { css(".factor[aria-label=\"{name}\"]") }
+pub fn factor_piece(name: Str) -> Text { css(".factor[aria-label=\"{name}\"]") }
 
-pub fn arrow(cause: Str, effect: Str) -> Text {
+pub fn arrow_piece(cause: Str, effect: Str) -> Text {
   css(".arrow[aria-label^=\"A rise in {cause} \"][aria-label*=\"s {effect}\"]")
 }
