@@ -16,8 +16,8 @@ tried in Chromium.
 
 - **Draw.** Double-click the board to add a factor, and drag its blue handle to draw an arrow. Select
   an arrow to make it opposite or delayed, or drag it to bend it. The **Build** tab adds factors and
-  arrows from the keyboard, and `?` lists the shortcuts. On the board, the arrow keys move or bend what's
-  selected. With Shift, or with nothing selected, they move the view.
+  arrows from the keyboard, and `?` lists the shortcuts. On the board, the arrow keys move or bend what
+  you last tabbed to or selected. With Shift, or if there's nothing to move, they move the view.
 - **Loops** lists the loops up to the length that you choose. Open one to read it from any of its
   factors, play it an arrow at a time, or give it the team's name for it.
 - **Routes** takes one factor, and shows what a rise in it raises, lowers and pulls both ways. Choose
@@ -94,6 +94,10 @@ proved to pass just those that keep the rules. These are **only tested**:
 - A file can be up to 500 KB, and is refused if a factor's name is blank or repeated. If the browser
   already keeps such a diagram, it opens with those factors numbered, as in "A", "A 2" and "Factor 3".
   A larger file can be saved, with a warning that it won't open.
+- Delete, Backspace, B and the arrow keys act on the factor or arrow that you last tabbed to or selected.
+  One that's tabbed to has a dashed frame, and isn't selected until you press Enter. Once the focus leaves
+  it, or it's deleted, the keys act on no piece, and never go back to an earlier selection. The bar under
+  the board always edits what's selected.
 - Opening another diagram asks first, unless this one is blank or an untouched example.
 - The board marks at most the eight shortest loops, and only those with room inside them.
 

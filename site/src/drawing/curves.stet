@@ -50,6 +50,9 @@ pub fn Curve.pushed(self, direction: Point) -> Arrow {
   Arrow { ..@arrow, bend: (@bend + if leftward > 0.0 { 6 } else { -6 }).clamp(-100, 100) }
 }
 
+// The square that the arrow's sign fills.
+pub fn Curve.sign_area(self) -> Area { Area { center: @at(0.5), width: 24.0, height: 24.0 } }
+
 pub fn Curve.samples(self) -> List<Point> { List.filled_by(13, step => @at(F64(step) / 12.0)) }
 
 fn Curve.direction_at(self, share: F64) -> Point {

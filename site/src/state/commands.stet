@@ -16,8 +16,8 @@ pub type Action = new_factor | remove | spring_back | back_out | undo | redo | s
 
 pub const listed: List<Command<Action>> = [
   Command { id: :new_factor, label: "Add a factor", keys: "n" },
-  Command { id: :remove, label: "Delete what's selected", keys: "delete" },
-  Command { id: :spring_back, label: "Let the selected arrow spring back", keys: "b" },
+  Command { id: :remove, label: "Delete what you last tabbed to or selected", keys: "delete" },
+  Command { id: :spring_back, label: "Let that arrow spring back", keys: "b" },
   Command {
     id: :back_out,
     label: "Cancel a drag, or clear the board's highlights",
@@ -42,6 +42,7 @@ pub var shows_help = false
 pub fn set_help(is_shown: Bool) { @shows_help = is_shown }
 
 pub fn press(event: KeyEvent) {
+  if event.key == "Tab" { selection.note_tab() }
   if event.in_text_field { return }
   chosen = @listener.press(event, listed + unlisted) else return
   pointer.let_go()
@@ -50,8 +51,8 @@ pub fn press(event: KeyEvent) {
       study.show(:build)
       Window.focus("new-factor")
     }
-    :remove => selection.remove()
-    :spring_back => selection.change_arrow(it => it.bend = none)
+    :remove => selection.remove(copy selection.target)
+    :spring_back => spring_back()
     :back_out => {
       selection.clear()
       reading.close()
@@ -71,7 +72,7 @@ pub fn press_on_board(event: KeyEvent) {
   event.prevent_default()
   if event.shift { return camera.look(direction) }
   camera.hold_still()
-  match (copy selection.factor, copy selection.link) {
+  match (selection.target.as_factor(), selection.target.as_arrow()) {
     (some(factor), _) => nudge(factor, direction)
     (_, some(link)) => bend(link, direction)
     else => camera.look(direction)
@@ -87,6 +88,11 @@ fn bend(link: Arrow, direction: Point) {
   curve = Scene(document.current).curves.first_where(it => it.arrow == link)
     else panic("the arrow isn't in the scene")
   document.change(it => it.update_arrow(curve.pushed(direction)))
+}
+
+fn spring_back() {
+  link = selection.target.as_arrow() else return
+  document.change(it => it.update_arrow(Arrow { ..link, bend: none }))
 }
 
 fn direction_of(key: Str) -> Point? {

@@ -11,8 +11,8 @@ pub view Help() {
         "Double-click the board to add a factor. Point at a factor or tap it, and drag its blue "
         "handle to another to draw an arrow. Select an arrow to make it opposite or delayed, and "
         "drag it to bend it, which a double click undoes. The Build tab adds factors and arrows "
-        "without a pointer. On the board, Enter selects, and the arrow keys move or bend what's "
-        "selected. With Shift, or with nothing selected, they move the view."
+        "without a pointer. On the board, Enter selects, and the arrow keys move or bend what you "
+        "last tabbed to or selected. With Shift, or if there's nothing to move, they move the view."
       </p>
     </section>
     <section>

@@ -48,7 +48,7 @@ view FactorTools(factor: Factor) {
   />
   <div class="tools">
     <button on.click={trace_effects()}><Icon name={icons.route}/>"Trace its effects"</button>
-    <DeleteButton label="Delete factor"/>
+    <DeleteButton label="Delete factor" piece={:factor(factor.id)}/>
   </div>
 }
 
@@ -85,12 +85,12 @@ view ArrowTools(link: Arrow) {
     >
       <Icon name={icons.arrow_left_right}/>
     </button>
-    <DeleteButton label="Delete arrow"/>
+    <DeleteButton label="Delete arrow" piece={:arrow(link.from, link.to)}/>
   </div>
 }
 
-view DeleteButton(label: Str) {
-  <button class="icon" aria-label={label} data-tip={label} on.click={selection.remove()}>
+view DeleteButton(label: Str, piece: selection.Piece) {
+  <button class="icon" aria-label={label} data-tip={label} on.click={selection.remove(piece)}>
     <Icon name={icons.trash_2}/>
   </button>
 }

@@ -23,9 +23,18 @@ text { text-anchor: middle; pointer-events: none }
 :is(.arrow, .marker).dim:not(:hover, :focus-visible, .selected) { opacity: 0.2 }
 
 .factor:hover rect { stroke: var(--ink) }
-.factor:is(.selected, :focus-visible) rect { stroke: var(--ink); stroke-width: 2.5 }
+.factor.selected rect { stroke: var(--ink); stroke-width: 2.5 }
 .grip { fill: none; stroke: transparent; stroke-width: 26 }
-.arrow:is(:hover, :focus-visible, .selected) :is(.line, circle) { stroke-width: 4 }
+.arrow:is(:hover, .selected) :is(.line, circle) { stroke-width: 4 }
+
+.focus-frame {
+  fill: none;
+  stroke: var(--same);
+  stroke-width: 2;
+  stroke-dasharray: 5 3;
+  vector-effect: non-scaling-stroke;
+  pointer-events: none;
+}
 
 .origin { --accent-color: var(--ink) }
 .mark circle { fill: var(--accent-color); stroke: var(--paper); stroke-width: 2 }

@@ -2,6 +2,7 @@
 import ../drawing/cards { Card }
 import ../drawing/curves { Curve }
 import ../drawing/drag { Grip }
+import ../drawing/geometry { Area, bounds }
 import ../drawing/markers { Marker }
 import ../drawing/spotlight { Spotlight, tone_of }
 import ../rules/sentences { describe_arrow }
@@ -14,11 +15,22 @@ import ../state/study
 // SVG has no buttons, so this stands in for one. The board finds a pointer's taps itself, which
 // leaves the keys, and the clicks that a screen reader makes.
 view Piece(grip: Grip, label: Str, children: view(), ...g) {
+  piece: selection.Piece = match grip {
+    :factor(id) => :factor(id)
+    :arrow(from, to) => :arrow(from, to)
+    else => :nothing
+  }
+
   <g
     role="button"
     tabindex="0"
     aria-label={label}
-    on.pointerdown={pointer.touch(grip)}
+    on.pointerdown={
+      pointer.touch(grip)
+      selection.note_press(piece)
+    }
+    on.focus={if piece != :nothing { selection.note_focus(piece) }}
+    on.blur={selection.note_blur()}
     on.click={if event.click_count == 0 { pointer.tap(grip) }}
     on.keydown.enter={pointer.tap(grip)}
     on.keydown.space={pointer.tap(grip)}
@@ -26,6 +38,15 @@ view Piece(grip: Grip, label: Str, children: view(), ...g) {
   >
     children()
   </g>
+}
+
+view FocusFrame(around: Area) {
+  frame = bounds(around.corners(), margin: 6.0)
+
+  <path
+    class="focus-frame"
+    d="M {frame.left()} {frame.top()} H {frame.right()} V {frame.bottom()} H {frame.left()} Z"
+  />
 }
 
 pub view FactorPiece(card: Card, lit: Spotlight?) {
@@ -42,6 +63,7 @@ pub view FactorPiece(card: Card, lit: Spotlight?) {
     for at, line in card.lines key at {
       <text class="name" x={area.center.x} y={card.baseline(at)}>{line}</text>
     }
+    if selection.focused == :factor(card.id) { <FocusFrame around={area}/> }
     if lit is some(light) { <Marks card={card} light={light}/> }
     <g
       class="handle"
@@ -111,6 +133,7 @@ pub view ArrowPiece(curve: Curve, lit: Spotlight?) {
         {if arrow.sign == :same { "+" } else { "−" }}
       </text>
     </g>
+    if selection.focused == :arrow(arrow.from, arrow.to) { <FocusFrame around={curve.sign_area()}/> }
   </Piece>
 }
 
