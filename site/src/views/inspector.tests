@@ -1,4 +1,4 @@
-import test_tabs { css, open_tab, wait }
+import test_tabs { BrowserTab, css, open_tab, wait }
 import ../rules/helpers { sketch }
 import ./driver { add_factor, card, loop_row, open_with, sign }
 
@@ -33,13 +33,40 @@ test "a factor is renamed everywhere, but not to a name that's taken" {
   tab.click(card("Backlog"))
   tab.type("Name", "Focus")
   tab.press("enter")
-  expect tab.is_visible("There's already a factor with that name.")
-    and tab.value("Name") == "Backlog"
+  expect tab.is_visible("There's already a factor with that name.") and tab.value("Name") == "Focus"
 
   // Going straight to another factor still renames the first.
   tab.type("Name", "Queue")
   tab.click(card("Hiring"))
   expect tab.texts(css(".itinerary"))[2] == "Queue → Hiring → Team size → Work done → Queue"
+}
+
+const too_long = "Fatigue among the people who work the night shift in the warehouse"
+
+fn refuse_a_long_name() -> BrowserTab {
+  tab = open_tab("/")
+  tab.click(card("Fatigue"))
+  tab.type("Name", too_long)
+  tab.press("enter")
+  tab
+}
+
+test "a name that's refused stays in its field, with the reason, until it's corrected" {
+  tab = refuse_a_long_name()
+  wait(1m)
+  expect tab.value("Name") == too_long and tab.is_visible("Keep the name to 60 characters.")
+  expect tab.texts(css(".selected .name")) == ["Fatigue"] and tab.is_disabled("Undo")
+  for _ in " in the warehouse".chars { tab.press("backspace") }
+  tab.press("enter")
+  expect tab.is_visible(card("Fatigue among the people who work the night shift"))
+  expect not tab.is_visible("Keep the name to 60 characters.")
+}
+
+test "a refused name doesn't go to the next factor that's selected" {
+  tab = refuse_a_long_name()
+  tab.click(card("Hiring"))
+  expect tab.value("Name") == "Hiring" and tab.is_disabled("Undo")
+  expect not tab.is_visible("Keep the name to 60 characters.")
 }
 
 test "deleting a factor ends its loops, and Undo brings them back with their names" {
