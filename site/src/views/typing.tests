@@ -1,6 +1,6 @@
 // What's been typed in a field mustn't be lost, even if nobody has pressed Enter yet.
-import test_tabs { BrowserTab, css, open_tab }
-import ./driver { card, loop_row }
+import test_tabs { BrowserTab, css, open_tab, wait }
+import ./driver { card, loop_row, sign }
 
 with test_tabs
 
@@ -86,4 +86,57 @@ test "no key that edits text does anything to the board, in any field" {
     expect tab.is_focused(field.label) and tab.stored(:unsent, "diagram") == saved
     expect tab.attribute(css("#board"), "viewBox") == frame
   }
+}
+
+table Mistake | text: Text          | reason: Str {
+  blank       | " \u{200b}"         | "Give the factor a name."
+  long        | "Morale ".repeat(9) | "Keep the name to 60 characters."
+  taken       | "backlog"           | "There's already a factor with that name."
+}
+
+test "every field for a factor's name keeps what it refuses, says why, and saves none of it" {
+  set_time_limit(5m)
+  field = each(Field.factor_name, :draft, :build_form)
+  mistake = each(Mistake.all)
+  tab = start_typing(field, mistake.text)
+  tab.press("enter")
+  expect tab.value(field.label) == mistake.text and tab.is_visible(mistake.reason)
+  tab.focus("Title")
+  expect tab.value(field.label) == mistake.text and tab.is_visible(mistake.reason)
+  tab.reload()
+  expect tab.stored(:unsent, "diagram") is none
+}
+
+type Ending = escape | another_factor | an_arrow | background
+
+test "Escape or another selection drops a refused name, which no factor ever gets" {
+  set_time_limit(5m)
+  tab = start_typing(:factor_name, "Focus")
+  (ending, key) = (each(Ending.all), each("enter", "tab"))
+  for mistake in Mistake.all {
+    tab.type("Name", mistake.text)
+    tab.press(key)
+    expect tab.value("Name") == mistake.text and tab.has_text(css(".inspector"), mistake.reason)
+    match ending {
+      :escape => tab.press_in("Name", "escape")
+      :another_factor => tab.click(card("Hiring"))
+      :an_arrow => tab.click(sign("Mistakes", "Backlog"))
+      :background => {
+        tab.point_at(css("#board"), 700.0, 20.0)
+        tab.click(css("#board"))
+      }
+    }
+
+    wait(10s)
+    expect not tab.is_visible(mistake.reason)
+    tab.click(card("Focus"))
+    expect tab.value("Name") == "Focus" and tab.is_disabled("Undo")
+    wait(1s)
+  }
+}
+
+test "the page still says why if a name is refused as something else is selected" {
+  tab = start_typing(:factor_name, Mistake.long.text)
+  tab.click(card("Hiring"))
+  expect tab.value("Name") == "Hiring" and tab.is_visible(Mistake.long.reason)
 }
