@@ -89,6 +89,8 @@ proved to pass just those that keep the rules. These are **only tested**:
 - A name that's typed has at most 60 characters. Two factors' names have to differ in more than case,
   spacing, or how an accent is encoded. In a name that's typed, unseen characters don't count either,
   except joiners after a character that isn't ASCII, which can change how it looks.
+- A rename that's refused stays in its field, with the reason, and is never saved. Selecting something
+  else drops it, and Escape drops whatever has been typed there.
 - A title or a name that's being typed is saved as the page is left, unless it would be refused. The
   Build tab's forms add nothing until they're submitted.
 - A file can be up to 500 KB, and is refused if a factor's name is blank or repeated. If the browser

@@ -11,6 +11,7 @@
 }
 
 #factor-name { flex: 1; min-width: 6rem; max-width: 22rem; font-weight: 600 }
+.refusal { flex-basis: 100%; font-size: 0.85rem }
 .tools { display: flex; align-items: center; gap: 0.5rem; white-space: nowrap }
 .meaning { flex: 1 1 12rem; font: 1.1rem / 1.2 var(--font-heading); overflow-wrap: anywhere }
 

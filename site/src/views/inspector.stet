@@ -1,7 +1,8 @@
 // The bar under the board. It edits what's selected, and otherwise explains the board.
 import icons { Icon }
+import widgets/toasts
 import ../rules/arrow { Arrow }
-import ../rules/diagram { Factor }
+import ../rules/diagram { Factor, Refusal }
 import ../rules/sentences { describe_arrow }
 import ../state/document
 import ../state/selection
@@ -22,16 +23,33 @@ pub view Inspector() {
 
 view FactorTools(factor: Factor) {
   var name = factor.name
+  var refused: (Text, Refusal)? = none
 
   task follow_name {
     restart on factor.name
 
-    @name = factor.name
+    drop_typing()
   }
 
+  fn drop_typing() { (@name, @refused) = (factor.name, none) }
+
+  // A name that's refused stays in the field, so that it can be corrected.
   fn rename() {
-    typed = replace(edit @name, factor.name)
-    _ = document.attempt(it => it.rename_factor(factor.id, typed))
+    typed = copy @name
+    if typed == factor.name { return drop_typing() }
+    document.change(it => it.rename_factor(factor.id, typed)) catch refusal {
+      @refused = (typed, refusal)
+      return
+    }
+
+    drop_typing()
+  }
+
+  // The field may be about to go, and its reason with it, so a new refusal gets a toast too.
+  fn rename_on_leaving() {
+    if @refused?.0 == @name { return }
+    rename()
+    if @refused is some((_, refusal)) { toasts.show(refusal.reason) }
   }
 
   fn trace_effects() {
@@ -39,12 +57,18 @@ view FactorTools(factor: Factor) {
     study.show(:routes)
   }
 
+  if @refused is some((_, refusal)) {
+    <p class="refusal danger" role="alert">{refusal.reason}</p>
+  }
   <input
     id="factor-name"
     aria-label="Name"
     autocomplete="off"
+    aria-invalid={@refused is not none}
     value={edit @name}
-    on.change={rename()}
+    on.keydown.enter={rename()}
+    on.keydown.escape={drop_typing()}
+    on.change={rename_on_leaving()}
   />
   <div class="tools">
     <button on.click={trace_effects()}><Icon name={icons.route}/>"Trace its effects"</button>

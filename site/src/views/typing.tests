@@ -89,7 +89,7 @@ test "no key that edits text does anything to the board, in any field" {
 }
 
 table Mistake | text: Text          | reason: Str {
-  blank       | " \u{200b}"         | "Give the factor a name."
+  blank       | " \u{ad}"           | "Give the factor a name."
   long        | "Morale ".repeat(9) | "Keep the name to 60 characters."
   taken       | "backlog"           | "There's already a factor with that name."
 }
@@ -133,6 +133,12 @@ test "Escape or another selection drops a refused name, which no factor ever get
     expect tab.value("Name") == "Focus" and tab.is_disabled("Undo")
     wait(1s)
   }
+}
+
+test "a name that's been emptied stays empty, with the reason" {
+  tab = start_typing(:factor_name, each("", " \u{200b}"))
+  tab.press("enter")
+  expect tab.value("Name").is_blank() and tab.has_text(css(".inspector"), Mistake.blank.reason)
 }
 
 test "the page still says why if a name is refused as something else is selected" {
