@@ -1,6 +1,11 @@
 // Nothing on the board may hide what someone has to read. Chromium does the measuring.
+import json
+import random
 import test_tabs { BoundingBox, BrowserTab, css, open_tab }
 import ../examples
+import ../rules/arrow { Arrow, tails }
+import ../rules/diagram { Diagram }
+import ../rules/loops { find_loops }
 import ./driver { loop_row, open_with }
 
 with test_tabs
@@ -54,4 +59,59 @@ test "a long loop name is cut by nothing on the board, and is whole in the list 
   expect cut_lines(tab) == [] and caption(tab, "B2").starts_with("Hiring our way")
   expect tab.is_visible(loop_row(name))
   expect saved(tab, "Handout with the loops in words").contains("<h3>B2 {name}</h3>")
+}
+
+// Wide and narrow letters, long words, and scripts that are drawn in other fonts.
+const awkward_names: List<Text> = [
+  "Rework",
+  "We hire more support staff whenever the queue gets too long",
+  "W".repeat(60),
+  "mm @ WW %% ".repeat(5),
+  "fit trifl ".repeat(6),
+  "r".repeat(60),
+  "«Qualité» — coût → délai … ".repeat(2),
+  "Жжёшь шины ЩЮЖ и мышцы ".repeat(2),
+  "حلقة الإرهاق والعمل الإضافي ".repeat(2),
+  "残業が増えると疲労がたまる".repeat(4),
+  "🔥👩‍🔬⚡".repeat(10),
+]
+
+// Seven factors in random places, with random arrows, and a name for each loop.
+fn scattered(seed: Int) -> Diagram {
+  var rng = random.new(seed), diagram = Diagram()
+  for id in 0..7 {
+    _ = diagram.add_factor("Factor {id}", rng.below(1000), rng.below(800))
+  }
+
+  for at in 0..12 {
+    (from, to) = if at < 7 { (at, (at + 1) % 7) } else { (rng.below(7), rng.below(7)) }
+    diagram.add_arrow(Arrow { from, to, sign: :same }) catch _ { continue }
+  }
+
+  for path in find_loops(diagram).paths {
+    diagram.name_loop(tails(path), awkward_names[rng.below(awkward_names.size)])
+  }
+
+  diagram
+}
+
+fn lines_in_picture(picture: Str) -> List<Text> {
+  picture.split_text(`font-style="italic">`).list()[1..].map(rest => Text(rest.cut('<').0))
+}
+
+test "wherever a loop is and whatever it's called, nothing cuts its name, here or in the picture" {
+  set_time_limit(10m)
+  (width, height) = each((1366, 768), (390, 800))
+  tab = open_tab("/")
+  tab.resize(width, height)
+  var shown = 0
+  for seed in 0..30 {
+    tab.store(:unsent, "diagram", json.encode(scattered(seed)))
+    expect cut_lines(tab) == []
+    expect lines_in_picture(saved(tab, "Picture (SVG)")) == tab.texts(css(".nickname"))
+    shown += tab.count(css(".marker:has(.nickname)"))
+  }
+
+  // A board that hid every name would pass the rest.
+  expect shown >= 60
 }
