@@ -1,14 +1,15 @@
 // A marker is the small circling arrow that names a loop, inside that loop on the board.
 import ../rules/arrow { Arrow }
 import ../rules/catalog { Entry }
-import ./geometry { Point, average, bounds, encloses }
+import ./captions { caption, line_area, line_width }
+import ./geometry { Area, Point, average, bounds, encloses }
 import ./scene { Scene }
 
 // Any more would bury the diagram. The list has the rest.
 const max_markers = 8
 const grid_size = 14
 
-pub data Marker { entry: Entry, center: Point, is_clockwise: Bool }
+pub data Marker { entry: Entry, center: Point, is_clockwise: Bool, caption: List<Text> = [] }
 
 // The SVG path of a ring with an arrowhead, which turns the way that the loop does.
 pub fn Marker.ring(self) -> Str {
@@ -17,6 +18,11 @@ pub fn Marker.ring(self) -> Str {
   }
 
   "M -16 -13 A 21 21 0 1 0 0 -21 M 6 -26 L -1 -21 L 5 -15"
+}
+
+// The ring's arrowhead sticks out at the top.
+fn Marker.ring_area(self) -> Area {
+  bounds([@center.plus(Point(-23.0, -28.0)), @center.plus(Point(23.0, 23.0))])
 }
 
 // Places a marker for each of the first loops, if there's room inside it.
@@ -31,7 +37,19 @@ pub fn place_markers(scene: Scene, entries: [Entry]) -> List<Marker> {
     earlier.push(outline)
   }
 
+  add_captions(scene, edit markers)
   markers
+}
+
+// Where two names would meet, the shorter loop's has the room.
+fn add_captions(scene: Scene, edit markers: List<Marker>) {
+  var taken = scene.cards.map(card => card.area) + scene.curves.map(curve => curve.sign_area())
+  taken.append(markers.map(marker => marker.ring_area()))
+  for edit marker in markers {
+    name = marker.entry.name else continue
+    marker.caption = caption(name, marker.center, scene, taken)
+    for at, line in marker.caption { taken.push(line_area(marker.center, at, line_width(line))) }
+  }
 }
 
 // The best spot is roomy, near the middle, and outside the shorter loops that this one overlaps.

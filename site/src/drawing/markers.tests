@@ -13,6 +13,13 @@ test "each of the overtime example's markers is in its own loop, and turns the s
   for at, (x, y) in gaps { expect markers[at].center.distance_to(Point(x, y)) < 90.0 }
 }
 
+test "every example shows each of its loops' names whole" {
+  diagram = each(examples.all())
+  listed = catalog.entries(diagram, find_loops(diagram).paths)
+  expect place_markers(Scene(diagram), listed).map(marker => marker.caption.join(" "))
+    == listed.map(entry => entry.title())
+}
+
 test "only the eight shortest loops are marked" {
   diagram = tangle(12)
   markers = place_markers(Scene(diagram), catalog.entries(diagram, find_loops(diagram, 1000).paths))

@@ -1,9 +1,9 @@
 // The diagram as an SVG file. Its colors are attributes, since programs for slides often ignore
 // styles.
 import markup
-import ../drawing/cards { Card, text_width }
+import ../drawing/captions { baseline }
+import ../drawing/cards { Card }
 import ../drawing/curves { Curve }
-import ../drawing/geometry { Point, bounds }
 import ../drawing/markers { Marker, place_markers }
 import ../drawing/scene { Scene }
 import ../rules/catalog { Entry }
@@ -12,7 +12,7 @@ import ../rules/diagram { Diagram }
 pub fn draw(diagram: Diagram, loops: [Entry]) -> Html {
   drawn = Scene(diagram)
   markers = place_markers(drawn, loops)
-  frame = bounds(drawn.overview().corners() + markers.flat_map(ends_of_name))
+  frame = drawn.overview()
   pieces = markers.map(draw_marker) + drawn.curves.map(draw_arrow) + drawn.cards.map(draw_card)
   """
     <svg xmlns="http://www.w3.org/2000/svg" viewBox="{frame.view_box()}"
@@ -20,12 +20,6 @@ pub fn draw(diagram: Diagram, loops: [Entry]) -> Html {
     {pieces}
     </svg>
     """
-}
-
-// A loop's name isn't wrapped, so it can reach past the cards and the arrows.
-fn ends_of_name(marker: Marker) -> List<Point> {
-  reach = Point(text_width(marker.entry.name else "") / 2.0, 0.0)
-  [marker.center.minus(reach), marker.center.plus(reach)]
 }
 
 fn draw_card(card: Card) -> Html {
@@ -55,11 +49,16 @@ fn draw_arrow(curve: Curve) -> Html {
 
 fn draw_marker(marker: Marker) -> Html {
   color = if marker.entry.kind == :reinforcing { "#b84e08" } else { "#0b7a75" }
+  var lines = List<Html>()
+  for at, line in marker.caption {
+    lines.push("<text y='{baseline(at)}' font-weight='normal' font-style='italic'>{line}</text>")
+  }
+
   """
     <g transform="translate({marker.center.svg()})" fill="{color}" font-size="15">
       <path d="{marker.ring()}" fill="none" stroke="{color}" stroke-width="2.25"/>
       <text y="5">{marker.entry.tag}</text>
-      <text y="41" font-weight="normal" font-style="italic">{marker.entry.name else ""}</text>
+      {lines}
     </g>
     """
 }

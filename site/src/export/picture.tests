@@ -23,13 +23,13 @@ fn cut_off(diagram: Diagram) -> List<Text> {
   (left, right) = (numbers[0], numbers[0] + numbers[2])
   place_markers(Scene(diagram), listed).filter_map(marker => {
     // A name is in 15px type, and the estimate is for 17px.
-    reach = text_width(try marker.entry.name) * 15.0 / 17.0 / 2.0
+    reach = (try marker.caption.map(line => text_width(line)).max()) * 15.0 / 17.0 / 2.0
     if left <= marker.center.x - reach and marker.center.x + reach <= right { return none }
     some(marker.entry.tag)
   })
 }
 
-test "a long name of a loop at the edge is all in the picture" {
+test "a long name of a loop at the edge doesn't run off the picture" {
   var diagram = copy examples.all()[2]
   diagram.name_loop([3, 5], "We hire more support staff whenever the queue gets too long")
   expect cut_off(diagram) == []
@@ -37,7 +37,7 @@ test "a long name of a loop at the edge is all in the picture" {
 
 type NameLength = Int where 1 <= it <= 60
 
-test "every loop's name is in the picture, wherever it is" (links: List<Link>, size: NameLength) {
+test "no loop's name runs off the picture, wherever it is" (links: List<Link>, size: NameLength) {
   var diagram = linked(links)
   for entry in catalog.entries(diagram, find_loops(diagram).paths) {
     diagram.name_loop(entry.factors, "W".repeat(size))

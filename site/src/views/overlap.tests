@@ -41,9 +41,10 @@ fn caption(tab: BrowserTab, tag: Str) -> Text {
 }
 
 fn saved(tab: BrowserTab, choice: Str) -> Text {
+  earlier = tab.downloads().size
   tab.click("Save")
   tab.click(choice)
-  tab.downloads().last()?.text() else panic("nothing was downloaded")
+  tab.downloads()[earlier].text()
 }
 
 test "a long loop name is cut by nothing on the board, and is whole in the list and the handout" {
@@ -69,6 +70,7 @@ const awkward_names: List<Text> = [
   "mm @ WW %% ".repeat(5),
   "fit trifl ".repeat(6),
   "r".repeat(60),
+  "abandoned hope 0123456789 +=+ OQDG ".repeat(2),
   "«Qualité» — coût → délai … ".repeat(2),
   "Жжёшь шины ЩЮЖ и мышцы ".repeat(2),
   "حلقة الإرهاق والعمل الإضافي ".repeat(2),
@@ -96,7 +98,7 @@ fn scattered(seed: Int) -> Diagram {
 }
 
 fn lines_in_picture(picture: Str) -> List<Text> {
-  picture.split_text(`font-style="italic">`).list()[1..].map(rest => Text(rest.cut('<').0))
+  picture.split_text("font-style='italic'>").list()[1..].map(rest => Text(rest.cut('<').0))
 }
 
 test "wherever a loop is and whatever it's called, nothing cuts its name, here or in the picture" {
@@ -104,8 +106,11 @@ test "wherever a loop is and whatever it's called, nothing cuts its name, here o
   (width, height) = each((1366, 768), (390, 800))
   tab = open_tab("/")
   tab.resize(width, height)
+
+  // Chromium drops a tab's downloads after ten in quick succession.
+  first = each(0, 10, 20)
   var shown = 0
-  for seed in 0..30 {
+  for seed in first..first + 10 {
     tab.store(:unsent, "diagram", json.encode(scattered(seed)))
     expect cut_lines(tab) == []
     expect lines_in_picture(saved(tab, "Picture (SVG)")) == tab.texts(css(".nickname"))
@@ -113,5 +118,5 @@ test "wherever a loop is and whatever it's called, nothing cuts its name, here o
   }
 
   // A board that hid every name would pass the rest.
-  expect shown >= 60
+  expect shown >= 20
 }

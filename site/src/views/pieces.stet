@@ -1,4 +1,5 @@
 // The things that are drawn on the board.
+import ../drawing/captions { baseline }
 import ../drawing/cards { Card }
 import ../drawing/curves { Curve }
 import ../drawing/drag { Grip }
@@ -158,6 +159,6 @@ pub view MarkerPiece(marker: Marker) {
     <circle r="26"/>
     <path d={marker.ring()}/>
     <text y="5">{entry.tag}</text>
-    if entry.name is some(name) { <text class="nickname" y="41">{name}</text> }
+    for at, line in marker.caption key at { <text class="nickname" y={baseline(at)}>{line}</text> }
   </Piece>
 }
