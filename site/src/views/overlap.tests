@@ -120,3 +120,15 @@ test "wherever a loop is and whatever it's called, nothing cuts its name, here o
   // A board that hid every name would pass the rest.
   expect shown >= 20
 }
+
+// How many cards, signs and loops' names are under a zoom button.
+fn count_covered(tab: BrowserTab) -> Int {
+  buttons = ["Zoom in", "Zoom out", "Show all"].map(label => tab.bounding_box(label))
+  boxes(tab, ".factor rect, .sign, .nickname").count(box => buttons.any(it => touches(it, box)))
+}
+
+test "on a phone, the zoom buttons cover none of the first example" {
+  tab = open_tab("/")
+  tab.resize(390, 800)
+  expect count_covered(tab) == 0
+}
