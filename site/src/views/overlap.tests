@@ -1,12 +1,11 @@
 // Nothing on the board may hide what someone has to read. Chromium does the measuring.
 import json
 import random
-import test_tabs { BoundingBox, BrowserTab, css, open_tab }
-import ../examples
+import test_tabs { BoundingBox, BrowserTab, css, open_blank_tab, open_tab }
 import ../rules/arrow { Arrow, tails }
 import ../rules/diagram { Diagram }
 import ../rules/loops { find_loops }
-import ./driver { loop_row, open_with }
+import ./driver { loop_row }
 
 with test_tabs
 
@@ -131,4 +130,30 @@ test "on a phone, the zoom buttons cover none of the first example" {
   tab = open_tab("/")
   tab.resize(390, 800)
   expect count_covered(tab) == 0
+}
+
+// Whichever way a diagram fills the board, one of these cards is as near a corner as any can be.
+fn cornered(width: Int, height: Int) -> Diagram {
+  var diagram = Diagram()
+  for x in [0, width] {
+    for y in [0, height] { _ = diagram.add_factor("{x}, {y}", x, y) }
+  }
+
+  diagram
+}
+
+test "the zoom buttons are on the board and cover nothing, whatever its shape or the diagram's" {
+  set_time_limit(10m)
+  tab = open_blank_tab()
+  if each(false, true) { tab.add_touch_screen() }
+  tab.visit("/")
+  for (width, height) in [(390, 800), (360, 640), (844, 390), (744, 1133), (1366, 768)] {
+    tab.resize(width, height)
+    board = tab.bounding_box(css(".board"))
+    expect boxes(tab, ".board button").all(button => is_inside(button, board))
+    for across in [600, 1000, 1400, 2000, 4000] {
+      tab.store(:unsent, "diagram", json.encode(cornered(across, 1000)))
+      expect count_covered(tab) == 0
+    }
+  }
 }
