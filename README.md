@@ -101,6 +101,7 @@ proved to pass just those that keep the rules. These are **only tested**:
   it, or it's deleted, the keys act on no piece, and never go back to an earlier selection. The bar under
   the board always edits what's selected.
 - Opening another diagram asks first, unless this one is blank or an untouched example.
+- The whole diagram is fitted beside the zoom buttons, so they cover none of it.
 - The board marks at most the eight shortest loops, and only those with room inside them. Under its tag,
   a loop's name is wrapped to at most four lines, or shortened with "…", to keep clear of cards, arrows,
   signs, other markers and the edge. With no room, there's only the tag. The picture does the same, and

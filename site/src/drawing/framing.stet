@@ -3,10 +3,15 @@
 import extra/gestures { Motion, Placement }
 import ./geometry { Area, Point }
 
+// The frame is fitted beside this strip of the board, in pixels, which has the zoom buttons.
+pub const button_strip = 44.0
+
+fn fitted_width(event: PointerEvent) -> F64 { event.width - button_strip }
+
 fn placement(frame: Area, event: PointerEvent) -> Placement {
-  scale = max(min(event.width / frame.width, event.height / frame.height), 0.0001)
+  scale = max(min(fitted_width(event) / frame.width, event.height / frame.height), 0.0001)
   Placement {
-    x: event.width / 2.0 - frame.center.x * scale,
+    x: fitted_width(event) / 2.0 - frame.center.x * scale,
     y: event.height / 2.0 - frame.center.y * scale,
     scale,
   }
@@ -22,6 +27,6 @@ pub fn moved(frame: Area, motion: Motion, event: PointerEvent) -> Area {
   before = placement(frame, event)
   var after = copy before
   after.follow(motion, min_scale: min(before.scale, 0.15), max_scale: max(before.scale, 4.0))
-  (x, y) = after.point_under(event.width / 2.0, event.height / 2.0)
+  (x, y) = after.point_under(fitted_width(event) / 2.0, event.height / 2.0)
   Area { ..frame.scaled(before.scale / after.scale), center: Point(x, y) }
 }

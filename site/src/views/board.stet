@@ -1,6 +1,7 @@
 // The board on which the diagram is drawn.
 import extra/gestures
 import extra/zoomable/buttons
+import ../drawing/framing { button_strip }
 import ../drawing/markers { place_markers }
 import ../drawing/scene { Scene }
 import ../state/camera
@@ -19,6 +20,7 @@ pub view Board() {
     <svg
       id="board"
       viewBox={camera.frame.view_box()}
+      style.padding-right="{button_strip}px"
       role="group"
       aria-label="Diagram"
       tabindex="-1"

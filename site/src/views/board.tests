@@ -93,6 +93,7 @@ test "a double click adds a factor, unless it's left blank or escaped" {
   tab.type("Name the new factor", "Doubt")
   tab.press("escape")
   expect tab.count(css(".factor")) == 0
+  tab.point_at(board(), 0.0, 0.0)
   tab.double_click(board())
   tab.type("Name the new factor", "Morale")
   tab.click("Build")
