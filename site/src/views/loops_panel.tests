@@ -79,3 +79,8 @@ test "the length can be raised to take in a loop through every factor" {
   tab.type("Longest loop", "20")
   expect tab.texts(css(".badge, .facts")) == ["1", "Reinforcing · 20 arrows"]
 }
+
+test "an unnamed loop's card says its kind once" {
+  tab = open_with(sketch("A+B B-A"))
+  expect tab.texts(css(".loop strong, .facts")) == ["Balancing loop", "2 arrows"]
+}
