@@ -84,3 +84,12 @@ test "an unnamed loop's card says its kind once" {
   tab = open_with(sketch("A+B B-A"))
   expect tab.texts(css(".loop strong, .facts")) == ["Balancing loop", "2 arrows"]
 }
+
+test "every card gives its own kind in words just once, with or without a name" {
+  (arrows, kind, other) =
+    each(("A+B B-A", "balancing", "reinforcing"), ("A-B B-A", "reinforcing", "balancing"))
+  var diagram = sketch(arrows)
+  diagram.name_loop([0, 1], each("", "Seesaw"))
+  words = open_with(diagram).texts(css(".loop .about > *")).join(" ").lower_ascii()
+  expect words.split_text(kind).list().size == 2 and not words.contains(other)
+}
