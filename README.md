@@ -86,6 +86,7 @@ proved to pass just those that keep the rules. These are **only tested**:
 - Loops are numbered shortest first, so an edit can change a loop's number. Its name stays with it.
   A name also outlasts the deletion of one of the loop's arrows. It stays in saved files, and comes back
   if the arrow is drawn again.
+- A loop's card gives its kind in words once: as its title, or under its name if it has one.
 - A name that's typed has at most 60 characters. Two factors' names have to differ in more than case,
   spacing, or how an accent is encoded. In a name that's typed, unseen characters don't count either,
   except joiners after a character that isn't ASCII, which can change how it looks.

@@ -43,7 +43,7 @@ test "an arrow is pulled from a handle, and closes a loop" {
   expect tab.count(css(".arrow")) == 1 and tab.is_disabled("Undo")
   pull_arrow(tab, "B", 0.0, 0.0)
   expect tab.texts(css(".meaning")) == ["A rise in B raises A."]
-  expect tab.texts(css(".facts")) == ["Reinforcing · 2 arrows"]
+  expect tab.texts(css(".loop strong, .facts")) == ["Reinforcing loop", "2 arrows"]
 }
 
 test "an arrow bends to where it's dragged" {

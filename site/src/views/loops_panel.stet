@@ -48,7 +48,11 @@ view LoopRow(entry: Entry) {
       <span class="tag">{entry.tag}</span>
       <span class="about">
         <strong>{entry.title()}</strong>
-        <small class="facts"><b>{entry.kind.label}</b>" · {measure(entry.path)}"</small>
+        <small class="facts">
+          // The title of a loop with no name already gives its kind.
+          if entry.name is not none { <b>{entry.kind.label}</b>" · " }
+          {measure(entry.path)}
+        </small>
         <small class="itinerary">{itinerary(document.current, entry.path)}</small>
       </span>
     </button>

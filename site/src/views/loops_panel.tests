@@ -77,7 +77,7 @@ test "the length can be raised to take in a loop through every factor" {
   expect tab.texts(css(".badge")) == ["0"]
     and tab.is_visible("This length leaves out 1 longer loop.")
   tab.type("Longest loop", "20")
-  expect tab.texts(css(".badge, .facts")) == ["1", "Reinforcing · 20 arrows"]
+  expect tab.texts(css(".badge, .loop strong, .facts")) == ["1", "Reinforcing loop", "20 arrows"]
 }
 
 test "an unnamed loop's card says its kind once" {

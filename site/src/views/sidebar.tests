@@ -28,10 +28,10 @@ fn rows(paths: [List<Arrow>], even: Str, odd: Str) -> List<Text> {
   paths.map(path => "{stops(path)}: {if is_even(path) { even } else { odd }}").sorted()
 }
 
-fn rows_shown(tab: BrowserTab, itineraries: Str) -> List<Text> {
+fn rows_shown(tab: BrowserTab, itineraries: Str, headings: Str) -> List<Text> {
   more = css(".findings + button")
   while tab.count(more) > 0 { tab.click(more) }
-  (paths, labels) = (tab.texts(css(itineraries)), tab.texts(css(".facts b")))
+  (paths, labels) = (tab.texts(css(itineraries)), tab.texts(css(headings)))
   List.filled_by(paths.size, at => "{paths[at]}: {labels[at]}").sorted()
 }
 
@@ -56,7 +56,8 @@ test "the page lists each loop once, with its label, and counts the rest" (
 
   tab = open_with(diagram)
   tab.type("Longest loop", "{longest}")
-  expect rows_shown(tab, ".itinerary") == rows(listed, "Reinforcing", "Balancing")
+  expect rows_shown(tab, ".itinerary", ".loop strong")
+    == rows(listed, "Reinforcing loop", "Balancing loop")
   expect Set.of(tab.texts(css(".loop .tag"))).size == listed.size
   expect notices_shown(tab) == notices(all.size - listed.size, "loop")
 }
@@ -87,7 +88,7 @@ test "the page lists each route once, and says whether they agree" (
   tab.type("Longest route", "{longest}")
   tab.type("From", name(from))
   tab.type("To", name(to))
-  expect rows_shown(tab, ".route strong") == rows(listed, "Raises", "Lowers")
+  expect rows_shown(tab, ".route strong", ".facts b") == rows(listed, "Raises", "Lowers")
   expect tab.texts(css(".verdict h3")) == [verdict]
   expect notices_shown(tab) == notices(all.size - listed.size, "route")
   expect tab.is_visible("With longer routes, this effect would be ambiguous.")
