@@ -52,11 +52,10 @@ pub fn tangle(count: Int) -> Diagram {
   diagram
 }
 
-// A file such as someone might write by hand, in which the first two factors make a loop.
-pub fn file_with_names(names: List<Text>) -> Text {
+// A file such as someone might write by hand, whose first two factors usually make a loop.
+pub fn file_with_names(names: List<Text>, arrows: Str = "A+B B+A") -> Text {
   factors = List.filled_by(names.size, id => Factor { id, name: names[id], x: id % 9 * 200, y: 0 })
-  arrows = sketch("A+B B+A").arrows
-  "\{\"factors\":{json.encode(factors)},\"arrows\":{json.encode(arrows)}}"
+  "\{\"factors\":{json.encode(factors)},\"arrows\":{json.encode(sketch(arrows).arrows)}}"
 }
 
 // A path's factors as letters, such as "ABA".

@@ -110,11 +110,46 @@ test "a saved file opens again just when there was no warning" {
   expect (later.value("Title") == diagram.title) != tab.is_visible(too_large_to_reopen)
 }
 
-test "a file with a repeated or blank name changes nothing, and the page says why" {
+test "a file's blank and repeated names are numbered, and the page says how many" {
   tab = open_tab("/")
   choose_file(tab, "twins.json", file_with_names(["A", "A", ""]))
-  expect tab.is_visible("That file wasn't opened, since each factor needs a name of its own.")
+  expect tab.texts(css(".factor .name")) == ["A", "A 2", "Factor 3"]
+  expect tab.has_text(css(".toast"), "2 names were changed")
+}
+
+test "names that only unseen characters set apart are numbered, and then stay as they are" {
+  tab = open_tab("/")
+  file = file_with_names(["Fatigue", "Fatigue\u{200b}", "\u{200b}"], arrows: "A+B B+C C+A")
+  choose_file(tab, "unseen.json", file)
+  listed: List<Text> = ["Reinforcing loop", "Fatigue → Fatigue 2 → Factor 3 → Fatigue"]
+  expect tab.texts(css(".loop strong, .itinerary")) == listed
+  expect tab.has_text(css(".toast"), "2 names were changed")
+  for choice in ["Save", "File to open here later"] { tab.click(choice) }
+  later = open_tab("/", browser: "another")
+  choose_file(later, "mended.json", tab.downloads()[0].text())
+  expect later.texts(css(".loop strong, .itinerary")) == listed and later.count(css(".toast")) == 0
+}
+
+test "an early file whose names differ in spacing opens, unless something else is wrong with it" {
+  tab = open_tab("/")
+  names: List<Text> = ["Error rate", "Error  rate"]
+  choose_file(tab, "broken.json", file_with_names(names, arrows: "A+B B+A B+C"))
+  expect tab.texts(css(".toast")).size == 1
+  expect tab.is_visible("That file isn't a diagram that this page can read.")
   expect tab.count(css(".factor")) == 9 and tab.is_disabled("Undo")
+  choose_file(tab, "early.json", file_with_names(names))
+  expect tab.texts(css(".itinerary")) == ["Error rate → Error rate 2 → Error rate"]
+  expect tab.has_text(css(".toast"), "1 name was changed")
+}
+
+test "the page only says that names were changed once the file has opened" {
+  tab = open_with(Diagram("Ours"))
+  choose_file(tab, "twins.json", file_with_names(["A", "A"]))
+  tab.click("Cancel")
+  expect tab.count(css(".toast")) == 0
+  choose_file(tab, "twins.json", file_with_names(["A", "A"]))
+  tab.click("Replace")
+  expect tab.has_text(css(".toast"), "1 name was changed")
 }
 
 test "the handout and the picture have the loops that are listed" {
