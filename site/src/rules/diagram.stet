@@ -32,10 +32,10 @@ pub type Diagram {
   claim every j in 0..@factors.size {
     every i in 0..j { @factors[i].id != @factors[j].id }
   }
-  // Sentences tell factors apart by name, so each has one of its own.
-  claim every factor in @factors { name_key(factor.name) != "" }
+  // Sentences tell factors apart by name, so each has one of its own that can be seen.
+  claim every factor in @factors { visible_part(name_key(factor.name)) != "" }
   claim every j in 0..@factors.size {
-    every i in 0..j { name_key(@factors[i].name) != name_key(@factors[j].name) }
+    every i in 0..j { visible_part(name_key(@factors[i].name)) != visible_part(name_key(@factors[j].name)) }
   }
   // Every arrow joins two different factors that are in the diagram.
   claim every arrow in @arrows {

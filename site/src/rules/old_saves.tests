@@ -21,9 +21,32 @@ test "the rest of a mended diagram is kept" {
   expect json.try_decode<Diagram>(text.replace(`"to":1`, `"to":7`)) is none
 }
 
-const awkward: List<Text> = ["", " ", "A", "a ", "A 2", "A  3", "Factor 1", "factor 2"]
+const awkward: List<Text> = [
+  "", " ", "A", "a ", "A 2", "A  3", "Factor 1", "factor 2", "\u{200b}", "A\u{ad}", "A \u{200d}2",
+  "Caf\u{e9}", "Cafe\u{301}", "Caf\u{e9}\u{200d}", "x".repeat(60), "x".repeat(70), "X".repeat(70),
+]
 
 test "any names can be mended" (picks: List<u8>) {
   names = ([0, 2] + picks).map(pick => awkward[pick % awkward.size])
   expect mended(names)?.size == names.size
+}
+
+test "a name is changed just if it looks blank or like an earlier one, and ends up fit to type" (
+  picks: List<u8>,
+) {
+  names = ([0, 2] + picks).map(pick => awkward[pick % awkward.size])
+  var diagram = json.decode<Diagram>(file_with_names(names)), typed = Diagram()
+  for at, factor in copy diagram.factors {
+    // Typing refuses a long name before it asks whether that's taken.
+    if factor.name.char_count() <= 60 { diagram.rename_factor(factor.id, factor.name) }
+    if names[at].char_count() > 60 { continue }
+    was_typed = {
+      _ = typed.add_factor(names[at], 0, 0)
+      true
+    } catch _ {
+      false
+    }
+
+    expect was_typed == (factor.name == names[at])
+  }
 }
