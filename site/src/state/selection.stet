@@ -36,7 +36,9 @@ pub fn Piece.as_arrow(self) -> Arrow? {
   if self is :arrow(from, to) { document.current.arrow(from, to) } else { none }
 }
 
-fn Piece.has_gone(self) -> Bool { self != :nothing and @as_factor() is none and @as_arrow() is none }
+fn Piece.has_gone(self) -> Bool {
+  self != :nothing and @as_factor() is none and @as_arrow() is none
+}
 
 pub fn clear() { @piece = :nothing }
 pub fn select_arrow(from: FactorId, to: FactorId) { select(:arrow(from, to)) }
@@ -56,7 +58,9 @@ pub fn note_tab() { @pressed = :nothing }
 pub fn note_blur() { @is_tabbed_to = false }
 
 pub fn note_focus(reached: Piece) {
-  if reached != @pressed { (@latest, @is_tabbed_to, @pressed) = (reached, true, :nothing) }
+  if reached != @pressed {
+    (@latest, @is_tabbed_to, @pressed) = (reached, true, :nothing)
+  }
 }
 
 pub fn remove(unwanted: Piece) {

@@ -134,7 +134,9 @@ pub view ArrowPiece(curve: Curve, lit: Spotlight?) {
         {if arrow.sign == :same { "+" } else { "−" }}
       </text>
     </g>
-    if selection.focused == :arrow(arrow.from, arrow.to) { <FocusFrame around={curve.sign_area()}/> }
+    if selection.focused == :arrow(arrow.from, arrow.to) {
+      <FocusFrame around={curve.sign_area()}/>
+    }
   </Piece>
 }
 
