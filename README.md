@@ -46,16 +46,19 @@ These are **proved**, for every diagram, of the functions in site/src/rules.
   the arrows' signs give. So does a verdict, which counts each side when routes disagree, and the
   routes when three or more agree.
 - A loop's tag is R or B as its signs say, with its number among that kind. No two in a list share one.
-- Every factor has a name of its own. Every arrow joins two different factors of the diagram, and at
-  most one leads from one factor to another. That holds after each edit, and of any diagram that's read.
+- No factor's name looks blank, or like another's. Every arrow joins two different factors of the diagram,
+  and at most one leads from one factor to another. That holds after each edit, and of any diagram that's
+  read.
+- No name keeps a diagram from being read. It's refused just if two factors share an id, or an arrow
+  breaks the rule above. Otherwise it keeps its title, factors and arrows, and a factor is renamed just if
+  its name looks blank, or like an earlier one.
 - Each edit to a factor, an arrow or a loop's name does what was asked, and changes nothing else. A
   removed factor takes its arrows and its loops' names with it.
 - An edit is refused only if it would break one of those rules, if a factor's name is too long or looks
   blank or taken, or if what it edits has gone. Then it picks a true reason, and changes nothing.
 
 The proofs are about calls that return, and don't rule out a panic. A sentence about a factor that isn't
-in the diagram would be one. A file or a saved diagram is **checked as it's read**, and that check is
-proved to pass just those that keep the rules. These are **only tested**:
+in the diagram would be one. These are **only tested**:
 
 - That the page passes the right diagram, factors and length to those functions, and shows their answers,
   notices and warnings. For generated diagrams of five factors, its lists, labels, verdicts, warnings
@@ -67,7 +70,8 @@ proved to pass just those that keep the rules. These are **only tested**:
 - A loop's or a route's line of factors, but for where it ends, and its count of arrows and delays.
 - The words of a notice or a refusal, and the limit on a loop's name, which only its field keeps.
 - The marks on the board, the drawing, and the bend of a reversed arrow.
-- The forms, keys, dragging, undo, saving, the JSON itself, mending old names, the picture and the handout.
+- The forms, keys, dragging, undo, saving, the JSON itself, the picture and the handout.
+- Which number a mended name gets, and the page's count of the names that were changed.
 
 ## Where the brief was silent
 
@@ -88,15 +92,16 @@ proved to pass just those that keep the rules. These are **only tested**:
   if the arrow is drawn again.
 - A loop's card gives its kind in words once: as its title, or under its name if it has one.
 - A name that's typed has at most 60 characters. Two factors' names have to differ in more than case,
-  spacing, or how an accent is encoded. In a name that's typed, unseen characters don't count either,
+  spacing, or how an accent is encoded. Unseen characters don't count either,
   except joiners after a character that isn't ASCII, which can change how it looks.
 - A rename that's refused stays in its field, with the reason, and is never saved. Selecting something
   else drops it, and Escape drops whatever has been typed there.
 - A title or a name that's being typed is saved as the page is left, unless it would be refused. The
   Build tab's forms add nothing until they're submitted.
-- A file can be up to 500 KB, and is refused if a factor's name is blank or repeated. If the browser
-  already keeps such a diagram, it opens with those factors numbered, as in "A", "A 2" and "Factor 3".
-  A larger file can be saved, with a warning that it won't open.
+- A file and the browser's copy are read by one rule. A name that typing would refuse as blank or taken
+  is numbered by its place, as in "A", "A 2" and "Factor 3", and the first of two like names stays. For a
+  file, the page says how many were changed. A long name opens as it is.
+- A file can be up to 500 KB. A larger one can be saved, with a warning that it won't open.
 - Delete, Backspace, B and the arrow keys act on the factor or arrow that you last tabbed to or selected.
   One that's tabbed to has a dashed frame, and isn't selected until you press Enter. Once the focus leaves
   it, or it's deleted, the keys act on no piece, and never go back to an earlier selection. The bar under

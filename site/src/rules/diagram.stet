@@ -2,8 +2,8 @@
 import json { Json }
 import unicode
 import ./arrow { Arrow, FactorId }
-import ./names { name_key, tidy, visible_part }
-import ./old_saves { with_names_mended }
+import ./mending { is_mended, with_names_mended }
+import ./names { tidy, visible_key }
 
 pub const max_name_length = 60
 pub const board_radius = 100_000
@@ -33,9 +33,11 @@ pub type Diagram {
     every i in 0..j { @factors[i].id != @factors[j].id }
   }
   // Sentences tell factors apart by name, so each has one of its own that can be seen.
-  claim every factor in @factors { visible_part(name_key(factor.name)) != "" }
+  claim every factor in @factors { visible_key(factor.name) != "" }
   claim every j in 0..@factors.size {
-    every i in 0..j { visible_part(name_key(@factors[i].name)) != visible_part(name_key(@factors[j].name)) }
+    every i in 0..j {
+      visible_key(@factors[i].name) != visible_key(@factors[j].name)
+    }
   }
   // Every arrow joins two different factors that are in the diagram.
   claim every arrow in @arrows {
@@ -62,25 +64,63 @@ pub Diagram is Json
 
 pub Diagram is StandIn {
   fn stand_in(self) -> Unchecked { @unchecked() }
-  fn from_stand_in(take saved: Unchecked) -> Diagram? {
-    if saved.checked() is some(diagram) { return diagram }
-    with_names_mended(saved).checked()
-  }
+  fn from_stand_in(take saved: Unchecked) -> Diagram? { saved.opened() }
 }
 
 fn Diagram.unchecked(self) -> Unchecked {
   Unchecked { title: @title, factors: @factors, arrows: @arrows, loop_names: @loop_names }
 }
 
+// How both a file and the browser's copy are read.
+pub fn Unchecked.opened(self) -> Diagram? {
+  // No name keeps a diagram from opening, and nothing else that's wrong is let in.
+  claim (result is not none) == @is_well_joined()
+  claim if result is some(diagram) {
+    diagram.title == @title and diagram.arrows == @arrows and is_mended(diagram.factors, @factors)
+  }
+
+  claim every diagram: Diagram {
+    if identical(diagram.unchecked(), self) { result is some(same) and identical(same, diagram) }
+  }
+
+  if @checked() is some(diagram) { return diagram }
+  Unchecked { ..self, factors: with_names_mended(@factors) }.checked()
+}
+
+// Each factor has an id of its own, and each arrow is the only one from its factor to another.
+spec fn Unchecked.is_well_joined(self) -> Bool {
+  (every j in 0..@factors.size {
+    every i in 0..j { @factors[i].id != @factors[j].id }
+  })
+    and (every arrow in @arrows {
+      arrow.from != arrow.to and has_id(@factors, arrow.from) and has_id(@factors, arrow.to)
+    })
+    and every j in 0..@arrows.size {
+      every i in 0..j {
+        @arrows[i].from != @arrows[j].from or @arrows[i].to != @arrows[j].to
+      }
+    }
+}
+
+// How many of the factors have another name in the diagram that was opened from this.
+pub fn Unchecked.count_renamed(self, opened: Diagram) -> Int {
+  var count = 0
+  for at, factor in @factors {
+    if factor.name != opened.factors[at].name { count += 1 }
+  }
+
+  count
+}
+
 // This is none if a rule is broken. It works out each name's key once, and not once for each pair.
-pub fn Unchecked.checked(self) -> Diagram? {
+fn Unchecked.checked(self) -> Diagram? {
   // It changes nothing, and never refuses what a diagram was saved as.
   claim if result is some(diagram) { identical(diagram.unchecked(), self) }
   claim every diagram: Diagram {
     if identical(diagram.unchecked(), self) { result is not none }
   }
 
-  keys = @factors.map(factor => name_key(factor.name))
+  keys = @factors.map(factor => visible_key(factor.name))
   if keys.has("") or has_repeats(keys) { return none }
   if has_repeats(@factors.map(factor => factor.id)) { return none }
   if has_repeats(@arrows.map(arrow => (arrow.from, arrow.to))) { return none }
@@ -145,12 +185,10 @@ pub fn Diagram.arrow(self, from: FactorId, to: FactorId) -> Arrow? {
 
 // Why a factor can't have this name, if it can't. `owner` is none for a new factor.
 spec fn name_refusal(factors: [Factor], owner: FactorId?, name: Str) -> Refusal? {
-  seen = visible_part(name_key(name))
+  seen = visible_key(name)
   if seen == "" { return :blank_name }
   if name.char_count() > 60 { return :long_name }
-  if any other in factors {
-    owner != other.id and visible_part(name_key(other.name)) == seen
-  } {
+  if any other in factors { owner != other.id and visible_key(other.name) == seen } {
     return :name_taken
   }
 
@@ -174,10 +212,10 @@ spec fn has_arrow(arrows: [Arrow], from: FactorId, to: FactorId) -> Bool {
 // Tidies a name for the factor `id`. Sentences tell factors apart by name, so it has to be new.
 fn Diagram.checked_name(self, id: FactorId, typed: Str) -> Text {
   name = tidy(typed)
-  seen = visible_part(name_key(name))
+  seen = visible_key(name)
   if seen.is_empty() { fail Refusal.blank_name }
   if name.char_count() > max_name_length { fail Refusal.long_name }
-  if @factors.any(other => other.id != id and visible_part(name_key(other.name)) == seen) {
+  if @factors.any(other => other.id != id and visible_key(other.name) == seen) {
     fail Refusal.name_taken
   }
 

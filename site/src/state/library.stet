@@ -19,7 +19,7 @@ import ./tracing
 // A file of this size can have thousands of arrows, which stall the page for many seconds.
 const max_file_bytes = 500_000
 
-pub action open(next: Diagram) {
+pub action open(next: Diagram, renamed: Int = 0) {
   skip if running
 
   if is_own_work(document.current) and not await confirm_replacing() { return }
@@ -30,6 +30,11 @@ pub action open(next: Diagram) {
   tracing.choose(none, none)
   camera.show_all()
   study.show(if next.arrows.is_empty() { :build } else { :loops })
+  if renamed > 0 {
+    toasts.show(
+      "{renamed.with_noun("name was", "names were")} changed, since each factor needs a name of its own."
+    )
+  }
 }
 
 fn is_own_work(diagram: Diagram) -> Bool {
@@ -52,14 +57,10 @@ pub action open_file(file: File) {
   }
 
   text = (await Files.read_text(file)) else ""
-  match json.try_decode<Unchecked>(text)?.checked() {
-    some(diagram) => open(diagram)
-    // It only reads as a Diagram because that mends its names.
-    none if json.try_decode<Diagram>(text) is not none => toasts.show(
-      "That file wasn't opened, since each factor needs a name of its own.",
-      kind: :error,
-    )
-    none => toasts.show("That file isn't a diagram that this page can read.", kind: :error)
+  if json.try_decode<Unchecked>(text) is some(saved) and saved.opened() is some(diagram) {
+    open(diagram, renamed: saved.count_renamed(diagram))
+  } else {
+    toasts.show("That file isn't a diagram that this page can read.", kind: :error)
   }
 }
 

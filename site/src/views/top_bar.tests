@@ -144,6 +144,7 @@ test "an early file whose names differ in spacing opens, unless something else i
 
 test "the page only says that names were changed once the file has opened" {
   tab = open_with(Diagram("Ours"))
+  tab.click("Open")
   choose_file(tab, "twins.json", file_with_names(["A", "A"]))
   tab.click("Cancel")
   expect tab.count(css(".toast")) == 0

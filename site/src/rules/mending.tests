@@ -9,6 +9,8 @@ fn mended(names: List<Text>) -> List<Text>? {
 test "only the names that break the rule are changed" {
   expect mended(["A", "A", ""])?.join("|") == "A|A 2|Factor 3"
   expect mended(["A", " a", "A 2"])?.join("|") == "A|a 3|A 2"
+  expect mended(["A b\u{ad}", "A\tb \u{200b}", "\u{1}"])?.join("|") == "A b\u{ad}|A b 2|Factor 3"
+  expect mended(["x".repeat(70), "B"])?.join("|") == "{"x".repeat(70)}|B"
 }
 
 test "the rest of a mended diagram is kept" {
@@ -31,8 +33,11 @@ test "any names can be mended" (picks: List<u8>) {
   expect mended(names)?.size == names.size
 }
 
+// Typing each name in turn takes the square of their number.
+type FewPicks = List<u8> where it.size <= 40
+
 test "a name is changed just if it looks blank or like an earlier one, and ends up fit to type" (
-  picks: List<u8>,
+  picks: FewPicks,
 ) {
   names = ([0, 2] + picks).map(pick => awkward[pick % awkward.size])
   var diagram = json.decode<Diagram>(file_with_names(names)), typed = Diagram()
