@@ -72,6 +72,20 @@ test "a loop's name outlasts the deletion of an arrow, even in a saved file" {
   expect later.texts(css(".loop strong"))[1] == "Rework"
 }
 
+test "a new loop doesn't get a name that a file had for a missing factor's loop" {
+  tab = open_tab("/")
+  choose_file(
+    tab,
+    "ghost.json",
+    `{"factors":[{"id":0,"name":"A","x":0,"y":0}],"arrows":[],"loop_names":[[[0,1],"Ghost"]]}`,
+  )
+  add_factor(tab, "B")
+  add_arrow(tab, "A", "raises", "B")
+  add_arrow(tab, "B", "raises", "A")
+  tab.click("Loops")
+  expect tab.texts(css(".loop strong")) == ["Reinforcing loop"] and tab.count(css(".toast")) == 0
+}
+
 test "a file that isn't a diagram changes nothing" {
   tab = open_tab("/")
   choose_file(tab, "other.json", `{"title":"Shopping"}`)
