@@ -43,6 +43,8 @@ pub type Diagram {
   claim every arrow in @arrows {
     arrow.from != arrow.to and has_id(@factors, arrow.from) and has_id(@factors, arrow.to)
   }
+  // No name is waiting for a loop through a factor that isn't there.
+  claim every ids, _ in @loop_names { has_ids(@factors, ids) }
   // At most one arrow leads from one factor to another.
   claim every j in 0..@arrows.size {
     every i in 0..j {
@@ -151,6 +153,8 @@ fn has_id(factors: [Factor], id: FactorId) -> Bool {
   factors.any(factor => factor.id == id)
 }
 
+fn has_ids(factors: [Factor], ids: [FactorId]) -> Bool { ids.all(id => has_id(factors, id)) }
+
 pub fn Diagram.new(title: Str = "") -> Diagram { Diagram { title, factors: [], arrows: [] } }
 
 pub fn Diagram.factor(self, id: FactorId) -> Factor? {
@@ -231,6 +235,11 @@ pub fn Diagram.add_factor(edit self, typed: Str, x: Coordinate, y: Coordinate) -
   }
 
   claim @keeps_all_but_factors(old self)
+
+  // A loop through a new factor has no name until someone gives it one.
+  claim if succeeds {
+    every ids: List<FactorId> { if ids.has(result) { @loop_name(ids) is none } }
+  }
 
   var id = @factors.size
   while has_id(@factors, id) { id += 1 }
