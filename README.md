@@ -51,7 +51,9 @@ These are **proved**, for every diagram, of the functions in site/src/rules.
   read.
 - No name keeps a diagram from being read. It's refused just if two factors share an id, or an arrow
   breaks the rule above. Otherwise it keeps its title, factors and arrows, and a factor is renamed just if
-  its name looks blank, or like an earlier one.
+  its name looks blank, or like an earlier one. A loop's name is dropped just if it goes through a factor
+  that the diagram doesn't have.
+- No loop through a new factor has a name until it's given one.
 - Each edit to a factor, an arrow or a loop's name does what was asked, and changes nothing else. A
   removed factor takes its arrows and its loops' names with it.
 - An edit is refused only if it would break one of those rules, if a factor's name is too long or looks

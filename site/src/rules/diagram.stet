@@ -81,12 +81,21 @@ pub fn Unchecked.opened(self) -> Diagram? {
     diagram.title == @title and diagram.arrows == @arrows and is_mended(diagram.factors, @factors)
   }
 
+  // Just the loops through a missing factor lose their names.
+  claim if result is some(diagram) {
+    every ids: List<FactorId> {
+      diagram.loop_name(ids) == if has_ids(@factors, ids) { @loop_names.get(ids) } else { none }
+    }
+  }
+
   claim every diagram: Diagram {
     if identical(diagram.unchecked(), self) { result is some(same) and identical(same, diagram) }
   }
 
   if @checked() is some(diagram) { return diagram }
-  Unchecked { ..self, factors: with_names_mended(@factors) }.checked()
+  var mended = Unchecked { ..self, factors: with_names_mended(@factors) }
+  mended.loop_names.retain((ids, _) => has_ids(@factors, ids))
+  mended.checked()
 }
 
 // Each factor has an id of its own, and each arrow is the only one from its factor to another.
@@ -127,6 +136,7 @@ fn Unchecked.checked(self) -> Diagram? {
   if has_repeats(@factors.map(factor => factor.id)) { return none }
   if has_repeats(@arrows.map(arrow => (arrow.from, arrow.to))) { return none }
   if @arrows.any(arrow => arrow.from == arrow.to) { return none }
+  if not @loop_names.all((ids, _) => has_ids(@factors, ids)) { return none }
   if not @arrows.all(arrow => has_id(@factors, arrow.from) and has_id(@factors, arrow.to)) {
     return none
   }
@@ -238,7 +248,9 @@ pub fn Diagram.add_factor(edit self, typed: Str, x: Coordinate, y: Coordinate) -
 
   // A loop through a new factor has no name until someone gives it one.
   claim if succeeds {
-    every ids: List<FactorId> { if ids.has(result) { @loop_name(ids) is none } }
+    every ids: List<FactorId> {
+      if ids.has(result) { @loop_name(ids) is none }
+    }
   }
 
   var id = @factors.size
@@ -372,9 +384,9 @@ pub fn Diagram.remove_arrow(edit self, from: FactorId, to: FactorId) {
 
 pub fn Diagram.loop_name(self, factors: List<FactorId>) -> Text? { @loop_names.get(factors) }
 
-// A blank name takes the loop's name away.
+// A blank name takes the loop's name away. A loop through a factor that has gone can't have one.
 pub fn Diagram.name_loop(edit self, factors: List<FactorId>, typed: Str) {
-  claim if unicode.trim(typed) == "" {
+  claim if unicode.trim(typed) == "" or not has_ids(@factors, factors) {
     @loop_name(factors) is none
   } else {
     @loop_name(factors) == unicode.trim(typed)
@@ -386,6 +398,7 @@ pub fn Diagram.name_loop(edit self, factors: List<FactorId>, typed: Str) {
 
   claim @title == old @title and @factors == old @factors and @arrows == old @arrows
 
+  if not has_ids(@factors, factors) { return }
   name = unicode.trim(typed)
   if name.is_empty() { _ = @loop_names.swap_remove(factors) } else { @loop_names[factors] = name }
 }

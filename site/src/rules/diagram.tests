@@ -70,6 +70,7 @@ test "an edit to something that has gone changes nothing" {
   expect diagram.rename_factor(9, "Errors") fails Refusal.no_such_factor
   expect diagram.reverse_arrow(1, 0) fails Refusal.no_such_arrow
   diagram.move_factor(9, 5, 5)
+  diagram.name_loop([0, 9], "Ghost")
   diagram.update_arrow(Arrow { from: 1, to: 0, sign: :opposite })
   expect diagram == sample()
 }

@@ -23,6 +23,14 @@ test "the rest of a mended diagram is kept" {
   expect json.try_decode<Diagram>(text.replace(`"to":1`, `"to":7`)) is none
 }
 
+test "only the loops through a missing factor lose their names" {
+  var diagram = helpers.sketch("A+B B-A")
+  diagram.name_loop([0, 1], "Seesaw")
+  diagram.name_loop([2, 3], "No arrows yet")
+  text = json.encode(diagram).replace(`"loop_names":[`, `"loop_names":[[[0,5],"Ghost"],`)
+  expect text.contains("Ghost") and json.try_decode<Diagram>(text) == diagram
+}
+
 const awkward: List<Text> = [
   "", " ", "A", "a ", "A 2", "A  3", "Factor 1", "factor 2", "\u{200b}", "A\u{ad}", "A \u{200d}2",
   "Caf\u{e9}", "Cafe\u{301}", "Caf\u{e9}\u{200d}", "x".repeat(60), "x".repeat(70), "X".repeat(70),
