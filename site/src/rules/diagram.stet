@@ -163,7 +163,13 @@ fn has_id(factors: [Factor], id: FactorId) -> Bool {
   factors.any(factor => factor.id == id)
 }
 
-fn has_ids(factors: [Factor], ids: [FactorId]) -> Bool { ids.all(id => has_id(factors, id)) }
+fn has_ids(factors: [Factor], ids: [FactorId]) -> Bool {
+  claim result == every id in ids {
+    any factor in factors { factor.id == id }
+  }
+
+  ids.all(id => has_id(factors, id))
+}
 
 pub fn Diagram.new(title: Str = "") -> Diagram { Diagram { title, factors: [], arrows: [] } }
 

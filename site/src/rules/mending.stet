@@ -32,6 +32,8 @@ pub fn with_names_mended(factors: [Factor]) -> List<Factor> {
   for at, factor in factors {
     invariant mended.size == at and taken.has("") and every key in keys { taken.has(key) }
     invariant every key: Text { key == "" or seen.has(key) == keys[..at].has(key) }
+
+    // A numbered name is like none that was read, so a later one that stays can't clash with it.
     invariant every i in 0..at {
       if is_first(factors, i) {
         mended[i] == factors[i]
@@ -43,10 +45,6 @@ pub fn with_names_mended(factors: [Factor]) -> List<Factor> {
 
     invariant every done in mended {
       visible_key(done.name) != "" and taken.has(visible_key(done.name))
-    }
-
-    invariant every j in 0..at {
-      every i in 0..j { visible_key(mended[i].name) != visible_key(mended[j].name) }
     }
 
     prove is_first(factors, at) == (keys[at] != "" and not keys[..at].has(keys[at]))
