@@ -49,10 +49,10 @@ These are **proved**, for every diagram, of the functions in site/src/rules.
 - No factor's name looks blank, or like another's. Every arrow joins two different factors of the diagram,
   and at most one leads from one factor to another. That holds after each edit, and of any diagram that's
   read.
-- No name keeps a diagram from being read. It's refused just if two factors share an id, or an arrow
-  breaks the rule above. Otherwise it keeps its title, factors and arrows, and a factor is renamed just if
-  its name looks blank, or like an earlier one. A loop's name is dropped just if it goes through a factor
-  that the diagram doesn't have.
+- No name keeps a diagram from opening. Once its JSON has been read, it's refused just if two factors
+  share an id, or an arrow breaks the rule above. Otherwise it keeps its title, factors and arrows, and a
+  factor is renamed just if its name looks blank, or like an earlier one. A loop's name is dropped just if
+  it goes through a factor that the diagram doesn't have.
 - No loop through a new factor has a name until it's given one.
 - Each edit to a factor, an arrow or a loop's name does what was asked, and changes nothing else. A
   removed factor takes its arrows and its loops' names with it.
@@ -72,6 +72,9 @@ in the diagram would be one. These are **only tested**:
 - A loop's or a route's line of factors, but for where it ends, and its count of arrows and delays.
 - The words of a notice or a refusal, and the limit on a loop's name, which only its field keeps.
 - The marks on the board, the drawing, and the bend of a reversed arrow.
+- That nothing cuts a loop's name, and that the zoom buttons cover nothing. Chromium measures that on the
+  board, for generated diagrams, and the picture is checked to have the same lines.
+- Which piece the keys act on, after random mixes of clicks, drags and tabbing.
 - The forms, keys, dragging, undo, saving, the JSON itself, the picture and the handout.
 - Which number a mended name gets, and the page's count of the names that were changed.
 
@@ -94,8 +97,8 @@ in the diagram would be one. These are **only tested**:
   if the arrow is drawn again.
 - A loop's card gives its kind in words once: as its title, or under its name if it has one.
 - A name that's typed has at most 60 characters. Two factors' names have to differ in more than case,
-  spacing, or how an accent is encoded. Unseen characters don't count either,
-  except joiners after a character that isn't ASCII, which can change how it looks.
+  spacing, or how an accent is encoded. Unseen characters don't count either, except joiners after a
+  character that isn't ASCII, which can change how it looks.
 - A rename that's refused stays in its field, with the reason, and is never saved. Selecting something
   else drops it, and Escape drops whatever has been typed there.
 - A title or a name that's being typed is saved as the page is left, unless it would be refused. The
@@ -105,9 +108,9 @@ in the diagram would be one. These are **only tested**:
   file, the page says how many were changed. A long name opens as it is.
 - A file can be up to 500 KB. A larger one can be saved, with a warning that it won't open.
 - Delete, Backspace, B and the arrow keys act on the factor or arrow that you last tabbed to or selected.
-  One that's tabbed to has a dashed frame, and isn't selected until you press Enter. Once the focus leaves
-  it, or it's deleted, the keys act on no piece, and never go back to an earlier selection. The bar under
-  the board always edits what's selected.
+  One that's tabbed to has a dashed frame, and isn't selected until you press Enter. If it's deleted, or the
+  focus leaves it unselected, the keys act on no piece, and don't go back to an earlier selection. The bar
+  under the board, with its Delete button, always edits what's selected.
 - Opening another diagram asks first, unless this one is blank or an untouched example.
 - The whole diagram is fitted beside the zoom buttons, so they cover none of it.
 - The board marks at most the eight shortest loops, and only those with room inside them. Under its tag,
