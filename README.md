@@ -21,10 +21,31 @@ tried in Chromium.
 - **Loops** lists the loops up to the length that you choose. Open one to read it from any of its
   factors, play it an arrow at a time, or give it the team's name for it.
 - **Routes** takes one factor, and shows what a rise in it raises, lowers and pulls both ways. Choose
-  a second to see each route between them, and whether those agree.
-- **Save** gives a file to open later, an SVG picture, or a handout with the loops in words. The
-  browser also keeps the one diagram that's open. If it can't, the page says so, and asks before you
+  a second to see each route between them, and whether those agree, at first and later.
+- **Plan** takes a goal, which is a factor that you want higher or lower, and moves that raise, lower or
+  hold other factors. It says whether they help, at first and later, what else they push, which loops
+  they break, and where else you could act.
+- **Save** gives a file to open later, an SVG picture, or a handout with the loops and any plan in words.
+  The browser also keeps the one diagram that's open. If it can't, the page says so, and asks before you
   leave. Undo goes back 1,000 steps, until you leave the page or change the diagram in another tab.
+
+## The rules of a plan
+
+- A factor has at most one move, and the goal has none. A new move replaces the factor's old one, in its
+  place. A move on the goal is refused, and so is a goal that has a move. Moves need no goal.
+- A move sets its factor, so arrows into that factor stop counting. A plan's route starts at a raised or
+  lowered factor, and enters no factor that has a move. A loop through such a factor is broken.
+- The verdict is Helps or Hurts if all the routes found to the goal do, Ambiguous if any two disagree,
+  and No route if there are none. "At first" judges those with no delay, and "Later" the rest. Timing
+  never changes the verdict.
+- Where to act judges each other factor by its routes to the goal that enter no factor with a move. In
+  each group, the factor in the most unbroken listed loops comes first, and ties keep the diagram's order.
+- No route is left out without a notice. There's a warning wherever longer routes would make a verdict, a
+  timing line, a side effect or a suggestion ambiguous.
+- A plan changes no factor, arrow, loop, tag or answer in Routes.
+- The plan is part of the diagram, in the browser and in files, and each change is one Undo. A deleted
+  factor takes its move or the goal with it. Reading drops a goal or a move on a missing factor, a move
+  on the goal, and a factor's second move. An older diagram has no plan.
 
 ## The rules that it keeps
 
@@ -112,6 +133,8 @@ in the diagram would be one. These are **only tested**:
   focus leaves it unselected, the keys act on no piece, and don't go back to an earlier selection. The bar
   under the board, with its Delete button, always edits what's selected.
 - Opening another diagram asks first, unless this one is blank or an untouched example.
+- A sign is in the middle of its arrow, unless it would overlap another sign there. Then both slide along
+  their arrows, where there's room, on the board and in the picture.
 - The whole diagram is fitted beside the zoom buttons, so they cover none of it.
 - The board marks at most the eight shortest loops, and only those with room inside them. Under its tag,
   a loop's name is wrapped to at most four lines, or shortened with "…", to keep clear of cards, arrows,
