@@ -4,6 +4,7 @@ import unicode
 import ./arrow { Arrow, FactorId }
 import ./mending { is_mended, with_names_mended }
 import ./names { tidy, visible_key }
+import ./plan { Goal, Move, Plan, has_one_move_each }
 
 pub const max_name_length = 60
 pub const board_radius = 100_000
@@ -19,6 +20,8 @@ pub table Refusal | reason: Str {
   no_such_arrow   | "That arrow is no longer in the diagram."
   same_factor     | "An arrow joins two different factors."
   arrow_exists    | "There's already an arrow that way between those factors."
+  move_on_goal    | "The goal can't have a move. Choose another factor, or remove the goal first."
+  goal_has_move   | "A factor with a move can't be the goal. Remove its move first."
 }
 
 pub type Diagram {
@@ -27,6 +30,7 @@ pub type Diagram {
   pub readonly arrows: List<Arrow>,
   // A loop is known by its factors, from the lowest id. So its name outlasts a change of sign.
   loop_names: Map<List<FactorId>, Text> = Map(),
+  pub readonly plan: Plan = Plan {},
 }
   // No two factors share an id.
   claim every j in 0..@factors.size {
@@ -51,6 +55,12 @@ pub type Diagram {
       @arrows[i].from != @arrows[j].from or @arrows[i].to != @arrows[j].to
     }
   }
+  // The goal and the moves are on factors that are in the diagram.
+  claim if @plan.goal is some(goal) { has_id(@factors, goal.factor) }
+  claim every move in @plan.moves { has_id(@factors, move.factor) }
+  // No factor has two moves, and the goal has none.
+  claim has_one_move_each(@plan.moves)
+  claim if @plan.goal is some(goal) { not @plan.has_move(goal.factor) }
 
 // What a file or the browser holds, which may break a Diagram's rules.
 pub data Unchecked {
@@ -58,6 +68,7 @@ pub data Unchecked {
   factors: List<Factor>,
   arrows: List<Arrow>,
   loop_names: Map<List<FactorId>, Text> = Map(),
+  plan: Plan? = none,  // A diagram with no plan is written as it was before there were plans.
 }
 
 pub Factor is Json
@@ -70,12 +81,21 @@ pub Diagram is StandIn {
 }
 
 fn Diagram.unchecked(self) -> Unchecked {
-  Unchecked { title: @title, factors: @factors, arrows: @arrows, loop_names: @loop_names }
+  plan = unless_empty(@plan)
+  Unchecked { title: @title, factors: @factors, arrows: @arrows, loop_names: @loop_names, plan }
+}
+
+fn unless_empty(plan: Plan) -> Plan? {
+  if plan.is_empty() { none } else { plan }
+}
+
+fn Unchecked.fitted_plan(self) -> Plan {
+  (@plan else return Plan {}).fitted_to(@factors.map(factor => factor.id))
 }
 
 // How both a file and the browser's copy are read.
 pub fn Unchecked.opened(self) -> Diagram? {
-  // No name keeps a diagram from opening, and nothing else that's wrong is let in.
+  // No name or plan keeps a diagram from opening, and nothing else that's wrong is let in.
   claim (result is not none) == @is_well_joined()
   claim if result is some(diagram) {
     diagram.title == @title and diagram.arrows == @arrows and is_mended(diagram.factors, @factors)
@@ -88,6 +108,10 @@ pub fn Unchecked.opened(self) -> Diagram? {
     }
   }
 
+  claim if result is some(diagram) {
+    diagram.plan == (@plan else Plan {}).fitted_to(@factors.map(factor => factor.id))
+  }
+
   claim every diagram: Diagram {
     if identical(diagram.unchecked(), self) { result is some(same) and identical(same, diagram) }
   }
@@ -95,6 +119,11 @@ pub fn Unchecked.opened(self) -> Diagram? {
   if @checked() is some(diagram) { return diagram }
   var mended = Unchecked { ..self, factors: with_names_mended(@factors) }
   mended.loop_names.retain((ids, _) => has_ids(@factors, ids))
+  mended.plan = unless_empty(@fitted_plan())
+
+  // Mending keeps the ids, so the plan now fits.
+  prove mended.factors.map(factor => factor.id) == @factors.map(factor => factor.id)
+  prove mended.fitted_plan() == @fitted_plan()
   mended.checked()
 }
 
@@ -141,7 +170,9 @@ fn Unchecked.checked(self) -> Diagram? {
     return none
   }
 
-  Diagram { title: @title, factors: @factors, arrows: @arrows, loop_names: @loop_names }
+  plan = @fitted_plan()
+  if unless_empty(plan) != @plan { return none }
+  Diagram { title: @title, factors: @factors, arrows: @arrows, loop_names: @loop_names, plan }
 }
 
 fn has_repeats<T: Key + Copy>(items: [T]) -> Bool {
@@ -216,12 +247,23 @@ spec fn name_refusal(factors: [Factor], owner: FactorId?, name: Str) -> Refusal?
 }
 
 spec fn Diagram.keeps_all_but_factors(self, before: Diagram) -> Bool {
-  @title == before.title and @arrows == before.arrows and identical(@loop_names, before.loop_names)
+  @title == before.title
+    and @arrows == before.arrows
+    and identical(@loop_names, before.loop_names)
+    and @plan == before.plan
 }
 
 spec fn Diagram.keeps_all_but_arrows(self, before: Diagram) -> Bool {
   @title == before.title
     and @factors == before.factors
+    and identical(@loop_names, before.loop_names)
+    and @plan == before.plan
+}
+
+spec fn Diagram.keeps_all_but_plan(self, before: Diagram) -> Bool {
+  @title == before.title
+    and @factors == before.factors
+    and @arrows == before.arrows
     and identical(@loop_names, before.loop_names)
 }
 
@@ -306,6 +348,8 @@ pub fn Diagram.remove_factor(edit self, id: FactorId) {
   claim @factors == (old @factors).filter(factor => factor.id != id)
   claim @arrows == (old @arrows).filter(arrow => arrow.from != id and arrow.to != id)
   claim @title == old @title
+  claim @plan.moves == (old @plan.moves).filter(move => move.factor != id)
+  claim @plan.goal == if (old @plan).aims_at(id) { none } else { old @plan.goal }
 
   // Just its own loops lose their names, so a factor that gets its id later can't inherit them.
   claim every factors: List<FactorId> {
@@ -315,6 +359,8 @@ pub fn Diagram.remove_factor(edit self, id: FactorId) {
   @arrows.retain(arrow => arrow.from != id and arrow.to != id)
   @factors.retain(factor => factor.id != id)
   @loop_names.retain((factors, _) => not factors.has(id))
+  @plan.moves.retain(move => move.factor != id)
+  if @plan.aims_at(id) { @plan.goal = none }
 }
 
 // Why this arrow can't be added, if it can't.
@@ -403,8 +449,66 @@ pub fn Diagram.name_loop(edit self, factors: List<FactorId>, typed: Str) {
   }
 
   claim @title == old @title and @factors == old @factors and @arrows == old @arrows
+  claim @plan == old @plan
 
   if not has_ids(@factors, factors) { return }
   name = unicode.trim(typed)
   if name.is_empty() { _ = @loop_names.swap_remove(factors) } else { @loop_names[factors] = name }
+}
+
+// Replaces the goal, if there was one.
+pub fn Diagram.set_goal(edit self, goal: Goal) {
+  spec is_present = has_id(old @factors, goal.factor)
+  claim succeeds == (is_present and not (old @plan).has_move(goal.factor))
+  claim if fails why {
+    if is_present { why == :goal_has_move } else { why == :no_such_factor }
+  }
+
+  claim if fails { identical(self, old self) } else { @plan.goal == goal }
+  claim @plan.moves == old @plan.moves and @keeps_all_but_plan(old self)
+
+  if not has_id(@factors, goal.factor) { fail Refusal.no_such_factor }
+  if @plan.has_move(goal.factor) { fail Refusal.goal_has_move }
+  @plan.goal = goal
+}
+
+pub fn Diagram.remove_goal(edit self) {
+  claim @plan.goal is none and @plan.moves == old @plan.moves and @keeps_all_but_plan(old self)
+
+  @plan.goal = none
+}
+
+// A factor's new move takes the place of its old one.
+pub fn Diagram.set_move(edit self, move: Move) {
+  spec is_present = has_id(old @factors, move.factor)
+  claim succeeds == (is_present and not (old @plan).aims_at(move.factor))
+  claim if fails why {
+    if is_present { why == :move_on_goal } else { why == :no_such_factor }
+  }
+
+  claim if fails { identical(self, old self) }
+  claim if succeeds {
+    @plan.moves
+      == if (old @plan).has_move(move.factor) {
+        (old @plan.moves).map(other => if other.factor == move.factor { move } else { other })
+      } else {
+        old @plan.moves + [move]
+      }
+  }
+
+  claim @plan.goal == old @plan.goal and @keeps_all_but_plan(old self)
+
+  if not has_id(@factors, move.factor) { fail Refusal.no_such_factor }
+  if @plan.aims_at(move.factor) { fail Refusal.move_on_goal }
+  match @plan.moves.find_where(other => other.factor == move.factor) {
+    some(at) => @plan.moves[at] = move
+    none => @plan.moves.push(move)
+  }
+}
+
+pub fn Diagram.remove_move(edit self, id: FactorId) {
+  claim @plan.moves == (old @plan.moves).filter(move => move.factor != id)
+  claim @plan.goal == old @plan.goal and @keeps_all_but_plan(old self)
+
+  @plan.moves.retain(move => move.factor != id)
 }

@@ -1,6 +1,7 @@
 import json
 import ./arrow { Arrow, FactorId, Sign }
 import ./diagram { Diagram, Factor }
+import ./plan { Goal, Move }
 
 pub type SmallId = Int where 0 <= it < 5
 pub data Link { from: SmallId, to: SmallId, sign: Sign }
@@ -35,6 +36,22 @@ pub fn sketch(arrows: Str) -> Diagram {
       sign: if word[1] == '+' { :same } else { :opposite },
       is_delayed: word.ends_with("~"),
     })
+  }
+
+  diagram
+}
+
+// Reads a plan such as "E< A+ B- C=", which wants E lower, raises A, lowers B and holds C.
+pub fn planned(take diagram: Diagram, plan: Str) -> Diagram {
+  for word in plan.words() {
+    factor = Int(word[0]) - 65
+    match word[1] {
+      '>' => diagram.set_goal(Goal { factor, direction: :up })
+      '<' => diagram.set_goal(Goal { factor, direction: :down })
+      '+' => diagram.set_move(Move { factor, setting: :raise })
+      '-' => diagram.set_move(Move { factor, setting: :lower })
+      else => diagram.set_move(Move { factor, setting: :hold })
+    }
   }
 
   diagram

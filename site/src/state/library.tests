@@ -1,4 +1,6 @@
-type Change = retitle | add_factor | rename | move | remove | name_loop | remove_arrow
+import ../rules/plan { Goal, Move }
+
+type Change = retitle | add_factor | rename | move | remove | name_loop | remove_arrow | aim | act
 
 fn apply(edit diagram: Diagram, change: Change) {
   match change {
@@ -9,6 +11,8 @@ fn apply(edit diagram: Diagram, change: Change) {
     :remove => diagram.remove_factor(0)
     :name_loop => diagram.name_loop([0, 1, 2], "Ours")
     :remove_arrow => diagram.remove_arrow(1, 2)
+    :aim => diagram.set_goal(Goal { factor: 0, direction: :up })
+    :act => diagram.set_move(Move { factor: 0, setting: :hold })
   }
 }
 
