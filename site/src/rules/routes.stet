@@ -1,10 +1,15 @@
 // Finds the routes from one factor to the others, and says whether their effects agree.
-import ./arrow { Arrow, FactorId, follow, is_even }
+import ./arrow { Arrow, Direction, FactorId, follow, is_even }
 import ./diagram { Diagram }
 import ./paths { Found, has_more_paths_than, has_no_repeats, is_path, is_shortest_first, search }
 
-// What a rise in one factor does to another.
-pub type Effect = no_route | raises | lowers | ambiguous
+// What a change does to another factor. A heading goes over a group of such factors.
+pub table Effect | label: Str  | heading: Str {
+  ambiguous      | "Ambiguous" | "Pulled both ways"
+  raises         | "Raises"    | "Raised"
+  lowers         | "Lowers"    | "Lowered"
+  no_route       | "No route"  | "No route found"
+}
 
 pub spec fn is_route(arrows: [Arrow], path: [Arrow], from: FactorId, to: FactorId) -> Bool {
   is_path(arrows, path) and from != to and path[0].from == from and path[path.size - 1].to == to
@@ -73,19 +78,30 @@ spec fn Routes.has_reached(self, path: [Arrow], to: FactorId) -> Bool {
   is_route(@arrows, path, @from, to) and @found.covers(path.size)
 }
 
-pub fn effect_of(routes: [List<Arrow>]) -> Effect {
+// The change that a route starts with. That's a rise, unless it starts at a `lowered` factor.
+pub fn first_change(route: [Arrow], lowered: [FactorId]) -> Direction {
+  claim (result == :down) == (route.size > 0 and lowered.has(route[0].from))
+
+  if route.first() is some(arrow) and lowered.has(arrow.from) { :down } else { :up }
+}
+
+pub spec fn ends_in_rise(route: [Arrow], lowered: [FactorId]) -> Bool {
+  is_even(route) != (route.size > 0 and lowered.has(route[0].from))
+}
+
+pub fn effect_of(routes: [List<Arrow>], lowered: [FactorId] = []) -> Effect {
   claim (result == :no_route) == routes.is_empty()
   claim (result == :ambiguous) == any one in routes {
-    any other in routes { is_even(one) != is_even(other) }
+    any other in routes { ends_in_rise(one, lowered) != ends_in_rise(other, lowered) }
   }
 
   // Nobody is told that a factor goes one way while one of the routes pushes it the other.
   claim every route in routes {
-    result != if is_even(route) { Effect.lowers } else { Effect.raises }
+    result != if ends_in_rise(route, lowered) { Effect.lowers } else { Effect.raises }
   }
 
-  raises = routes.any(route => follow(route, :up) == :up)
-  lowers = routes.any(route => follow(route, :up) == :down)
+  raises = routes.any(route => follow(route, first_change(route, lowered)) == :up)
+  lowers = routes.any(route => follow(route, first_change(route, lowered)) == :down)
   match (raises, lowers) {
     (true, true) => :ambiguous
     (true, false) => :raises

@@ -1,27 +1,23 @@
 // The routes between two factors, and whether they agree.
 import ../drawing/spotlight { tone_of }
 import ../rules/arrow { Arrow, FactorId, follow, tails }
-import ../rules/routes { Effect, Routes, effect_of }
+import ../rules/findings { Timing }
+import ../rules/routes { Routes, effect_of }
 import ../rules/sentences { itinerary, measure, verdict }
 import ../state/document
 import ../state/study
 import ../state/tracing
 import ./limits { LeftOut, ShowMore }
 import ./story { Story }
-
-table label(effect: Effect) -> Str {
-  :ambiguous => "Ambiguous"
-  :raises    => "Raises"
-  :lowers    => "Lowers"
-  :no_route  => "No route"
-}
+import ./timing_lines { TimingLines, TimingWarnings }
 
 pub view RouteList(all: Routes, target: FactorId) {
   var shown = limits.rows_at_a_time
   live effect = effect_of(tracing.listed)
+  live timing = Timing(all.found_to(target).paths, study.longest)
 
   <div class="verdict effect-{@effect.name}" role="status">
-    <h3>{label(@effect)}</h3>
+    <h3>{@effect.label}</h3>
     <p>
       {verdict(
         document.current.name_of(all.from),
@@ -30,9 +26,11 @@ pub view RouteList(all: Routes, target: FactorId) {
       )}
     </p>
   </div>
+  <TimingLines at_first={@timing.at_first.effect.label} later={@timing.later.effect.label}/>
   if all.hides_disagreement(target, study.longest) {
     <p class="alert warning">"With longer routes, this effect would be ambiguous."</p>
   }
+  <TimingWarnings timing={@timing}/>
   <ul class="findings">
     for route in tracing.listed[..min(@shown, tracing.listed.size)] key tails(route) {
       <RouteRow route={route}/>
@@ -51,7 +49,7 @@ view RouteRow(route: List<Arrow>) {
       <span class="symbol" aria-hidden="true">{@tone.symbol}</span>
       <span class="about">
         <strong>{itinerary(document.current, route)}</strong>
-        <small class="facts"><b>{label(effect_of([route]))}</b>" · {measure(route)}"</small>
+        <small class="facts"><b>{effect_of([route]).label}</b>" · {measure(route)}"</small>
       </span>
     </button>
     if @is_open {

@@ -43,13 +43,6 @@ pub view RoutesPanel() {
   }
 }
 
-table heading(effect: Effect) -> Str {
-  :ambiguous => "Pulled both ways"
-  :raises    => "Raised"
-  :lowers    => "Lowered"
-  :no_route  => "No route found"
-}
-
 view Overview(all: Routes) {
   live others = document.current.factors.filter(factor => factor.id != all.from)
   live effects = Map.of(@others, factor => (factor.id, effect_of(all.to(factor.id, study.longest))))
@@ -59,11 +52,11 @@ view Overview(all: Routes) {
     names = @doubtful.map(factor => factor.name).join(", ")
     <p class="alert warning">"With longer routes, the effect would be ambiguous for {names}."</p>
   }
-  for effect in [Effect.ambiguous, :raises, :lowers, :no_route] {
+  for effect in Effect.all {
     factors = @others.filter(factor => @effects.get(factor.id) == effect)
     if factors.is_empty() { continue }
     <section class="group effect-{effect.name}">
-      <h3>{heading(effect)}</h3>
+      <h3>{effect.heading}</h3>
       for factor in factors {
         <button aria-label="Routes to {factor.name}" on.click={tracing.choose(all.from, factor.id)}>
           {factor.name}

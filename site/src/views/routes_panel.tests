@@ -1,6 +1,6 @@
 import test_tabs { BrowserTab, css, open_tab }
 import ../rules/arrow { Arrow }
-import ../rules/helpers { tangle }
+import ../rules/helpers { sketch, tangle }
 import ./driver { open_with, outcomes }
 
 with test_tabs
@@ -125,4 +125,20 @@ test "the chosen length limits the overview and the board alike" {
     .starts_with("Raised, Work done, Team size, Lowered, Backlog, No route found")
   expect outcomes(tab) == "Backlog ↓ Work done ↑ Team size ↑"
   expect tab.is_visible("This length leaves out 5 longer routes.")
+}
+
+test "the verdict for two factors says what happens at first and later" {
+  tab = open_tab("/")
+  ask(tab, "Overtime", to: "Backlog")
+  expect tab.texts(css(".verdict h3, .timing dd")) == ["Ambiguous", "Lowers", "Raises"]
+  tab.type("To", "Fatigue")
+  expect tab.texts(css(".verdict h3, .timing dd")) == ["Raises", "No route", "Raises"]
+}
+
+test "a timing line gets its own warning, even under a verdict that's already ambiguous" {
+  tab = open_with(sketch("A+D A+B~ B-D A+C C+E~ E+D"))
+  ask(tab, "A", to: "D")
+  tab.type("Longest route", "2")
+  expect tab.texts(css(".verdict h3, .timing dd")) == ["Ambiguous", "Raises", "Lowers"]
+  expect tab.texts(css(".alert")) == ["With longer routes, it would be ambiguous later."]
 }
