@@ -32,11 +32,13 @@ pub spec fn is_shortest_first(paths: [List<Arrow>]) -> Bool {
 pub type Scope =
   | from_lowest_id  // Those that start at the lowest id on them. Each loop has just one of these.
   | leaving(FactorId)  // Those that start at this factor, and don't come back to it.
+  | avoiding(starts: List<FactorId>, avoided: List<FactorId>)  // From any of these, into none of those.
 
 pub fn Scope.allows(self, start: FactorId, next: FactorId) -> Bool {
   match self {
     :from_lowest_id => next >= start
     :leaving(factor) => start == factor and next != factor
+    :avoiding(starts, avoided) => starts.has(start) and not avoided.has(next)
   }
 }
 
@@ -79,6 +81,20 @@ pub fn Found.up_to(self, longest: Int) -> List<List<Arrow>> {
   claim if is_shortest_first(@paths) { is_shortest_first(result) }
 
   @paths.filter(path => path.size <= longest)
+}
+
+// What the search found of the paths that end at one of these factors.
+pub fn Found.ending_in(self, ends: [FactorId]) -> Found {
+  claim every path: List<Arrow> {
+    result.paths.has(path) == (@paths.has(path) and path.size > 0 and ends.has(path[path.size - 1].to))
+  }
+
+  claim result.stopped_after == @stopped_after
+  claim if has_no_repeats(@paths) { has_no_repeats(result.paths) }
+  claim if is_shortest_first(@paths) { is_shortest_first(result.paths) }
+
+  paths = @paths.filter(path => path.size > 0 and ends.has(path[path.size - 1].to))
+  Found { paths, stopped_after: @stopped_after }
 }
 
 // Finds the wanted paths, shortest first. It leaves out any length that would take it past `limit`.

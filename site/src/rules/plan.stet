@@ -34,6 +34,18 @@ pub fn Plan.has_move(self, id: FactorId) -> Bool {
   @moves.any(move => move.factor == id)
 }
 
+// The factors whose move is one of these.
+pub fn Plan.factors_set(self, settings: [Setting]) -> List<FactorId> {
+  claim every id: FactorId {
+    result.has(id) == any move in @moves { move.factor == id and settings.has(move.setting) }
+  }
+
+  @moves.filter(move => settings.has(move.setting)).map(move => move.factor)
+}
+
+pub fn Plan.moved(self) -> List<FactorId> { @moves.map(move => move.factor) }
+pub fn Plan.lowered(self) -> List<FactorId> { @factors_set([:lower]) }
+
 // What's left of a plan that's been read, in a diagram whose factors have these ids.
 pub fn Plan.fitted_to(self, ids: [FactorId]) -> Plan {
   claim result.goal == if @goal is some(goal) and ids.has(goal.factor) { @goal } else { none }
