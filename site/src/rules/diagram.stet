@@ -427,6 +427,13 @@ pub fn Diagram.reverse_arrow(edit self, from: FactorId, to: FactorId) {
   @arrows[at] = @arrows[at].reversed()
 }
 
+// A search of this finds the routes that lead to a factor, read backward.
+pub fn Diagram.with_arrows_reversed(self) -> Diagram {
+  claim result.arrows == @arrows.map(arrow => arrow.reversed())
+
+  Diagram { ..self, arrows: @arrows.map(arrow => arrow.reversed()) }
+}
+
 pub fn Diagram.remove_arrow(edit self, from: FactorId, to: FactorId) {
   claim @arrows == (old @arrows).filter(arrow => arrow.from != from or arrow.to != to)
   claim @keeps_all_but_arrows(old self)
