@@ -85,3 +85,6 @@ h2, h3, p { margin: 0 }
 .about small { color: var(--muted-foreground); font-size: 0.82rem }
 .facts b { color: var(--accent-color) }
 .details { gap: 0.75rem; padding: 0.75rem; border-top: 1px solid var(--border) }
+
+/* A part of the Plan tab, under its heading. */
+.part { display: grid; grid-template-columns: minmax(0, 1fr); gap: 0.5rem }

@@ -32,7 +32,7 @@ test "the page fits a phone" with test_tabs {
   tab = open_tab("/")
   tab.resize(360, 740)
   tab.click(css(".loop strong", text: "Exodus"))
-  for topic in ["Loops", "Build", "Routes"] {
+  for topic in ["Loops", "Build", "Routes", "Plan"] {
     tab.click(topic)
     expect not tab.overflows_horizontally(css("html"))
     expect not tab.overflows_horizontally(css(".panel"))
@@ -90,7 +90,17 @@ test "the browser asks before leaving, just while there's work that it couldn't 
 }
 
 // The ways in which the page can be holding on to a factor.
-type Hold = selected | on_selected_arrow | in_open_loop | cause | effect | from | to | drafted_from
+type Hold =
+  | selected
+  | on_selected_arrow
+  | in_open_loop
+  | cause
+  | effect
+  | from
+  | to
+  | aimed_at
+  | moved
+  | drafted_from
 
 fn take_hold_of_e(tab: BrowserTab, hold: Hold) {
   match hold {
@@ -104,6 +114,10 @@ fn take_hold_of_e(tab: BrowserTab, hold: Hold) {
     :from | :to => {
       tab.click("Routes")
       tab.type(if hold == :from { "From" } else { "To" }, "E")
+    }
+    :aimed_at | :moved => {
+      tab.click("Plan")
+      tab.type(if hold == :moved { "Factor to move" } else { "Factor for the goal" }, "E")
     }
     :drafted_from => {
       tab.hover(card("E"))

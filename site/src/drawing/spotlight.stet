@@ -1,6 +1,7 @@
 // What the board picks out while a loop or some routes are being studied.
 import ../rules/arrow { Arrow, Direction, FactorId }
 import ../rules/loops { Kind }
+import ../rules/plan { Setting }
 import ../rules/sentences { Step }
 
 pub table Tone | symbol: Str {
@@ -9,10 +10,17 @@ pub table Tone | symbol: Str {
   up           | "↑"
   down         | "↓"
   both         | "⇅"
+  held         | "="
 }
 
 pub fn tone_of(direction: Direction) -> Tone {
   if direction == :up { :up } else { :down }
+}
+
+pub table tone_of_move(setting: Setting) -> Tone {
+  :raise => :up
+  :lower => :down
+  :hold => :held
 }
 
 pub data Spotlight {

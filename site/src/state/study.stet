@@ -9,6 +9,7 @@ pub table Topic | label: Str {
   build         | "Build"
   loops         | "Loops"
   routes        | "Routes"
+  plan          | "Plan"
 }
 
 pub var topic = Topic.loops

@@ -52,12 +52,12 @@ pub view Board() {
 view Picture() {
   live drawn = Scene(pointer.preview)
   live lit = match study.topic {
-    :build => none
+    :build | :plan => none
     :loops => reading.lit
     :routes => tracing.lit
   }
 
-  if study.topic != :routes {
+  if study.topic is :build | :loops {
     for marker in place_markers(@drawn, study.listed) key marker.entry.factors {
       <MarkerPiece marker={marker}/>
     }

@@ -9,6 +9,11 @@ pub fn open_with(diagram: Diagram) -> BrowserTab {
   tab
 }
 
+pub fn choose_file(tab: BrowserTab, name: Str, text: Str) {
+  tab.add_file(name, "application/json", text.bytes)
+  tab.type(css("input[type=file]"), name)
+}
+
 pub fn loop_row(name: Str) -> Text { css(".loop strong", text: name) }
 
 // The factors that the board shows being pushed, such as "Backlog ↑ Focus ↓".
@@ -40,3 +45,20 @@ pub fn factor_piece(name: Str) -> Text { css(".factor[aria-label=\"{name}\"]") }
 pub fn arrow_piece(cause: Str, effect: Str) -> Text {
   css(".arrow[aria-label^=\"A rise in {cause} \"][aria-label*=\"s {effect}\"]")
 }
+
+// `direction` is "higher" or "lower".
+pub fn want(tab: BrowserTab, name: Str, direction: Str) {
+  tab.click("Plan")
+  tab.type("Factor for the goal", name)
+  tab.click("Want it {direction}")
+}
+
+// `setting` is "Raise", "Lower" or "Hold".
+pub fn act(tab: BrowserTab, setting: Str, name: Str) {
+  tab.click("Plan")
+  tab.type("Factor to move", name)
+  tab.click(setting)
+}
+
+// The goal and then the moves, as the Plan tab lists them.
+pub fn plan_shown(tab: BrowserTab) -> List<Text> { tab.texts(css(".choice strong")) }

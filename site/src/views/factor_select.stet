@@ -7,8 +7,9 @@ pub view FactorSelect(
   chosen: FactorId?,
   on.choose: FactorId?,
   blank: Str = "Choose a factor",
+  ...select,
 ) {
-  <select aria-label={label} value={chosen} on.change={on.choose(value)}>
+  <select aria-label={label} value={chosen} on.change={on.choose(value)} ...>
     <option value="">{blank}</option>
     for factor in document.current.factors { <option value="{factor.id}">{factor.name}</option> }
   </select>

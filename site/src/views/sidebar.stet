@@ -3,6 +3,7 @@ import widgets/tabs
 import ../state/study { Topic }
 import ./build_panel { BuildPanel }
 import ./loops_panel { LoopsPanel }
+import ./plan_panel { PlanPanel }
 import ./routes_panel { RoutesPanel }
 
 pub view Sidebar() {
@@ -27,6 +28,7 @@ pub view Sidebar() {
         :build => <BuildPanel/>
         :loops => <LoopsPanel/>
         :routes => <RoutesPanel/>
+        :plan => <PlanPanel/>
       }
     </tabs.Panel>
   </aside>

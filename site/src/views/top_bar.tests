@@ -1,18 +1,13 @@
 import json
 import test_tabs { BrowserTab, css, open_tab }
 import ../rules/helpers { file_with_names, tangle }
-import ./driver { add_arrow, add_factor, loop_row, open_with, sign }
+import ./driver { add_arrow, add_factor, choose_file, loop_row, open_with, sign }
 
 with test_tabs
 
 fn start(tab: BrowserTab, choice: Str) {
   tab.click("New")
   tab.click(choice)
-}
-
-fn choose_file(tab: BrowserTab, name: Str, text: Str) {
-  tab.add_file(name, "application/json", text.bytes)
-  tab.type(css("input[type=file]"), name)
 }
 
 test "an example opens with nothing left over from the last diagram" {
