@@ -18,8 +18,10 @@
 .tone-balancing { --accent-color: light-dark(#0b7a75, #52cfc4) }
 .tone-up, .effect-raises { --accent-color: light-dark(#2f7d32, #7fd082) }
 .tone-down, .effect-lowers { --accent-color: light-dark(#7446b8, #bd9df2) }
-.tone-both, .effect-ambiguous { --accent-color: light-dark(#996500, #f3c74f) }
-.effect-no_route { --accent-color: var(--muted-foreground) }
+.tone-both, .effect-ambiguous, .verdict-ambiguous { --accent-color: light-dark(#996500, #f3c74f) }
+.verdict-helps { --accent-color: var(--same) }
+.verdict-hurts { --accent-color: var(--opposite) }
+.effect-no_route, .verdict-no_route { --accent-color: var(--muted-foreground) }
 
 h2, h3, p { margin: 0 }
 
@@ -88,3 +90,25 @@ h2, h3, p { margin: 0 }
 
 /* A part of the Plan tab, under its heading. */
 .part { display: grid; grid-template-columns: minmax(0, 1fr); gap: 0.5rem }
+
+.verdict {
+  padding: 0.85rem 1rem;
+  border-radius: 0.75rem;
+  background: color-mix(in srgb, var(--accent-color) 12%, var(--card));
+}
+
+.verdict h3 { color: var(--accent-color); font: 700 1.35rem var(--font-heading) }
+.verdict p { margin-top: 0.25rem; overflow-wrap: anywhere }
+
+/* Factors or loops that have something in common, under its heading. */
+.group {
+  display: flex;
+  flex-wrap: wrap;
+  gap: 0.4rem;
+  padding: 0.1rem 0 0.1rem 0.85rem;
+  border-left: 4px solid var(--accent-color);
+}
+
+.group :is(h3, h4) { width: 100%; margin: 0; color: var(--accent-color) }
+.group > * { max-width: 100%; white-space: normal; overflow-wrap: anywhere }
+.group .item { padding: 0.3rem 0.7rem; border-radius: var(--radius); background: var(--muted) }

@@ -32,16 +32,17 @@ pub fn omission(found: Found, longest: Int) -> Omission {
   }
 }
 
-// What to tell the reader of a list of `thing`s, on the page or in the handout.
-pub fn Omission.notice(self, thing: Str) -> Text? {
+// What to tell the reader of a list of `thing`s, on the page or in the handout. Where there are
+// several lists, `which` tells them apart, as in " to the goal".
+pub fn Omission.notice(self, thing: Str, which: Str = "") -> Text? {
   claim (result is none) == (self == :nothing)
 
   longer = "longer {thing}"
   match self {
     :nothing => none
-    :exactly(count) => "This length leaves out {count.with_noun(longer)}."
-    :at_least(count) => "This length leaves out at least {count.with_noun(longer)}."
-    :unknown => "There may be {longer}s. This diagram is too tangled to count them."
+    :exactly(count) => "This length leaves out {count.with_noun(longer)}{which}."
+    :at_least(count) => "This length leaves out at least {count.with_noun(longer)}{which}."
+    :unknown => "There may be {longer}s{which}. This diagram is too tangled to count them."
     :cut_short(length) => "This diagram is too tangled to search in full. These are all the {thing}s of up to {length.with_noun("arrow")}, and there may be longer ones."
   }
 }

@@ -6,7 +6,7 @@ import ./findings { Finding, Timing, has_delay }
 import ./omissions { omission }
 import ./paths { Found, has_more_paths_than, has_no_repeats, is_path, is_shortest_first, search }
 import ./plan { Goal, Move, Plan }
-import ./routes { Effect }
+import ./routes { Effect, effect_of, ends_in_rise }
 
 // A move sets its factor, so arrows into that factor stop counting.
 pub spec fn enters_no_move(plan: Plan, path: [Arrow]) -> Bool {
@@ -53,6 +53,12 @@ pub table verdict_on(goal: Goal, effect: Effect) -> Verdict {
   _                             | :raises or :lowers => :hurts
   _                             | :ambiguous         => :ambiguous
   _                             | :no_route          => :no_route
+}
+
+pub fn verdict_of_route(plan: Plan, goal: Goal, route: List<Arrow>) -> Verdict {
+  claim result == if ends_in_rise(route, plan.lowered()) == (goal.direction == :up) { Verdict.helps } else { Verdict.hurts }
+
+  verdict_on(goal, effect_of([route], plan.lowered()))
 }
 
 // What a plan does to its goal. `found` has the routes there, whatever their length.

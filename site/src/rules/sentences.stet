@@ -115,18 +115,20 @@ pub fn verdict(cause: Str, target: Str, routes: [List<Arrow>]) -> Text {
     }
   }
 
-  agreement = match routes.size {
-    1 => "along the one route found"
-    2 => "and both routes found agree"
-    else => "and all {routes.size.with_commas()} routes found agree"
-  }
-
   raising = routes.count(route => follow(route, :up) == :up)
   match effect_of(routes) {
     :no_route => "No route was found from {cause} to {target}."
-    :raises => "A rise in {cause} raises {target}, {agreement}."
-    :lowers => "A rise in {cause} lowers {target}, {agreement}."
+    :raises => "A rise in {cause} raises {target}, {agreement(routes.size)}."
+    :lowers => "A rise in {cause} lowers {target}, {agreement(routes.size)}."
     :ambiguous => "A rise in {cause} raises {target} along {count_routes(raising)}, and lowers it along {count_routes(routes.size - raising)}. The diagram can't say which wins."
+  }
+}
+
+pub fn agreement(routes: Int) -> Text {
+  match routes {
+    1 => "along the one route found"
+    2 => "and both routes found agree"
+    else => "and all {routes.with_commas()} routes found agree"
   }
 }
 

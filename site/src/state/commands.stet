@@ -6,6 +6,7 @@ import ../rules/arrow { Arrow }
 import ../rules/diagram { Factor }
 import ./camera
 import ./document
+import ./planning
 import ./pointer
 import ./reading
 import ./selection
@@ -57,6 +58,7 @@ pub fn press(event: KeyEvent) {
       selection.clear()
       reading.close()
       tracing.choose(none, none)
+      planning.close_route()
     }
     :undo => document.step_back()
     :redo => document.step_forward()

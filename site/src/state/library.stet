@@ -11,6 +11,7 @@ import ../rules/diagram { Diagram, Unchecked }
 import ./camera
 import ./document
 import ./draft
+import ./planning
 import ./reading
 import ./selection
 import ./study
@@ -28,6 +29,7 @@ pub action open(next: Diagram, renamed: Int = 0) {
   selection.clear()
   reading.close()
   tracing.choose(none, none)
+  planning.close_route()
   camera.show_all()
   study.show(if next.arrows.is_empty() { :build } else { :loops })
   if renamed > 0 {

@@ -62,3 +62,20 @@ pub fn act(tab: BrowserTab, setting: Str, name: Str) {
 
 // The goal and then the moves, as the Plan tab lists them.
 pub fn plan_shown(tab: BrowserTab) -> List<Text> { tab.texts(css(".choice strong")) }
+
+// The verdict, what happens at first and later, and any name for that turn.
+pub fn verdict_shown(tab: BrowserTab) -> Text {
+  tab.texts(css(".verdict h3, .timing dd, .turn")).join(", ")
+}
+
+// The groups in a part of the Plan tab, each as its heading and then what's under it.
+pub fn groups_shown(tab: BrowserTab, part: Str) -> Text {
+  tab.texts(css("{part} .group > *")).join(", ")
+}
+
+// The first example, where the goal is Backlog, lower.
+pub fn open_with_goal() -> BrowserTab {
+  tab = open_tab("/")
+  want(tab, "Backlog", "lower")
+  tab
+}

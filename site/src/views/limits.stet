@@ -30,10 +30,10 @@ pub view EarlyStop(found: Found, thing: Str) {
 }
 
 // Says how many are longer than the chosen length, as far as that's known.
-pub view LeftOut(found: Found, thing: Str) {
+pub view LeftOut(found: Found, thing: Str, which: Str = "") {
   left_out = omission(found, study.longest)
 
-  if left_out is not :cut_short(_) and left_out.notice(thing) is some(notice) {
+  if left_out is not :cut_short(_) and left_out.notice(thing, which) is some(notice) {
     <p class="muted">{notice}</p>
   }
 }

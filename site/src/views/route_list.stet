@@ -1,6 +1,6 @@
 // The routes between two factors, and whether they agree.
 import ../drawing/spotlight { tone_of }
-import ../rules/arrow { Arrow, FactorId, follow, tails }
+import ../rules/arrow { Arrow, Direction, FactorId, follow, tails }
 import ../rules/findings { Timing }
 import ../rules/routes { Routes, effect_of }
 import ../rules/sentences { itinerary, measure, verdict }
@@ -9,7 +9,7 @@ import ../state/study
 import ../state/tracing
 import ./limits { LeftOut, ShowMore }
 import ./story { Story }
-import ./timing_lines { TimingLines, TimingWarnings }
+import ./timing_lines { TimingLines }
 
 pub view RouteList(all: Routes, target: FactorId) {
   var shown = limits.rows_at_a_time
@@ -30,30 +30,32 @@ pub view RouteList(all: Routes, target: FactorId) {
   if all.hides_disagreement(target, study.longest) {
     <p class="alert warning">"With longer routes, this effect would be ambiguous."</p>
   }
-  <TimingWarnings timing={@timing}/>
+  for warning in @timing.warnings() { <p class="alert warning">{warning}</p> }
   <ul class="findings">
     for route in tracing.listed[..min(@shown, tracing.listed.size)] key tails(route) {
-      <RouteRow route={route}/>
+      <RouteRow route={route} change={:up} is_open={tracing.open_route == route} on.toggle={tracing.toggle_route(route)}>
+        <b>{effect_of([route]).label}</b>
+      </RouteRow>
     }
   </ul>
   <ShowMore shown={edit @shown} total={tracing.listed.size}/>
   <LeftOut found={all.found_to(target)} thing="route"/>
 }
 
-view RouteRow(route: List<Arrow>) {
-  live is_open = tracing.open_route == route
-  live tone = tone_of(follow(route, :up))
+// A route that opens to be read out from this change. Its children say what it does.
+pub view RouteRow(route: List<Arrow>, change: Direction, is_open: Bool, children: view(), on.toggle) {
+  live tone = tone_of(follow(route, change))
 
-  <li class="route finding tone-{@tone.name}" class.open={@is_open}>
-    <button class="summary plain" aria-expanded={@is_open} on.click={tracing.toggle_route(route)}>
+  <li class="route finding tone-{@tone.name}" class.open={is_open}>
+    <button class="summary plain" aria-expanded={is_open} on.click={on.toggle()}>
       <span class="symbol" aria-hidden="true">{@tone.symbol}</span>
       <span class="about">
         <strong>{itinerary(document.current, route)}</strong>
-        <small class="facts"><b>{effect_of([route]).label}</b>" · {measure(route)}"</small>
+        <small class="facts">children()" · {measure(route)}"</small>
       </span>
     </button>
-    if @is_open {
-      <div class="details"><Story steps={sentences.story(document.current, route, :up)}/></div>
+    if is_open {
+      <div class="details"><Story steps={sentences.story(document.current, route, change)}/></div>
     }
   </li>
 }
