@@ -16,12 +16,12 @@
 /* Each finding has one color, on the board and in the panel. */
 .tone-reinforcing { --accent-color: light-dark(#b84e08, #f9a055) }
 .tone-balancing { --accent-color: light-dark(#0b7a75, #52cfc4) }
-.tone-up, .effect-raises { --accent-color: light-dark(#2f7d32, #7fd082) }
-.tone-down, .effect-lowers { --accent-color: light-dark(#7446b8, #bd9df2) }
-.tone-both, .effect-ambiguous, .verdict-ambiguous { --accent-color: light-dark(#996500, #f3c74f) }
+.tone-up, .effect-raises, .advice-raise { --accent-color: light-dark(#2f7d32, #7fd082) }
+.tone-down, .effect-lowers, .advice-lower { --accent-color: light-dark(#7446b8, #bd9df2) }
+.tone-both, .effect-ambiguous, .verdict-ambiguous, .advice-both_ways { --accent-color: light-dark(#996500, #f3c74f) }
 .verdict-helps { --accent-color: var(--same) }
 .verdict-hurts { --accent-color: var(--opposite) }
-.effect-no_route, .verdict-no_route { --accent-color: var(--muted-foreground) }
+.effect-no_route, .verdict-no_route, .advice-no_route { --accent-color: var(--muted-foreground) }
 
 h2, h3, p { margin: 0 }
 
@@ -90,6 +90,7 @@ h2, h3, p { margin: 0 }
 
 /* A part of the Plan tab, under its heading. */
 .part { display: grid; grid-template-columns: minmax(0, 1fr); gap: 0.5rem }
+.part > h3 { padding-top: 0.75rem; border-top: 1px solid var(--border); font-size: 1.1rem }
 
 .verdict {
   padding: 0.85rem 1rem;
@@ -111,4 +112,4 @@ h2, h3, p { margin: 0 }
 
 .group :is(h3, h4) { width: 100%; margin: 0; color: var(--accent-color) }
 .group > * { max-width: 100%; white-space: normal; overflow-wrap: anywhere }
-.group .item { padding: 0.3rem 0.7rem; border-radius: var(--radius); background: var(--muted) }
+.group .item { padding: 0.3rem 0.7rem; border: 1px solid var(--border); border-radius: 1rem }

@@ -1,0 +1,1 @@
+small { color: var(--muted-foreground); font-weight: 400; white-space: nowrap }
