@@ -1,10 +1,11 @@
-// A page for the team to take away: the picture, and each loop in words.
+// A page for the team to take away: the picture, any plan, and each loop in words.
 import markup
 import ../rules/catalog { Entry }
 import ../rules/diagram { Diagram }
 import ../rules/omissions { omission }
 import ../rules/paths { Found }
 import ../rules/sentences { loop_conclusion, loop_reason, story }
+import ./handout_plan { write_plan }
 import ./picture
 
 const style: Html = embed "handout_style.html"
@@ -31,6 +32,7 @@ pub fn write(diagram: Diagram, found: Found, longest: Int) -> Html {
     <h1>{title}</h1>
     {picture.draw(diagram, loops)}
     <p>An arrow with + pushes the same way, and one with − the opposite way. Two strokes mark a delay.</p>
+    {write_plan(diagram, loops, notice, longest)}
     <h2>{count} of up to {reached.with_noun("arrow", "arrows")}</h2>
     {notice}
     {loops.map(entry => write_loop(diagram, entry))}

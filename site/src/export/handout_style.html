@@ -4,7 +4,9 @@
   section { margin: 1.5rem 0; padding-left: 1rem; border-left: 4px solid var(--color) }
   section, svg { break-inside: avoid }
   h3 { margin: 0; color: var(--color) }
-  ol, p { margin: 0.5rem 0 }
+  ol, ul, p { margin: 0.5rem 0 }
   .reinforcing { --color: #b84e08 }
   .balancing { --color: #0b7a75 }
+  article h3 { margin-top: 1rem; break-after: avoid }
+  .warning { font-style: italic }
 </style>

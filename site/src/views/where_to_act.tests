@@ -41,6 +41,13 @@ test "a suggestion that longer routes would make ambiguous has a warning, and ca
   tab.click("Raise Overtime (0 loops)")
   expect verdict_shown(tab) == "Helps, Helps, No route" and tab.count(css(".route")) == 1
   expect tab.is_focused(css(".verdict"))
+  for choice in ["Save", "Handout with the loops in words"] { tab.click(choice) }
+  for text in [
+    "This length leaves out 3 longer routes.",
+    "With longer routes, this verdict would be ambiguous.",
+  ] {
+    expect tab.is_visible(text) and tab.downloads()[0].text().contains(text)
+  }
 }
 
 test "suggestions in a tangle say how far they were searched" {
