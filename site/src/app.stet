@@ -6,6 +6,7 @@ import ./state/commands
 import ./views/board { Board }
 import ./views/help { Help }
 import ./views/inspector { Inspector }
+import ./views/marks_legend { MarksLegend }
 import ./views/sidebar { Sidebar }
 import ./views/top_bar { TopBar }
 
@@ -53,7 +54,7 @@ view Page() {
         sizes={edit @pane_sizes}
       >
         view pane(index) {
-          if index == 0 { <div class="workspace"><Board/><Inspector/></div> } else { <Sidebar/> }
+          if index == 0 { <div class="workspace"><Board/><MarksLegend/><Inspector/></div> } else { <Sidebar/> }
         }
       </Panes>
     </main>

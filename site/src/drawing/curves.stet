@@ -72,6 +72,12 @@ pub fn Curve.head(self) -> Text {
   "M {@end.svg()} L {base.plus(wing).svg()} L {base.minus(wing).svg()} Z"
 }
 
+// The SVG path of a cross, which takes the head's place on an arrow that has stopped counting. It
+// doesn't turn with the arrow, since it could then pass for a plus.
+pub fn Curve.cross(self) -> Text {
+  "M {@end.minus(@direction_at(1.0).times(10.0)).svg()} m -6 -6 l 12 12 m 0 -12 l -12 12"
+}
+
 // The SVG path of the two strokes across the line that mark a delay, just before its sign.
 pub fn Curve.delay_mark(self) -> Text {
   length = max(@start.distance_to(@end), 70.0)

@@ -1,7 +1,8 @@
-// What the board picks out while a loop or some routes are being studied.
+// What the board picks out while a loop, some routes or a plan are being studied.
 import ../rules/arrow { Arrow, Direction, FactorId }
 import ../rules/loops { Kind }
-import ../rules/plan { Setting }
+import ../rules/plan { Plan, Setting }
+import ../rules/routes { first_change }
 import ../rules/sentences { Step }
 
 pub table Tone | symbol: Str {
@@ -20,12 +21,12 @@ pub fn tone_of(direction: Direction) -> Tone {
 pub table tone_of_move(setting: Setting) -> Tone {
   :raise => :up
   :lower => :down
-  :hold => :held
+  :hold  => :held
 }
 
 pub data Spotlight {
-  origin: FactorId,  // Where the change starts.
-  change: Direction,
+  origins: Map<FactorId, Tone>,  // Where a change starts, or a factor is held.
+  plan: Plan = Plan {},
   arrows: Map<(FactorId, FactorId), Tone> = Map(),
   outcomes: Map<FactorId, Tone> = Map(),  // Which way each factor that's reached is pushed.
 }
@@ -34,27 +35,35 @@ pub data Spotlight {
 pub fn on_loop(kind: Kind, steps: [Step], change: Direction) -> Spotlight {
   tone: Tone = if kind == :reinforcing { :reinforcing } else { :balancing }
   Spotlight {
-    origin: steps[0].arrow.from,
-    change,
+    origins: Map.of(steps[..1], step => (step.arrow.from, tone_of(change))),
     arrows: Map.of(steps, step => ((step.arrow.from, step.arrow.to), tone)),
     outcomes: Map.of(steps, step => (step.arrow.to, tone_of(step.outcome))),
   }
 }
 
-// Follows a rise along each route, and colors each arrow and factor by the way that it's pushed.
 pub fn on_routes(origin: FactorId, routes: [List<Arrow>]) -> Spotlight {
-  var light = Spotlight { origin, change: :up }
-  for route in routes {
-    var change = Direction.up
-    for arrow in route {
-      change = arrow.pass_on(change)
-      tone = tone_of(change)
-      light.arrows[(arrow.from, arrow.to)] = blend(light.tone_on(arrow), tone)
-      light.outcomes[arrow.to] = blend(light.outcomes.get(arrow.to), tone)
-    }
-  }
-
+  var light = Spotlight { origins: Map.of([origin], id => (id, Tone.up)) }
+  for route in routes { light.trace(route, :up) }
   light
+}
+
+pub fn on_plan(plan: Plan, routes: [List<Arrow>]) -> Spotlight {
+  origins = Map.of(plan.moves, move => (move.factor, tone_of_move(move.setting)))
+  var light = Spotlight { origins, plan }
+  lowered = plan.lowered()
+  for route in routes { light.trace(route, first_change(route, lowered)) }
+  light
+}
+
+// Follows a change along a route, and colors each arrow and factor by the way that it's pushed.
+fn Spotlight.trace(edit self, route: [Arrow], first: Direction) {
+  var change = first
+  for arrow in route {
+    change = arrow.pass_on(change)
+    tone = tone_of(change)
+    @arrows[(arrow.from, arrow.to)] = blend(@tone_on(arrow), tone)
+    @outcomes[arrow.to] = blend(@outcomes.get(arrow.to), tone)
+  }
 }
 
 fn blend(earlier: Tone?, tone: Tone) -> Tone {
@@ -62,4 +71,15 @@ fn blend(earlier: Tone?, tone: Tone) -> Tone {
 }
 
 pub fn Spotlight.tone_on(self, arrow: Arrow) -> Tone? { @arrows.get((arrow.from, arrow.to)) }
-pub fn Spotlight.reaches(self, id: FactorId) -> Bool { id == @origin or @outcomes.has(id) }
+pub fn Spotlight.cuts(self, arrow: Arrow) -> Bool { @plan.has_move(arrow.to) }
+
+// A plan with no route to light leaves the board bright, since the team is still looking for one.
+fn Spotlight.dims_the_rest(self) -> Bool { @plan.is_empty() or @arrows.size > 0 }
+
+pub fn Spotlight.dims_arrow(self, arrow: Arrow) -> Bool {
+  @dims_the_rest() and @tone_on(arrow) is none and not @cuts(arrow)
+}
+
+pub fn Spotlight.dims_factor(self, id: FactorId) -> Bool {
+  @dims_the_rest() and not (@origins.has(id) or @outcomes.has(id) or @plan.aims_at(id))
+}

@@ -1,4 +1,5 @@
 // What the diagram's plan would do, and which of its routes is being read out.
+import ../drawing/spotlight { Spotlight, on_plan }
 import ../rules/arrow { Arrow, FactorId, tails }
 import ../rules/outlook { Judgement, judge, plan_routes }
 import ./document
@@ -11,6 +12,17 @@ pub live listed: List<List<Arrow>> = @judgement?.found.up_to(study.longest) else
 var chosen_route: List<FactorId> = []
 
 pub live open_route: List<Arrow>? = @listed.first_where(route => tails(route) == @chosen_route)
+
+pub live lit: Spotlight? = {
+  plan = document.current.plan
+  if plan.is_empty() {
+    none
+  } else if @open_route is some(route) {
+    on_plan(plan, [route])
+  } else {
+    on_plan(plan, if plan.goal is none { @found.up_to(study.longest) } else { @listed })
+  }
+}
 
 pub fn toggle_route(route: [Arrow]) {
   @chosen_route = if @chosen_route == tails(route) { [] } else { tails(route) }

@@ -8,6 +8,7 @@ import ../state/camera
 import ../state/commands
 import ../state/document
 import ../state/draft
+import ../state/planning
 import ../state/pointer
 import ../state/reading
 import ../state/study
@@ -52,9 +53,10 @@ pub view Board() {
 view Picture() {
   live drawn = Scene(pointer.preview)
   live lit = match study.topic {
-    :build | :plan => none
+    :build => none
     :loops => reading.lit
     :routes => tracing.lit
+    :plan => planning.lit
   }
 
   if study.topic is :build | :loops {

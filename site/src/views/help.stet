@@ -33,6 +33,14 @@ pub view Help() {
         "the quick route is felt first."
       </p>
     </section>
+    <section>
+      <h3>"Plan"</h3>
+      <p>
+        "Choose a goal, and raise, lower or hold other factors to see whether that helps, at first "
+        "and later. A move sets its factor, so arrows into that factor stop counting, and the loops "
+        "through it are broken."
+      </p>
+    </section>
     <shortcuts.Sheet commands={commands.listed}/>
     <footer><button class="primary" on.click={commands.set_help(false)}>"Close"</button></footer>
   </dialog.Dialog>

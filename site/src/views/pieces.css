@@ -40,6 +40,14 @@ text { text-anchor: middle; pointer-events: none }
 .mark circle { fill: var(--accent-color); stroke: var(--paper); stroke-width: 2 }
 .mark text { fill: var(--paper); font: 700 17px "DejaVu Sans", system-ui }
 
+.factor:has(.goal) rect { stroke: var(--ink) }
+.goal path { fill: var(--ink) }
+.goal text { fill: var(--paper); font: 700 13px "DejaVu Sans", system-ui }
+
+.arrow.cut { color: var(--muted-foreground) }
+.cut .line { stroke-dasharray: 2 7 }
+.cross { fill: none; stroke: var(--ink); stroke-width: 3; stroke-linecap: round }
+
 .band {
   fill: none;
   stroke: var(--accent-color);

@@ -57,7 +57,7 @@ pub view FactorPiece(card: Card, lit: Spotlight?) {
     grip={:factor(card.id)}
     label={card.name}
     class="factor"
-    class.dim={lit?.reaches(card.id) == false}
+    class.dim={lit?.dims_factor(card.id) == true}
     class.selected={selection.factor?.id == card.id}
   >
     <rect x={area.left()} y={area.top()} width={area.width} height={area.height} rx="12"/>
@@ -77,14 +77,15 @@ pub view FactorPiece(card: Card, lit: Spotlight?) {
   </Piece>
 }
 
-// The change that starts at a factor is on its left, and one that arrives there is on its right.
+// The change that starts at a factor is on its left, and one that arrives there is on its right. A
+// goal has a tab on top, which is low enough to cover no arrow's head.
 view Marks(card: Card, light: Spotlight) {
-  if light.origin == card.id {
+  if light.origins.get(card.id) is some(tone) {
     <Mark
       class="origin"
       x={card.area.left() + 6.0}
       y={card.area.center.y}
-      symbol={tone_of(light.change).symbol}
+      symbol={tone.symbol}
     />
   }
   if light.outcomes.get(card.id) is some(tone) {
@@ -94,6 +95,12 @@ view Marks(card: Card, light: Spotlight) {
       y={card.area.center.y}
       symbol={tone.symbol}
     />
+  }
+  if light.plan.goal is some(goal) and goal.factor == card.id {
+    <g class="goal" transform="translate({card.area.center.x} {card.area.top()})">
+      <path d="M -22 -6 H 22 A 9 9 0 0 1 22 12 H -22 A 9 9 0 0 1 -22 -6"/>
+      <text y="7.5">"Goal {tone_of(goal.direction).symbol}"</text>
+    </g>
   }
 }
 
@@ -107,12 +114,15 @@ view Mark(x: F64, y: F64, symbol: Str, ...g) {
 pub view ArrowPiece(curve: Curve, lit: Spotlight?) {
   arrow = curve.arrow
   band = lit?.tone_on(arrow)
+  is_cut = lit?.cuts(arrow) == true
 
   <Piece
     grip={:arrow(arrow.from, arrow.to)}
     label={describe_arrow(document.current, arrow)}
     class="arrow {arrow.sign.name}"
-    class.dim={lit is not none and band is none}
+    class.dim={lit?.dims_arrow(arrow) == true}
+    class.cut={is_cut}
+    aria-description={if is_cut { "The plan stops this arrow from counting." } else { none }}
     class.selected={selection.link == arrow}
   >
     if band is some(tone) {
@@ -126,7 +136,7 @@ pub view ArrowPiece(curve: Curve, lit: Spotlight?) {
     }
     <path class="grip" d={curve.line()}/>
     <path class="line" d={curve.line()}/>
-    <path class="head" d={curve.head()}/>
+    if is_cut { <path class="cross" d={curve.cross()}/> } else { <path class="head" d={curve.head()}/> }
     if arrow.is_delayed { <path class="delay" d={curve.delay_mark()}/> }
     <g class="sign" transform="translate({curve.at(0.5).svg()})">
       <circle r="11"/>
