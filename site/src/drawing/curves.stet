@@ -5,7 +5,14 @@ import ./geometry { Area, Point }
 const head_length = 13.0
 const card_gap = 5.0
 
-pub data Curve { arrow: Arrow, bend: Int, start: Point, control: Point, end: Point }
+pub data Curve {
+  arrow: Arrow,
+  bend: Int,
+  start: Point,
+  control: Point,
+  end: Point,
+  sign_share: F64 = 0.5,  // How far along it the sign is.
+}
 
 // The bend that brings the middle of an arrow closest to this point.
 pub fn bend_through(from: Point, to: Point, point: Point) -> Bend {
@@ -50,8 +57,24 @@ pub fn Curve.pushed(self, direction: Point) -> Arrow {
   Arrow { ..@arrow, bend: (@bend + if leftward > 0.0 { 6 } else { -6 }).clamp(-100, 100) }
 }
 
+pub fn Curve.sign(self) -> Point { @at(@sign_share) }
+
+// Where the sign could be, from the middle outward, leaving room for the head and any delay mark.
+pub fn Curve.sign_shares(self) -> List<F64> {
+  length = @start.distance_to(@end)
+  (before, after) = (if @arrow.is_delayed { 32.0 } else { 12.0 }, head_length + 12.0)
+  var shares: List<F64> = [0.5]
+  for step in 1..16 {
+    offset = F64(step) / 32.0
+    if (0.5 - offset) * length >= before { shares.push(0.5 - offset) }
+    if (0.5 - offset) * length >= after { shares.push(0.5 + offset) }
+  }
+
+  shares
+}
+
 // The square that the arrow's sign fills.
-pub fn Curve.sign_area(self) -> Area { Area { center: @at(0.5), width: 24.0, height: 24.0 } }
+pub fn Curve.sign_area(self) -> Area { Area { center: @sign(), width: 24.0, height: 24.0 } }
 
 pub fn Curve.samples(self) -> List<Point> { List.filled_by(13, step => @at(F64(step) / 12.0)) }
 
@@ -83,7 +106,7 @@ pub fn Curve.delay_mark(self) -> Text {
   length = max(@start.distance_to(@end), 70.0)
   [22.0, 29.0]
     .map(distance => {
-      share = 0.5 - distance / length
+      share = @sign_share - distance / length
       reach = @direction_at(share).turned_left().times(9.0)
       "M {@at(share).plus(reach).svg()} L {@at(share).minus(reach).svg()}"
     })

@@ -23,6 +23,14 @@ pub fn Point.direction_to(self, other: Point) -> Point {
   if distance < 0.001 { Point(1.0, 0.0) } else { other.minus(self).times(1.0 / distance) }
 }
 
+// How far it is to the nearest point on the straight line between these two.
+pub fn Point.distance_to_line(self, start: Point, end: Point) -> F64 {
+  (across, down) = (end.x - start.x, end.y - start.y)
+  along = (@x - start.x) * across + (@y - start.y) * down
+  share = (along / max(across * across + down * down, 0.001)).clamp(0.0, 1.0)
+  @distance_to(Point(start.x + share * across, start.y + share * down))
+}
+
 // The nearest place where a factor can be.
 pub fn Point.coordinates(self) -> (Coordinate, Coordinate) { (coordinate(@x), coordinate(@y)) }
 
@@ -64,6 +72,10 @@ pub fn Area.corners(self) -> List<Point> { [Point(@left(), @top()), Point(@right
 
 pub fn Area.scaled(self, factor: F64) -> Area {
   Area { center: @center, width: @width * factor, height: @height * factor }
+}
+
+pub fn Area.has(self, point: Point) -> Bool {
+  (point.x - @center.x).abs() <= @width / 2.0 and (point.y - @center.y).abs() <= @height / 2.0
 }
 
 // It's 0 for a point that's inside.

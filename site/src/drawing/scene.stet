@@ -4,17 +4,22 @@ import ../rules/diagram { Diagram }
 import ./cards { Card }
 import ./curves { Curve, bend_through }
 import ./geometry { Area, Point, average, bounds }
+import ./signs { slide_signs_apart }
 
 pub data Scene { cards: List<Card>, curves: List<Curve> = [], arrow_points: List<Point> = [] }
 
 pub fn Scene.new(diagram: Diagram) -> Scene {
   scene = Scene { cards: diagram.factors.map(factor => Card(factor)) }
   middle = average(scene.cards.map(card => card.area.center))
-  curves = diagram.arrows.map(arrow => {
+  var curves = diagram.arrows.map(arrow => {
     scene.route(arrow, middle, is_two_way: diagram.arrow(arrow.to, arrow.from) is not none)
   })
 
-  Scene { ..scene, curves, arrow_points: curves.flat_map(curve => curve.samples()) }
+  slide_signs_apart(edit curves, scene.cards)
+
+  // One of a curve's samples is its middle, so only a sign that has slid needs a point of its own.
+  slid = curves.filter(curve => curve.sign_share != 0.5).map(curve => curve.sign())
+  Scene { ..scene, curves, arrow_points: curves.flat_map(curve => curve.samples()) + slid }
 }
 
 // An arrow bows away from the middle of the diagram, which makes loops look round, unless another

@@ -38,12 +38,12 @@ fn draw_card(card: Card) -> Html {
 fn draw_arrow(curve: Curve) -> Html {
   (color, sign) = if curve.arrow.sign == :same { ("#3d679e", "+") } else { ("#c0344d", "−") }
   delay = if curve.arrow.is_delayed { curve.delay_mark() } else { "" }
-  middle = curve.at(0.5)
+  place = curve.sign()
   """
     <path d="{curve.line()} {delay}" fill="none" stroke="{color}" stroke-width="2.25"/>
     <path d="{curve.head()}" fill="{color}"/>
-    <circle cx="{middle.x}" cy="{middle.y}" r="11" fill="white" stroke="{color}" stroke-width="1.75"/>
-    <text x="{middle.x}" y="{middle.y + 6.0}" fill="{color}">{sign}</text>
+    <circle cx="{place.x}" cy="{place.y}" r="11" fill="white" stroke="{color}" stroke-width="1.75"/>
+    <text x="{place.x}" y="{place.y + 6.0}" fill="{color}">{sign}</text>
     """
 }
 

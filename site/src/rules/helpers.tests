@@ -99,3 +99,12 @@ fn orders(start: List<FactorId>) -> List<List<FactorId>> {
 
   all
 }
+
+// Straight arrows from A to D and from B to C, which cross in the middle of a box of this size.
+pub fn crossing(width: Int, height: Int, is_delayed: Bool = false) -> Diagram {
+  var diagram = with_factors(4)
+  for id in 0..4 { diagram.move_factor(id, id % 2 * width, id / 2 * height) }
+  diagram.add_arrow(Arrow { from: 0, to: 3, sign: :opposite, is_delayed, bend: 0 })
+  diagram.add_arrow(Arrow { from: 1, to: 2, sign: :same, is_delayed, bend: 0 })
+  diagram
+}

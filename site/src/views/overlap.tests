@@ -4,8 +4,9 @@ import random
 import test_tabs { BoundingBox, BrowserTab, css, open_blank_tab, open_tab }
 import ../rules/arrow { Arrow, tails }
 import ../rules/diagram { Diagram }
+import ../rules/helpers { crossing }
 import ../rules/loops { find_loops }
-import ./driver { loop_row }
+import ./driver { loop_row, open_with, sign }
 
 with test_tabs
 
@@ -118,6 +119,27 @@ test "wherever a loop is and whatever it's called, nothing cuts its name, here o
 
   // A board that hid every name would pass the rest.
   expect shown >= 20
+}
+
+fn numbers_in(text: Str) -> List<F64> { text.words().list().filter_map(word => word.to_float()) }
+
+test "where two arrows cross, each sign shows whole on its own arrow, here and in the picture" {
+  tab = open_with(crossing(400, 400))
+  expect not touches(tab.bounding_box(sign("A", "D")), tab.bounding_box(sign("B", "C")))
+  [minus, plus] = [sign("A", "D"), sign("B", "C")].map(target => {
+    numbers_in(
+      (tab.attribute(target, "transform") else "").replace("translate(", "").replace(")", "")
+    )
+  }) else panic("there are two signs")
+
+  // One arrow is the line x = y, and the other is x + y = 400.
+  expect minus[0].is_near(minus[1], 0.2) and (minus[0] + minus[1] - 400.0).abs() > 30.0
+  expect (plus[0] + plus[1]).is_near(400.0, 0.2) and (plus[0] - plus[1]).abs() > 30.0
+  circles = saved(tab, "Picture (SVG)").split_text("<circle ").list()[1..]
+  for at, place in [minus, plus] {
+    drawn = numbers_in(circles[at].replace("\"", " "))
+    expect drawn[0].is_near(place[0], 0.1) and drawn[1].is_near(place[1], 0.1)
+  }
 }
 
 // How many cards, signs and loops' names are under a zoom button.

@@ -138,7 +138,7 @@ pub view ArrowPiece(curve: Curve, lit: Spotlight?) {
     <path class="line" d={curve.line()}/>
     if is_cut { <path class="cross" d={curve.cross()}/> } else { <path class="head" d={curve.head()}/> }
     if arrow.is_delayed { <path class="delay" d={curve.delay_mark()}/> }
-    <g class="sign" transform="translate({curve.at(0.5).svg()})">
+    <g class="sign" transform="translate({curve.sign().svg()})">
       <circle r="11"/>
       <text y="6">
         {if arrow.sign == :same { "+" } else { "−" }}
