@@ -15,37 +15,55 @@ const arrow_gaps = [22.0, 14.0]
 // An arrow as short straight stretches. `reach` has all that's near them, and is quicker to try.
 data Track { points: List<Point>, reach: Area }
 
+// For each square of the board, the arrows whose signs are near it, or have been.
+type Grid { squares: Map<Int, List<Int>> = Map() }
+
+fn square_at(x: F64, y: F64) -> Int {
+  (column, row) = (x / (2.0 * sign_width), y / (2.0 * sign_width))
+  (column.floor() * 100_000.0 + row.floor()).to_int_clamped()
+}
+
+fn Grid.add(edit self, arrow: Int, sign: Point) {
+  for x in [sign.x - sign_width, sign.x + sign_width] {
+    for y in [sign.y - sign_width, sign.y + sign_width] {
+      @squares.get_or_insert(square_at(x, y), []).push(arrow)
+    }
+  }
+}
+
+fn Grid.near(self, place: Point) -> [Int] { @squares.get(square_at(place.x, place.y)) else [] }
+
 // A sign that overlaps no other stays in the middle of its arrow, and none slides onto it.
 pub fn slide_signs_apart(edit curves: List<Curve>, cards: [Card]) {
   middles = curves.map(curve => curve.sign())
   tracks = curves.map(curve => {
     points = curve.samples()
-    Track { points, reach: bounds(points, margin: ample_spacing) }
+    Track { points, reach: bounds(points, margin: sign_width) }
   })
 
-  var signs = copy middles
+  var signs = copy middles, grid = Grid {}
+  for at, middle in middles { grid.add(at, middle) }
   for at, middle in middles {
-    if middles.count(other => overlap(other, middle)) == 1 { continue }
-    var rivals = List<Point>(), bystanders = List<Point>()
-    for other, sign in signs {
-      if other == at or not tracks[at].reach.has(sign) { continue }
-      if overlap(middles[other], middle) { rivals.push(sign) } else { bystanders.push(sign) }
-    }
-
+    rivals = grid.near(middle)
+      .filter(other => other != at and overlap(middles[other], middle))
+      .map(other => signs[other])
+    if rivals.is_empty() { continue }
+    reach = tracks[at].reach
+    nearby = cards.filter(card => card.area.distance_to(middle) < reach.width + reach.height)
     free = curves[at].sign_shares().filter(share => {
       place = curves[at].at(share)
-      not bystanders.any(sign => overlap(sign, place))
-        and cards.all(card => card.area.distance_to(place) >= sign_width / 2.0)
+      grid.near(place)
+          .all(other => not overlap(signs[other], place) or overlap(middles[other], middle))
+        and nearby.all(card => card.area.distance_to(place) >= sign_width / 2.0)
     })
 
     curves[at].sign_share = best_share(curves[at], free, rivals, tracks, at) else continue
     signs[at] = curves[at].sign()
+    grid.add(at, signs[at])
   }
 }
 
-fn overlap(one: Point, other: Point) -> Bool {
-  (one.x - other.x).abs() < sign_width and one.distance_to(other) < sign_width
-}
+fn overlap(one: Point, other: Point) -> Bool { one.distance_to(other) < sign_width }
 
 // The first share that's clear of the rival signs and the other arrows. If there's none, it's the
 // one that gets furthest from the rivals, which may then do the rest.
