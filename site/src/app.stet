@@ -54,7 +54,11 @@ view Page() {
         sizes={edit @pane_sizes}
       >
         view pane(index) {
-          if index == 0 { <div class="workspace"><Board/><MarksLegend/><Inspector/></div> } else { <Sidebar/> }
+          if index == 0 {
+            <div class="workspace"><Board/><MarksLegend/><Inspector/></div>
+          } else {
+            <Sidebar/>
+          }
         }
       </Panes>
     </main>

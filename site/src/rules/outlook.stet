@@ -56,7 +56,12 @@ pub table verdict_on(goal: Goal, effect: Effect) -> Verdict {
 }
 
 pub fn verdict_of_route(plan: Plan, goal: Goal, route: List<Arrow>) -> Verdict {
-  claim result == if ends_in_rise(route, plan.lowered()) == (goal.direction == :up) { Verdict.helps } else { Verdict.hurts }
+  claim result
+    == if ends_in_rise(route, plan.lowered()) == (goal.direction == :up) {
+      Verdict.helps
+    } else {
+      Verdict.hurts
+    }
 
   verdict_on(goal, effect_of([route], plan.lowered()))
 }
@@ -142,30 +147,43 @@ spec fn is_helpful(plan: Plan, route: [Arrow]) -> Bool {
   (is_even(route) == is_raised) == (plan.goal?.direction == :up)
 }
 
+// Whether a route to the goal that helps, or else one that hurts, is within the length and the
+// search.
+spec fn has_route(diagram: Diagram, all: Found, longest: Int, helps: Bool) -> Bool {
+  any path: List<Arrow> {
+    leads_to_goal(diagram, path)
+      and path.size <= longest
+      and all.covers(path.size)
+      and is_helpful(diagram.plan, path) == helps
+  }
+}
+
 // A team is never told that a plan helps while a route hurts, whichever move it starts from.
 pub proof fn the_verdict_follows_every_route(diagram: Diagram, limit: u32, longest: Int) {
   claim if plan_routes(diagram, limit) returns all
       and judge(diagram.plan, all, longest) returns some(judged) {
-    helping = any path: List<Arrow> {
-      leads_to_goal(diagram, path)
-        and path.size <= longest
-        and all.covers(path.size)
-        and is_helpful(diagram.plan, path)
+    (judged.verdict() is :helps | :ambiguous) == has_route(diagram, all, longest, helps: true)
+      and (judged.verdict() is :hurts | :ambiguous)
+        == has_route(diagram, all, longest, helps: false)
+  }
+
+  if plan_routes(diagram, limit) returns all
+      and judge(diagram.plan, all, longest) returns some(judged) {
+    (routes, lowered) = (judged.found.paths, diagram.plan.lowered())
+    prove every path: List<Arrow> {
+      routes.has(path) == (leads_to_goal(diagram, path) and all.covers(path.size))
     }
 
-    hurting = any path: List<Arrow> {
-      leads_to_goal(diagram, path)
-        and path.size <= longest
-        and all.covers(path.size)
-        and not is_helpful(diagram.plan, path)
+    // A route's factor has just one move, and that's a rise unless it's a fall.
+    is_rise_wanted = judged.goal.direction == :up
+    prove every path in routes {
+      is_helpful(diagram.plan, path) == (ends_in_rise(path, lowered) == is_rise_wanted)
     }
 
-    match judged.verdict() {
-      :helps => helping and not hurting
-      :hurts => hurting and not helping
-      :ambiguous => helping and hurting
-      :no_route => not helping and not hurting
-    }
+    prove has_route(diagram, all, longest, is_rise_wanted)
+      == any path in routes { path.size <= longest and ends_in_rise(path, lowered) }
+    prove has_route(diagram, all, longest, not is_rise_wanted)
+      == any path in routes { path.size <= longest and not ends_in_rise(path, lowered) }
   }
 }
 

@@ -32,7 +32,8 @@ pub spec fn is_shortest_first(paths: [List<Arrow>]) -> Bool {
 pub type Scope =
   | from_lowest_id  // Those that start at the lowest id on them. Each loop has just one of these.
   | leaving(FactorId)  // Those that start at this factor, and don't come back to it.
-  | avoiding(starts: List<FactorId>, avoided: List<FactorId>)  // From any of these, into none of those.
+  // From any of these, into none of those.
+  | avoiding(starts: List<FactorId>, avoided: List<FactorId>)
 
 pub fn Scope.allows(self, start: FactorId, next: FactorId) -> Bool {
   match self {
@@ -86,7 +87,8 @@ pub fn Found.up_to(self, longest: Int) -> List<List<Arrow>> {
 // What the search found of the paths that end at one of these factors.
 pub fn Found.ending_in(self, ends: [FactorId]) -> Found {
   claim every path: List<Arrow> {
-    result.paths.has(path) == (@paths.has(path) and path.size > 0 and ends.has(path[path.size - 1].to))
+    result.paths.has(path)
+      == (@paths.has(path) and path.size > 0 and ends.has(path[path.size - 1].to))
   }
 
   claim result.stopped_after == @stopped_after

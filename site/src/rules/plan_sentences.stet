@@ -8,7 +8,7 @@ import ./sentences { agreement }
 pub const how_moves_work = "A move sets its factor, so arrows into that factor stop counting."
 
 pub table adjective(direction: Direction) -> Str {
-  :up => "higher"
+  :up   => "higher"
   :down => "lower"
 }
 
@@ -34,10 +34,14 @@ pub fn explain_verdict(diagram: Diagram, judged: Judgement, longest: Int) -> Tex
 }
 
 pub fn verdict_warnings(judged: Judgement) -> List<Text> {
-  claim result.size == [judged.overall, judged.timing.at_first, judged.timing.later].count(it => it.is_doubtful)
+  claim result.size
+    == [judged.overall, judged.timing.at_first, judged.timing.later].count(it => it.is_doubtful)
 
   var warnings = judged.timing.warnings()
-  if judged.overall.is_doubtful { warnings.insert(0, "With longer routes, this verdict would be ambiguous.") }
+  if judged.overall.is_doubtful {
+    warnings.insert(0, "With longer routes, this verdict would be ambiguous.")
+  }
+
   warnings
 }
 

@@ -20,5 +20,7 @@ pub view MarksLegend() {
 }
 
 view Color(tone: Tone, meaning: Str) {
-  <li class="tone-{tone.name}"><span class="band"><b class="pill">{tone.symbol}</b></span>{meaning}</li>
+  <li class="tone-{tone.name}">
+    <span class="band"><b class="pill">{tone.symbol}</b></span>{meaning}
+  </li>
 }

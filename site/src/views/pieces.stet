@@ -81,12 +81,7 @@ pub view FactorPiece(card: Card, lit: Spotlight?) {
 // goal has a tab on top, which is low enough to cover no arrow's head.
 view Marks(card: Card, light: Spotlight) {
   if light.origins.get(card.id) is some(tone) {
-    <Mark
-      class="origin"
-      x={card.area.left() + 6.0}
-      y={card.area.center.y}
-      symbol={tone.symbol}
-    />
+    <Mark class="origin" x={card.area.left() + 6.0} y={card.area.center.y} symbol={tone.symbol}/>
   }
   if light.outcomes.get(card.id) is some(tone) {
     <Mark
@@ -136,7 +131,11 @@ pub view ArrowPiece(curve: Curve, lit: Spotlight?) {
     }
     <path class="grip" d={curve.line()}/>
     <path class="line" d={curve.line()}/>
-    if is_cut { <path class="cross" d={curve.cross()}/> } else { <path class="head" d={curve.head()}/> }
+    if is_cut {
+      <path class="cross" d={curve.cross()}/>
+    } else {
+      <path class="head" d={curve.head()}/>
+    }
     if arrow.is_delayed { <path class="delay" d={curve.delay_mark()}/> }
     <g class="sign" transform="translate({curve.sign().svg()})">
       <circle r="11"/>

@@ -33,7 +33,12 @@ pub view RouteList(all: Routes, target: FactorId) {
   for warning in @timing.warnings() { <p class="alert warning">{warning}</p> }
   <ul class="findings">
     for route in tracing.listed[..min(@shown, tracing.listed.size)] key tails(route) {
-      <RouteRow route={route} change={:up} is_open={tracing.open_route == route} on.toggle={tracing.toggle_route(route)}>
+      <RouteRow
+        route={route}
+        change={:up}
+        is_open={tracing.open_route == route}
+        on.toggle={tracing.toggle_route(route)}
+      >
         <b>{effect_of([route]).label}</b>
       </RouteRow>
     }
@@ -43,7 +48,13 @@ pub view RouteList(all: Routes, target: FactorId) {
 }
 
 // A route that opens to be read out from this change. Its children say what it does.
-pub view RouteRow(route: List<Arrow>, change: Direction, is_open: Bool, children: view(), on.toggle) {
+pub view RouteRow(
+  route: List<Arrow>,
+  change: Direction,
+  is_open: Bool,
+  children: view(),
+  on.toggle,
+) {
   live tone = tone_of(follow(route, change))
 
   <li class="route finding tone-{@tone.name}" class.open={is_open}>
