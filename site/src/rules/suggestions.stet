@@ -47,6 +47,7 @@ pub fn approaches(diagram: Diagram, limit: u32 = paths.usual_limit) -> Found {
   prove every path: List<Arrow> {
     if is_approach(diagram, path) and backward.covers(path.size) { paths.has(path) }
   } by {
+    // Read backward, it's a path that the search wants.
     back = retraced(path)
     is_found_backward(diagram, reversed, goal, path, back)
     prove backward.paths.has(back) and retraced(back) == path
@@ -86,11 +87,7 @@ proof fn is_found_backward(
     // An approach leaves neither the goal nor a factor with a move.
     prove every at in 0..path.size {
       path[at].from != goal and not diagram.plan.has_move(path[at].from)
-    } by {
-      prove at == 0 or path[at].from == path[at - 1].to
     }
-
-    prove every at in 0..back.size { back[at].to == path[path.size - 1 - at].from }
   }
 
   if is_wanted(reversed.arrows, back_from(goal, diagram.plan), back) {
