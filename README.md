@@ -70,15 +70,32 @@ These are **proved**, for every diagram, of the functions in site/src/rules.
 - No factor's name looks blank, or like another's. Every arrow joins two different factors of the diagram,
   and at most one leads from one factor to another. That holds after each edit, and of any diagram that's
   read.
-- No name keeps a diagram from opening. Once its JSON has been read, it's refused just if two factors
+- No name or plan keeps a diagram from opening. Once its JSON has been read, it's refused just if two factors
   share an id, or an arrow breaks the rule above. Otherwise it keeps its title, factors and arrows, and a
   factor is renamed just if its name looks blank, or like an earlier one. A loop's name is dropped just if
   it goes through a factor that the diagram doesn't have.
 - No loop through a new factor has a name until it's given one.
 - Each edit to a factor, an arrow or a loop's name does what was asked, and changes nothing else. A
-  removed factor takes its arrows and its loops' names with it.
+  removed factor takes its arrows, its loops' names and its move or the goal with it.
 - An edit is refused only if it would break one of those rules, if a factor's name is too long or looks
   blank or taken, or if what it edits has gone. Then it picks a true reason, and changes nothing.
+
+These are **proved** of a plan.
+
+- Its goal and moves are on factors of the diagram, no factor has two moves, and the goal has none.
+  Setting or removing one does just that, and changes no factor, arrow or name. Setting one is refused
+  just if it would break that rule. Reading drops just what the rules above say.
+- Its routes start at a raised or lowered factor, and enter no factor with a move. Each is found once,
+  shortest first, and none is missed, as far as the search got. Those to the goal go without a notice
+  only if all of them are listed.
+- It helps exactly when a route to the goal within the length helps, and none that the search reached
+  there hurts. It hurts in the reverse case, and is ambiguous exactly when two disagree, whichever
+  moves they start from.
+- A timing line, a side effect and a suggestion each say what their own routes add up to. For those and
+  the verdict, a warning is called for exactly when only the length hides a disagreement that was found.
+- The suggestions' routes are those to the goal that enter no factor with a move, and none is missed, as
+  far as that search got. Each other factor gets one suggestion, with its count of unbroken loops, and
+  the highest counts come first. A loop is broken exactly when one of its factors has a move.
 
 The proofs are about calls that return, and don't rule out a panic. A sentence about a factor that isn't
 in the diagram would be one. These are **only tested**:
@@ -86,13 +103,16 @@ in the diagram would be one. These are **only tested**:
 - That the page passes the right diagram, factors and length to those functions, and shows their answers,
   notices and warnings. For generated diagrams of five factors, its lists, labels, verdicts, warnings
   and counts, and the handout's count, are compared with those from trying every order of the factors.
+- The same for the Plan tab: its verdict, timing, routes, side effects, suggestions, warnings and counts.
+- A plan's sentences, "Worse before better" and its reverse, the order of suggestions that tie, and that
+  Loops and Routes show the same with a plan as without one.
 - That the limit is 30,000 paths. For loops, those are the paths that start at their lowest id, whether
   or not they close.
 - Which names count as blank or as the same, and how a name is tidied. The claims take that from
   rules/names.stet.
 - A loop's or a route's line of factors, but for where it ends, and its count of arrows and delays.
 - The words of a notice or a refusal, and the limit on a loop's name, which only its field keeps.
-- The marks on the board, the drawing, and the bend of a reversed arrow.
+- The marks on the board, their legend, the drawing, the signs that slide, and the bend of a reversed arrow.
 - That nothing cuts a loop's name, and that the zoom buttons cover nothing. Chromium measures that on the
   board, for generated diagrams, and the picture is checked to have the same lines.
 - Which piece the keys act on, after random mixes of clicks, drags and tabbing.
@@ -101,11 +121,18 @@ in the diagram would be one. These are **only tested**:
 
 ## Where the brief was silent
 
-- A length counts arrows. Loops and routes share one chosen length, which starts at 8. The page and the
+- A length counts arrows. Loops, routes and the plan share one chosen length, which starts at 8. The page and the
   handout say how many longer ones that leaves out. If the search stopped, they say "at least" that
   many, or that there may be longer ones. The page warns of each effect that those would make ambiguous.
 - The search stops at 30,000 paths, and says so. With 30 factors and 100 arrows, that can be before the
   usual length of 8.
+- A plan's moves share one search, and the suggestions share another, which goes back from the goal. Each
+  has the whole limit and its own notice, so in a tangle they can stop at different lengths.
+- A side effect's route can pass through the goal. A goal with no moves has the verdict No route, and no
+  side effects are listed. Where to act then comes first, and taking a suggestion goes to the verdict.
+- In Plan, the board lights the routes to the goal, or to every factor if there's no goal. As in Routes, a
+  color says which way a factor is pushed, and not whether that helps. An arrow that has stopped counting
+  is dotted, and ends in a cross. The picture has none of a plan's marks.
 - There's no limit on factors or arrows. A diagram of 200 factors opens in half a second, but one of
   4,000 stalls the page for about 20 seconds.
 - A loop or a route visits no factor twice. So a route doesn't go round a loop on its way, and a verdict
@@ -134,7 +161,7 @@ in the diagram would be one. These are **only tested**:
   under the board, with its Delete button, always edits what's selected.
 - Opening another diagram asks first, unless this one is blank or an untouched example.
 - A sign is in the middle of its arrow, unless it would overlap another sign there. Then both slide along
-  their arrows, where there's room, on the board and in the picture.
+  their arrows, where there's room, on the board and in the picture. A delay mark goes with its sign.
 - The whole diagram is fitted beside the zoom buttons, so they cover none of it.
 - The board marks at most the eight shortest loops, and only those with room inside them. Under its tag,
   a loop's name is wrapped to at most four lines, or shortened with "…", to keep clear of cards, arrows,
@@ -146,7 +173,7 @@ in the diagram would be one. These are **only tested**:
 
 | In site/src | |
 |-|-|
-| rules/ | The diagram, the search, loops, routes and sentences, with the claims |
+| rules/ | The diagram, the search, loops, routes, plans and sentences, with the claims |
 | drawing/ | Where cards, arrows and markers go, as plain functions |
 | export/ | The picture and the handout |
 | state/ | The page's vars, and what changes them |
@@ -156,5 +183,5 @@ It uses Stet's look, panes, gestures, zoom buttons, undo, tabs, menus, dialogs, 
 shortcuts, icons and file button. It leaves three parts that might have fitted:
 
 - **extra/zoomable's frame** is for a picture with edges, and the board has none.
-- **extra/data_table** is for columns, and a loop is a card that opens into sentences.
+- **extra/data_table** is for columns, and a loop or a route is a card that opens into sentences.
 - **widgets/combobox** is for more options than a workshop has factors, so the page has plain selects.
