@@ -88,9 +88,9 @@ These are **proved** of a plan.
 - Its routes start at a raised or lowered factor, and enter no factor with a move. Each is found once,
   shortest first, and none is missed, as far as the search got. Those to the goal go without a notice
   only if all of them are listed.
-- It helps exactly when a route to the goal within the length helps, and none that the search reached
-  there hurts. It hurts in the reverse case, and is ambiguous exactly when two disagree, whichever
-  moves they start from.
+- Take its routes to the goal that are within the length, as far as the search got. It helps exactly when
+  one of those helps and none hurts. It hurts in the reverse case, and is ambiguous exactly when two
+  disagree, whichever moves they start from.
 - A timing line, a side effect and a suggestion each say what their own routes add up to. For those and
   the verdict, a warning is called for exactly when only the length hides a disagreement that was found.
 - The suggestions' routes are those to the goal that enter no factor with a move, and none is missed, as
