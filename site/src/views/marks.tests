@@ -1,0 +1,69 @@
+// What the mark on a factor goes by, in Plan and in Routes.
+import test_tabs { BrowserTab, css, open_tab }
+import ./driver { act, groups_shown, open_with_goal, outcomes, want }
+
+with test_tabs
+
+fn dimmed(tab: BrowserTab) -> List<Text> { tab.texts(css(".factor.dim")) }
+
+fn open_with_less_fatigue() -> BrowserTab {
+  tab = open_tab("/")
+  want(tab, "Overtime", "lower")
+  act(tab, "Lower", "Fatigue")
+  tab
+}
+
+const less_fatigue =
+  "Overtime ↓ Backlog ↓ Work done ⇅ Mistakes ↓ Focus ↑ Resignations ↓ Team size ⇅"
+
+test "a factor that a plan pulls both ways is marked so, though its routes to the goal agree" {
+  tab = open_with_less_fatigue()
+  expect tab.texts(css(".verdict h3")) == ["Helps"] and tab.count(css(".route")) == 3
+  expect groups_shown(tab, ".side-effects").starts_with("Pulled both ways, Work done, Team size, ")
+  expect outcomes(tab) == less_fatigue and dimmed(tab) == ["Hiring"]
+}
+
+test "a plan's marks go by the chosen length, and by the arrows that still count" {
+  tab = open_with_less_fatigue()
+  tab.type("Longest route or loop", "4")
+  expect outcomes(tab) == "Overtime ↓ Backlog ↓ Work done ⇅ Mistakes ↓ Focus ↑"
+  expect dimmed(tab) == ["Resignations", "Team size", "Hiring"]
+
+  tab.type("Longest route or loop", "8")
+  act(tab, "Hold", "Hiring")
+  expect outcomes(tab)
+    == "Overtime ↓ Backlog ↓ Work done ⇅ Mistakes ↓ Focus ↑ Resignations ↓ Team size ↑"
+  expect tab.texts(css(".side-effects .effect-raises .item")) == ["Focus", "Team size"]
+}
+
+test "the marks follow one route only while it's open" {
+  tab = open_with_less_fatigue()
+  route = css(
+    ".route strong",
+    text: "Fatigue → Resignations → Team size → Work done → Backlog → Overtime",
+  )
+  tab.click(route)
+  expect outcomes(tab) == "Overtime ↓ Backlog ↓ Work done ↑ Resignations ↓ Team size ↑"
+  tab.click(route)
+  expect outcomes(tab) == less_fatigue
+}
+
+test "a route that goes on through the goal counts toward a mark" {
+  tab = open_with_goal()
+  act(tab, "Raise", "Overtime")
+  expect outcomes(tab)
+    == "Backlog ⇅ Work done ⇅ Fatigue ↑ Mistakes ↑ Focus ↓ Resignations ↑ Team size ⇅"
+  act(tab, "Hold", "Fatigue")
+  expect outcomes(tab) == "Backlog ↓ Work done ↑"
+}
+
+test "in Routes, choosing a second factor changes no mark that it leaves on the board" {
+  tab = open_tab("/")
+  tab.click("Routes")
+  tab.type("From", "Overtime")
+  marks = "Backlog ⇅ Work done ⇅ Fatigue ↑ Mistakes ↑ Focus ↓ Resignations ↑ Team size ⇅"
+  tab.type("To", "Work done")
+  expect outcomes(tab) == "{marks} Hiring ⇅" and dimmed(tab) == []
+  tab.type("To", "Backlog")
+  expect outcomes(tab) == marks and dimmed(tab) == ["Hiring"]
+}
