@@ -5,6 +5,7 @@ import ../rules/arrow { Arrow, Direction, FactorId }
 import ../rules/diagram { Diagram }
 import ../rules/helpers { Link, SmallId, brute_force, letters, linked }
 import ../rules/plan { Goal, Move, Setting }
+import ./board_model { expect_board }
 import ./driver { groups_shown, open_with, verdict_shown }
 
 with test_tabs
@@ -212,4 +213,10 @@ test "the Plan tab agrees with trying every order of the factors" (
     longest,
     " from these factors",
   )
+
+  routes = pushes.map(it => it.route).filter(route => route.size <= longest)
+  lowered = settings.keys().filter(id => settings.get(id) == :lower)
+  expect_board(tab, routes, 4, lowered)
+  tab.click("Remove the goal")
+  expect_board(tab, routes, none, lowered)
 }

@@ -4,6 +4,7 @@ import test_tabs { BrowserTab, css }
 import ../rules/arrow { Arrow, FactorId }
 import ../rules/diagram { Diagram }
 import ../rules/helpers { Link, SmallId, brute_force, linked }
+import ./board_model { expect_board }
 import ./driver { open_with }
 
 with test_tabs
@@ -74,8 +75,8 @@ test "the page lists each route once, and says whether they agree" (
 ) {
   set_time_limit(10m)
   (diagram, to) = (ringed(links), (from + step - 1) % 5)
-  all = brute_force(diagram, is_closed: false)
-    .filter(path => path[0].from == from and path[path.size - 1].to == to)
+  leaving = brute_force(diagram, is_closed: false).filter(path => path[0].from == from)
+  all = leaving.filter(path => path[path.size - 1].to == to)
   listed = all.filter(path => path.size <= longest)
   verdict = match listed.first() {
     none => "No route"
@@ -93,6 +94,7 @@ test "the page lists each route once, and says whether they agree" (
   expect notices_shown(tab) == notices(all.size - listed.size, "route")
   expect tab.is_visible("With longer routes, this effect would be ambiguous.")
     == (disagree(all) and not disagree(listed))
+  expect_board(tab, leaving.filter(path => path.size <= longest), to)
 }
 
 test "the overview groups every factor by its routes, and warns wherever longer ones disagree" (
@@ -128,4 +130,5 @@ test "the overview groups every factor by its routes, and warns wherever longer 
     )
   warning = "With longer routes, the effect would be ambiguous for {doubtful.join(", ")}."
   expect tab.texts(css(".alert")).join("") == if doubtful.is_empty() { "" } else { warning }
+  expect_board(tab, leaving.filter(path => path.size <= longest), none)
 }
