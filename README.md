@@ -47,6 +47,17 @@ tried in Chromium.
   factor takes its move or the goal with it. Reading drops a goal or a move on a missing factor, a move
   on the goal, and a factor's second move. An older diagram has no plan.
 
+## What a mark goes by
+
+In Routes and Plan, the board lights the routes to the second factor or the goal, or to every factor if
+there's none. A factor that they enter is marked ↑ for raised, ↓ for lowered or ⇅ for pulled both ways.
+
+- A mark says what all the routes found to its factor, within the chosen length, add up to, whether or not
+  they're lit. In Plan that's its group under Side effects, or for the goal, the way that the verdict says
+  it's pushed. In Routes it's the factor's group when no second factor is chosen.
+- An arrow's color goes by the lit routes alone, so a factor can be ⇅ while its lit arrows all agree.
+- While one route or loop is being read out, the marks follow it alone.
+
 ## The rules that it keeps
 
 These are **proved**, for every diagram, of the functions in site/src/rules.
@@ -104,6 +115,8 @@ in the diagram would be one. These are **only tested**:
   notices and warnings. For generated diagrams of five factors, its lists, labels, verdicts, warnings
   and counts, and the handout's count, are compared with those from trying every order of the factors.
 - The same for the Plan tab: its verdict, timing, routes, side effects, suggestions, warnings and counts.
+- The same for the board in Routes and Plan: which factors are marked and how, with a route open and with
+  none, and how many arrows have each color.
 - A plan's sentences, "Worse before better" and its reverse, the order of suggestions that tie, and that
   Loops and Routes show the same with a plan as without one.
 - That the limit is 30,000 paths. For loops, those are the paths that start at their lowest id, whether
@@ -112,7 +125,7 @@ in the diagram would be one. These are **only tested**:
   rules/names.stet.
 - A loop's or a route's line of factors, but for where it ends, and its count of arrows and delays.
 - The words of a notice or a refusal, and the limit on a loop's name, which only its field keeps.
-- The marks on the board, their legend, the drawing, the signs that slide, and the bend of a reversed arrow.
+- A loop's marks on the board, the legend, the drawing, the signs that slide, and the bend of a reversed arrow.
 - That nothing cuts a loop's name, and that the zoom buttons cover nothing. Chromium measures that on the
   board, for generated diagrams, and the picture is checked to have the same lines.
 - Which piece the keys act on, after random mixes of clicks, drags and tabbing.
@@ -130,9 +143,8 @@ in the diagram would be one. These are **only tested**:
   has the whole limit and its own notice, so in a tangle they can stop at different lengths.
 - A side effect's route can pass through the goal. A goal with no moves has the verdict No route, and no
   side effects are listed. Where to act then comes first, and taking a suggestion goes to the verdict.
-- In Plan, the board lights the routes to the goal, or to every factor if there's no goal. As in Routes, a
-  color says which way a factor is pushed, and not whether that helps. An arrow that has stopped counting
-  is dotted, and ends in a cross. The picture has none of a plan's marks.
+- In Plan, as in Routes, a color says which way a factor is pushed, and not whether that helps. An arrow
+  that has stopped counting is dotted, and ends in a cross. The picture has none of a plan's marks.
 - There's no limit on factors or arrows. A diagram of 200 factors opens in half a second, but one of
   4,000 stalls the page for about 20 seconds.
 - A loop or a route visits no factor twice. So a route doesn't go round a loop on its way, and a verdict

@@ -1,6 +1,7 @@
 // What the board picks out while a loop, some routes or a plan are being studied.
-import ../rules/arrow { Arrow, Direction, FactorId }
+import ../rules/arrow { Arrow, Direction, FactorId, follow }
 import ../rules/loops { Kind }
+import ../rules/paths { Found }
 import ../rules/plan { Plan, Setting }
 import ../rules/routes { first_change }
 import ../rules/sentences { Step }
@@ -41,29 +42,55 @@ pub fn on_loop(kind: Kind, steps: [Step], change: Direction) -> Spotlight {
   }
 }
 
-pub fn on_routes(origin: FactorId, routes: [List<Arrow>]) -> Spotlight {
-  var light = Spotlight { origins: Map.of([origin], id => (id, Tone.up)) }
-  for route in routes { light.trace(route, :up) }
-  light
+// These two mark where a change starts. `along` or `toward` then shows where it goes.
+pub fn on_rise(origin: FactorId) -> Spotlight {
+  Spotlight { origins: Map.of([origin], id => (id, Tone.up)) }
 }
 
-pub fn on_plan(plan: Plan, routes: [List<Arrow>]) -> Spotlight {
-  origins = Map.of(plan.moves, move => (move.factor, tone_of_move(move.setting)))
-  var light = Spotlight { origins, plan }
-  lowered = plan.lowered()
-  for route in routes { light.trace(route, first_change(route, lowered)) }
-  light
+pub fn on_plan(plan: Plan) -> Spotlight {
+  Spotlight { origins: Map.of(plan.moves, move => (move.factor, tone_of_move(move.setting))), plan }
 }
 
-// Follows a change along a route, and colors each arrow and factor by the way that it's pushed.
-fn Spotlight.trace(edit self, route: [Arrow], first: Direction) {
-  var change = first
-  for arrow in route {
-    change = arrow.pass_on(change)
-    tone = tone_of(change)
-    @arrows[(arrow.from, arrow.to)] = blend(@tone_on(arrow), tone)
-    @outcomes[arrow.to] = blend(@outcomes.get(arrow.to), tone)
+// Lights a route that's being read out, and marks its factors by that route alone.
+pub fn Spotlight.along(self, route: List<Arrow>) -> Spotlight {
+  arrows = arrow_tones([route], @plan.lowered())
+  Spotlight { ..self, arrows, outcomes: Map.of(route, it => (it.to, arrows[(it.from, it.to)])) }
+}
+
+// Lights the routes to `target`, or to every factor, and marks the factors that they enter. A mark
+// goes by all the routes to its factor, whether or not they're lit.
+pub fn Spotlight.toward(self, target: FactorId?, all: Found, longest: Int) -> Spotlight {
+  lit = if target is some(id) { all.ending_in([id]).up_to(longest) } else { all.up_to(longest) }
+  arrows = arrow_tones(lit, @plan.lowered())
+  entered = Set.of(arrows.keys().map(ends => ends.1))
+  outcomes = factor_tones(all.paths, longest, @plan.lowered()).filter((id, _) => entered.has(id))
+  Spotlight { ..self, arrows, outcomes }
+}
+
+// Follows a change along each route, and colors each arrow by the way that it pushes.
+fn arrow_tones(routes: [List<Arrow>], lowered: [FactorId]) -> Map<(FactorId, FactorId), Tone> {
+  var tones = Map<(FactorId, FactorId), Tone>()
+  for route in routes {
+    var change = first_change(route, lowered)
+    for arrow in route {
+      change = arrow.pass_on(change)
+      tones[(arrow.from, arrow.to)] = blend(tones.get((arrow.from, arrow.to)), tone_of(change))
+    }
   }
+
+  tones
+}
+
+// What the routes to each factor add up to, within the length.
+fn factor_tones(routes: [List<Arrow>], longest: Int, lowered: [FactorId]) -> Map<FactorId, Tone> {
+  var tones = Map<FactorId, Tone>()
+  for route in routes {
+    if route.is_empty() or route.size > longest { continue }
+    end = route[route.size - 1].to
+    tones[end] = blend(tones.get(end), tone_of(follow(route, first_change(route, lowered))))
+  }
+
+  tones
 }
 
 fn blend(earlier: Tone?, tone: Tone) -> Tone {

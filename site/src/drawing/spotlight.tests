@@ -7,7 +7,7 @@ test "the board's marks agree with the verdicts" (
   longest: SmallId,
 ) {
   all = Routes(linked(links), from)
-  light = on_routes(from, all.found.up_to(longest))
+  light = on_rise(from).toward(none, all.found, longest)
   for to in 0..5 {
     expected: Tone? = match effect_of(all.to(to, longest)) {
       :no_route => none

@@ -18,9 +18,9 @@ pub live lit: Spotlight? = {
   if plan.is_empty() {
     none
   } else if @open_route is some(route) {
-    on_plan(plan, [route])
+    on_plan(plan).along(route)
   } else {
-    on_plan(plan, if plan.goal is none { @found.up_to(study.longest) } else { @listed })
+    on_plan(plan).toward(plan.goal?.factor, @found, study.longest)
   }
 }
 

@@ -1,5 +1,5 @@
 // The change that's being traced from one factor, to another or to all of them.
-import ../drawing/spotlight { on_routes }
+import ../drawing/spotlight { on_rise }
 import ../rules/arrow { Arrow, FactorId, tails }
 import ../rules/routes { Routes }
 import ./choice { factor_choice }
@@ -23,8 +23,8 @@ pub live listed: List<List<Arrow>> = if @from_cause is some(all) and @target is 
 pub live open_route: List<Arrow>? = @listed.first_where(route => tails(route) == @chosen_route)
 
 pub live lit = @from_cause.map(all => {
-  if @open_route is some(route) { return on_routes(all.from, [route]) }
-  on_routes(all.from, if @target is none { all.found.up_to(study.longest) } else { @listed })
+  if @open_route is some(route) { return on_rise(all.from).along(route) }
+  on_rise(all.from).toward(@target, all.found, study.longest)
 })
 
 pub fn choose(from: FactorId?, to: FactorId?) {

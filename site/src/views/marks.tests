@@ -1,6 +1,7 @@
 // What the mark on a factor goes by, in Plan and in Routes.
 import test_tabs { BrowserTab, css, open_tab }
-import ./driver { act, groups_shown, open_with_goal, outcomes, want }
+import ../rules/helpers { planned, sketch }
+import ./driver { act, groups_shown, open_with, open_with_goal, outcomes, want }
 
 with test_tabs
 
@@ -66,4 +67,20 @@ test "in Routes, choosing a second factor changes no mark that it leaves on the 
   expect outcomes(tab) == "{marks} Hiring ⇅" and dimmed(tab) == []
   tab.type("To", "Backlog")
   expect outcomes(tab) == marks and dimmed(tab) == ["Hiring"]
+}
+
+test "a route that's within the length counts, though it's too long to go on to the goal" {
+  tab = open_with(planned(sketch("B-D A+B B+C C+D D+E E+A"), "E> B+"))
+  tab.click("Plan")
+  tab.type("Longest route or loop", "2")
+  expect outcomes(tab) == "D ⇅ E ↓"
+}
+
+test "a route that goes on through the second factor counts toward a mark" {
+  tab = open_with(sketch("B-A E-B A+B B+C C+D D+E E+A"))
+  tab.click("Routes")
+  tab.type("Longest route", "3")
+  tab.type("From", "E")
+  tab.type("To", "A")
+  expect outcomes(tab) == "A ↑ B ⇅"
 }
