@@ -108,6 +108,14 @@ These are **proved** of a plan.
   far as that search got. Each other factor gets one suggestion, with its count of unbroken loops, and
   the highest counts come first. A loop is broken exactly when one of its factors has a move.
 
+These are **proved** of the marks that drawing/spotlight.stet gives with no route open. Which factors get
+one is only tested.
+
+- A mark is ↑ just if one of the routes found to its factor, within the length, raises it and none lowers
+  it. It's ↓ in the reverse case, and ⇅ just if two disagree, whichever goal or second factor is chosen.
+- A mark matches the effect that Routes works out for its factor. In Plan it matches the side effect, or
+  for the goal, the effect that the verdict goes by.
+
 The proofs are about calls that return, and don't rule out a panic. A sentence about a factor that isn't
 in the diagram would be one. These are **only tested**:
 

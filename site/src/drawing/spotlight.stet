@@ -3,8 +3,10 @@ import ../rules/arrow { Arrow, Direction, FactorId, follow }
 import ../rules/loops { Kind }
 import ../rules/paths { Found }
 import ../rules/plan { Plan, Setting }
-import ../rules/routes { first_change }
+import ../rules/routes { ends_in_rise, first_change }
 import ../rules/sentences { Step }
+
+part proofs/marks
 
 pub table Tone | symbol: Str {
   reinforcing  | "R"
@@ -60,6 +62,10 @@ pub fn Spotlight.along(self, route: List<Arrow>) -> Spotlight {
 // Lights the routes to `target`, or to every factor, and marks the factors that they enter. A mark
 // goes by all the routes to its factor, whether or not they're lit.
 pub fn Spotlight.toward(self, target: FactorId?, all: Found, longest: Int) -> Spotlight {
+  claim every id, tone in result.outcomes {
+    tone == net_tone(all.paths, id, longest, @plan.lowered())
+  }
+
   lit = if target is some(id) { all.ending_in([id]).up_to(longest) } else { all.up_to(longest) }
   arrows = arrow_tones(lit, @plan.lowered())
   entered = Set.of(arrows.keys().map(ends => ends.1))
@@ -81,10 +87,43 @@ fn arrow_tones(routes: [List<Arrow>], lowered: [FactorId]) -> Map<(FactorId, Fac
   tones
 }
 
-// What the routes to each factor add up to, within the length.
+// Whether a route to this factor that's within the length raises it, or else lowers it.
+spec fn is_pushed(
+  routes: [List<Arrow>],
+  id: FactorId,
+  longest: Int,
+  lowered: [FactorId],
+  up: Bool,
+) -> Bool {
+  any route in routes {
+    0 < route.size <= longest
+      and route[route.size - 1].to == id
+      and ends_in_rise(route, lowered) == up
+  }
+}
+
+// What the routes to this factor add up to, if there are any.
+spec fn net_tone(routes: [List<Arrow>], id: FactorId, longest: Int, lowered: [FactorId]) -> Tone? {
+  match (
+    is_pushed(routes, id, longest, lowered, up: true),
+    is_pushed(routes, id, longest, lowered, up: false),
+  ) {
+    (true, true) => :both
+    (true, false) => :up
+    (false, true) => :down
+    (false, false) => none
+  }
+}
+
 fn factor_tones(routes: [List<Arrow>], longest: Int, lowered: [FactorId]) -> Map<FactorId, Tone> {
+  claim every id: FactorId { result.get(id) == net_tone(routes, id, longest, lowered) }
+
   var tones = Map<FactorId, Tone>()
-  for route in routes {
+  for at, route in routes {
+    invariant every id: FactorId {
+      tones.get(id) == net_tone(routes[..at], id, longest, lowered)
+    }
+
     if route.is_empty() or route.size > longest { continue }
     end = route[route.size - 1].to
     tones[end] = blend(tones.get(end), tone_of(follow(route, first_change(route, lowered))))
