@@ -1,6 +1,7 @@
 // What the mark on a factor goes by, in Plan and in Routes.
 import test_tabs { BrowserTab, css, open_tab }
-import ../rules/helpers { planned, sketch }
+import ../rules/arrow { Arrow }
+import ../rules/helpers { planned, sketch, tangle }
 import ./driver { act, groups_shown, open_with, open_with_goal, outcomes, want }
 
 with test_tabs
@@ -83,4 +84,28 @@ test "a route that goes on through the second factor counts toward a mark" {
   tab.type("From", "E")
   tab.type("To", "A")
   expect outcomes(tab) == "A ↑ B ⇅"
+}
+
+// Each of six factors raises every other, except that F lowers C. There are 65 routes from A to B.
+fn open_with_many_routes() -> BrowserTab {
+  var diagram = planned(tangle(6), "B> A+")
+  diagram.update_arrow(Arrow { from: 5, to: 2, sign: :opposite })
+  open_with(diagram)
+}
+
+test "the marks don't go on following a route whose row has left the list" {
+  topic = each("Routes", "Plan")
+  tab = open_with_many_routes()
+  tab.click("Routes")
+  tab.type("From", "A")
+  tab.type("To", "B")
+  tab.click(topic)
+  tab.click("Show more (35 left)")
+  tab.click(css(".route strong", text: "A → C → D → E → F → B"))
+  expect outcomes(tab) == "B ↑ C ↑ D ↑ E ↑ F ↑"
+
+  tab.click("Loops")
+  tab.click(topic)
+  expect tab.count(css(".route.open")) == 0 and tab.count(css(".route")) == 30
+  expect outcomes(tab) == "B ⇅ C ⇅ D ⇅ E ⇅ F ↑"
 }
