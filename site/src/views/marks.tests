@@ -2,7 +2,7 @@
 import test_tabs { BrowserTab, css, open_tab }
 import ../rules/arrow { Arrow }
 import ../rules/helpers { planned, sketch, tangle }
-import ./driver { act, groups_shown, open_with, open_with_goal, outcomes, want }
+import ./driver { act, arrow_piece, groups_shown, open_with, open_with_goal, outcomes, want }
 
 with test_tabs
 
@@ -87,19 +87,22 @@ test "a route that goes on through the second factor counts toward a mark" {
 }
 
 // Each of six factors raises every other, except that F lowers C. There are 65 routes from A to B.
-fn open_with_many_routes() -> BrowserTab {
+fn open_with_many_routes(topic: Str) -> BrowserTab {
   var diagram = planned(tangle(6), "B> A+")
   diagram.update_arrow(Arrow { from: 5, to: 2, sign: :opposite })
-  open_with(diagram)
-}
-
-test "the marks don't go on following a route whose row has left the list" {
-  topic = each("Routes", "Plan")
-  tab = open_with_many_routes()
+  tab = open_with(diagram)
   tab.click("Routes")
   tab.type("From", "A")
   tab.type("To", "B")
   tab.click(topic)
+  tab
+}
+
+const all_routes = "B ⇅ C ⇅ D ⇅ E ⇅ F ↑"
+
+test "the marks don't go on following a route whose row has left the list" {
+  topic = each("Routes", "Plan")
+  tab = open_with_many_routes(topic)
   tab.click("Show more (35 left)")
   tab.click(css(".route strong", text: "A → C → D → E → F → B"))
   expect outcomes(tab) == "B ↑ C ↑ D ↑ E ↑ F ↑"
@@ -107,5 +110,36 @@ test "the marks don't go on following a route whose row has left the list" {
   tab.click("Loops")
   tab.click(topic)
   expect tab.count(css(".route.open")) == 0 and tab.count(css(".route")) == 30
-  expect outcomes(tab) == "B ⇅ C ⇅ D ⇅ E ⇅ F ↑"
+  expect outcomes(tab) == all_routes
+}
+
+type ListChange = leave_tab | shorten | lengthen | restore_arrow
+
+test "however the list changes, the marks follow one route just while its sentences show" {
+  set_time_limit(5m)
+  topic = each("Routes", "Plan")
+  tab = open_with_many_routes(topic)
+  tab.press_in(arrow_piece("A", "C"), "enter")
+  tab.press("delete")
+  if each(false, true) { tab.click("Show more (19 left)") }
+  tab.click(css(".route:last-child strong"))
+  expect tab.count(css(".sentence")) > 0
+
+  slider = css(".length input")
+  changes = [each(ListChange.all), each(ListChange.all)]
+  for change in changes {
+    match change {
+      :leave_tab => for name in ["Loops", topic] { tab.click(name) }
+      :shorten => tab.type(slider, "4")
+      :lengthen => tab.type(slider, "5")
+      :restore_arrow => if not tab.is_disabled("Undo") { tab.click("Undo") }
+    }
+
+    told = tab.texts(css(".story .symbol"))
+    if told.is_empty() {
+      expect outcomes(tab) == all_routes
+    } else {
+      expect tab.texts(css(".outcome")).sorted() == told.sorted()
+    }
+  }
 }
