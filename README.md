@@ -56,7 +56,8 @@ there's none. A factor that they enter is marked ↑ for raised, ↓ for lowered
   they're lit. In Plan that's its group under Side effects, or for the goal, the way that the verdict says
   it's pushed. In Routes it's the factor's group when no second factor is chosen.
 - An arrow's color goes by the lit routes alone, so a factor can be ⇅ while its lit arrows all agree.
-- While one route or loop is being read out, the marks follow it alone.
+- While one route or loop is being read out, the marks follow it alone. An open route closes if its row
+  goes back under "Show more", as it can after an edit or a visit to another tab.
 
 ## The rules that it keeps
 

@@ -30,7 +30,7 @@ pub live lit = @from_cause.map(all => {
 pub fn choose(from: FactorId?, to: FactorId?) {
   @chosen_cause.set(from)
   @chosen_target.set(to)
-  @chosen_route = []
+  close_route()
 }
 
 // On the board, the first factor that's picked is the cause, and later ones are the target.
@@ -44,3 +44,5 @@ pub fn pick(id: FactorId) {
 pub fn toggle_route(route: [Arrow]) {
   @chosen_route = if @chosen_route == tails(route) { [] } else { tails(route) }
 }
+
+pub fn close_route() { @chosen_route = [] }

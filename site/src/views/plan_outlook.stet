@@ -1,5 +1,5 @@
 // What the plan would do to its goal, to the other factors and to the loops.
-import ../rules/arrow { tails }
+import ../rules/arrow { Arrow, tails }
 import ../rules/catalog { Entry }
 import ../rules/outlook { Judgement, is_broken, side_effects, verdict_of_route }
 import ../rules/plan_sentences { explain_verdict, side_effect_warning, verdict_warnings }
@@ -13,6 +13,15 @@ import ./timing_lines { TimingLines }
 
 pub view PlanVerdict(judged: Judgement) {
   var shown = limits.rows_at_a_time
+  live rows: List<List<Arrow>> = planning.listed[..min(@shown, planning.listed.size)]
+
+  // The board would go on following a route that nobody can see being read out.
+  task close_if_out_of_sight {
+    run while planning.open_route is some(route) and not @rows.has(route)
+
+    planning.close_route()
+  }
+
   plan = document.current.plan
 
   <div id="verdict" class="verdict verdict-{judged.verdict().name}" role="status" tabindex="-1">
@@ -27,7 +36,7 @@ pub view PlanVerdict(judged: Judgement) {
   for warning in verdict_warnings(judged) { <p class="alert warning">{warning}</p> }
   if not planning.listed.is_empty() {
     <ul class="findings" aria-label="Routes to the goal">
-      for route in planning.listed[..min(@shown, planning.listed.size)] key tails(route) {
+      for route in @rows key tails(route) {
         verdict = verdict_of_route(plan, judged.goal, route)
         <RouteRow
           route={route}

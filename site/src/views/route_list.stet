@@ -15,6 +15,14 @@ pub view RouteList(all: Routes, target: FactorId) {
   var shown = limits.rows_at_a_time
   live effect = effect_of(tracing.listed)
   live timing = Timing(all.found_to(target).paths, study.longest)
+  live rows: List<List<Arrow>> = tracing.listed[..min(@shown, tracing.listed.size)]
+
+  // The board would go on following a route that nobody can see being read out.
+  task close_if_out_of_sight {
+    run while tracing.open_route is some(route) and not @rows.has(route)
+
+    tracing.close_route()
+  }
 
   <div class="verdict effect-{@effect.name}" role="status">
     <h3>{@effect.label}</h3>
@@ -32,7 +40,7 @@ pub view RouteList(all: Routes, target: FactorId) {
   }
   for warning in @timing.warnings() { <p class="alert warning">{warning}</p> }
   <ul class="findings">
-    for route in tracing.listed[..min(@shown, tracing.listed.size)] key tails(route) {
+    for route in @rows key tails(route) {
       <RouteRow
         route={route}
         change={:up}
