@@ -6,7 +6,7 @@ import ../rules/arrow { Arrow, tails }
 import ../rules/diagram { Diagram }
 import ../rules/helpers { crossing }
 import ../rules/loops { find_loops }
-import ./driver { loop_row, open_with, sign }
+import ./driver { factor_piece, loop_row, open_with, open_with_goal, sign }
 
 with test_tabs
 
@@ -178,4 +178,27 @@ test "the zoom buttons are on the board and cover nothing, whatever its shape or
       expect count_covered(tab) == 0
     }
   }
+}
+
+// The tab is 62 wide in the board's units, whatever the zoom. A line's box has room for accents, so
+// the gap above most letters is wider than this one.
+fn expect_clear_goal_tab(tab: BrowserTab) {
+  (goal, card) =
+    (tab.bounding_box(css(".goal path")), tab.bounding_box(css(".factor:has(.goal) rect")))
+  for line in boxes(tab, ".factor:has(.goal) .name") {
+    expect line.y - (goal.y + goal.height) >= 3.0 * goal.width / 62.0 and is_inside(line, card)
+  }
+
+  expect boxes(tab, ".arrow .head").count(head => touches(head, goal)) == 0
+}
+
+test "the Goal tab leaves a gap above its factor's name, and hides no arrow's head" {
+  tab = open_with_goal()
+  tab.resize(1366, 768)
+  expect_clear_goal_tab(tab)
+  tab.press_in(factor_piece("Backlog"), "enter")
+  tab.type("Name", "Backlog of urgent customer work")
+  tab.press("enter")
+  expect tab.count(css(".factor:has(.goal) .name")) > 1
+  expect_clear_goal_tab(tab)
 }
