@@ -2,10 +2,12 @@
 import json
 import random
 import test_tabs { BoundingBox, BrowserTab, css, open_blank_tab, open_tab }
-import ../rules/arrow { Arrow, tails }
+import ../drawing/geometry { Point }
+import ../rules/arrow { Arrow, Bend, tails }
 import ../rules/diagram { Diagram }
 import ../rules/helpers { crossing }
 import ../rules/loops { find_loops }
+import ../rules/plan { Goal }
 import ./driver { factor_piece, loop_row, open_with, open_with_goal, sign }
 
 with test_tabs
@@ -201,4 +203,30 @@ test "the Goal tab leaves a gap above its factor's name, and hides no arrow's he
   tab.press("enter")
   expect tab.count(css(".factor:has(.goal) .name")) > 1
   expect_clear_goal_tab(tab)
+}
+
+// A goal with 24 arrows into it, from all the way round.
+fn surrounded(name: Str, bend: Bend) -> Diagram {
+  var diagram = Diagram()
+  goal = diagram.add_factor(name, 0, 0)
+  for at in 0..24 {
+    angle = (15.0 * F64(at)).to_radians()
+    (x, y) = Point(angle.cos(), angle.sin()).times(400.0).coordinates()
+    diagram.add_arrow(Arrow { from: diagram.add_factor("{at}", x, y), to: goal, sign: :same, bend })
+  }
+
+  diagram.set_goal(Goal { factor: goal, direction: :up })
+  diagram
+}
+
+test "whatever the goal is called, and wherever its arrows come from, its tab covers neither" {
+  set_time_limit(10m)
+  tab = open_tab("/")
+  tab.resize(1366, 768)
+  tab.click("Plan")
+  bend = each(0, 13, -100)
+  for name in ["I", "ÉÅ gjpqy"] + awkward_names {
+    tab.store(:unsent, "diagram", json.encode(surrounded(name, bend)))
+    expect_clear_goal_tab(tab)
+  }
 }
