@@ -137,6 +137,8 @@ in the diagram would be one. These are **only tested**:
 - A loop's marks on the board, the legend, the drawing, the signs that slide, and the bend of a reversed arrow.
 - That nothing cuts a loop's name, and that the zoom buttons cover nothing. Chromium measures that on the
   board, for generated diagrams, and the picture is checked to have the same lines.
+- That the Goal tab leaves a gap above its factor's name, and hides the head of no arrow into it. Chromium
+  measures that too.
 - Which piece the keys act on, after random mixes of clicks, drags and tabbing.
 - The forms, keys, dragging, undo, saving, the JSON itself, the picture and the handout.
 - Which number a mended name gets, and the page's count of the names that were changed.

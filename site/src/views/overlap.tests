@@ -205,10 +205,11 @@ test "the Goal tab leaves a gap above its factor's name, and hides no arrow's he
   expect_clear_goal_tab(tab)
 }
 
-// A goal with 24 arrows into it, from all the way round.
-fn surrounded(name: Str, bend: Bend) -> Diagram {
+// The JSON of a goal with 24 arrows into it, from all the way round. Its name can be longer than
+// one that's typed.
+fn surrounded(name: Text, bend: Bend) -> Text {
   var diagram = Diagram()
-  goal = diagram.add_factor(name, 0, 0)
+  goal = diagram.add_factor("Middle", 0, 0)
   for at in 0..24 {
     angle = (15.0 * F64(at)).to_radians()
     (x, y) = Point(angle.cos(), angle.sin()).times(400.0).coordinates()
@@ -216,7 +217,7 @@ fn surrounded(name: Str, bend: Bend) -> Diagram {
   }
 
   diagram.set_goal(Goal { factor: goal, direction: :up })
-  diagram
+  json.encode(diagram).replace("\"Middle\"", json.encode(name))
 }
 
 test "whatever the goal is called, and wherever its arrows come from, its tab covers neither" {
@@ -226,7 +227,7 @@ test "whatever the goal is called, and wherever its arrows come from, its tab co
   tab.click("Plan")
   bend = each(0, 13, -100)
   for name in ["I", "ÉÅ gjpqy"] + awkward_names {
-    tab.store(:unsent, "diagram", json.encode(surrounded(name, bend)))
+    tab.store(:unsent, "diagram", surrounded(name, bend))
     expect_clear_goal_tab(tab)
   }
 }

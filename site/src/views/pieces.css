@@ -42,7 +42,7 @@ text { text-anchor: middle; pointer-events: none }
 
 .factor:has(.goal) rect { stroke: var(--ink) }
 .goal path { fill: var(--ink) }
-.goal text { fill: var(--paper); font: 700 13px "DejaVu Sans", system-ui }
+.goal text { fill: var(--paper); font: 700 12px "DejaVu Sans", system-ui }
 
 .arrow.cut { color: var(--muted-foreground) }
 .cut .line { stroke-dasharray: 2 7 }

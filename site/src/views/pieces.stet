@@ -53,6 +53,9 @@ view FocusFrame(around: Area) {
 pub view FactorPiece(card: Card, lit: Spotlight?) {
   area = card.area
 
+  // The Goal tab can't go higher without covering an arrow's head, so the name makes room for it.
+  drop = if lit?.plan.aims_at(card.id) == true { 6.0 } else { 0.0 }
+
   <Piece
     grip={:factor(card.id)}
     label={card.name}
@@ -62,7 +65,7 @@ pub view FactorPiece(card: Card, lit: Spotlight?) {
   >
     <rect x={area.left()} y={area.top()} width={area.width} height={area.height} rx="12"/>
     for at, line in card.lines key at {
-      <text class="name" x={area.center.x} y={card.baseline(at)}>{line}</text>
+      <text class="name" x={area.center.x} y={card.baseline(at) + drop}>{line}</text>
     }
     if selection.focused == :factor(card.id) { <FocusFrame around={area}/> }
     if lit is some(light) { <Marks card={card} light={light}/> }
@@ -93,8 +96,8 @@ view Marks(card: Card, light: Spotlight) {
   }
   if light.plan.goal is some(goal) and goal.factor == card.id {
     <g class="goal" transform="translate({card.area.center.x} {card.area.top()})">
-      <path d="M -22 -6 H 22 A 9 9 0 0 1 22 12 H -22 A 9 9 0 0 1 -22 -6"/>
-      <text y="7.5">"Goal {tone_of(goal.direction).symbol}"</text>
+      <path d="M -23 -4 H 23 A 8 8 0 0 1 23 12 H -23 A 8 8 0 0 1 -23 -4"/>
+      <text y="8.5">"Goal {tone_of(goal.direction).symbol}"</text>
     </g>
   }
 }
