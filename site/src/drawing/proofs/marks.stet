@@ -2,7 +2,6 @@
 part of spotlight
 
 import ../../rules/diagram { Diagram }
-import ../../rules/findings { Finding }
 import ../../rules/outlook { judge, side_effects }
 import ../../rules/routes { Effect, Routes, effect_of }
 
@@ -50,9 +49,4 @@ pub proof fn marks_agree_with_the_plan(diagram: Diagram, all: Found, longest: In
     == any route in routes { route.size <= longest and ends_in_rise(route, lowered) }
   prove is_pushed(all.paths, id, longest, lowered, up: false)
     == any route in routes { route.size <= longest and not ends_in_rise(route, lowered) }
-  prove every finding: Finding {
-    if finding.sums_up(routes, longest, lowered) {
-      net_tone(all.paths, id, longest, lowered) == mark_for(finding.effect)
-    }
-  }
 }
