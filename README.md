@@ -18,6 +18,7 @@ tried in Chromium.
   an arrow to make it opposite or delayed, or drag it to bend it. The **Build** tab adds factors and
   arrows from the keyboard, and `?` lists the shortcuts. On the board, the arrow keys move or bend what
   you last tabbed to or selected. With Shift, or if there's nothing to move, they move the view.
+- **Merge** two factors that mean the same. Select the spare one, and choose the other under "Merge into".
 - **Loops** lists the loops up to the length that you choose. Open one to read it from any of its
   factors, play it an arrow at a time, or give it the team's name for it.
 - **Routes** takes one factor, and shows what a rise in it raises, lowers and pulls both ways. Choose
@@ -28,6 +29,32 @@ tried in Chromium.
 - **Save** gives a file to open later, an SVG picture, or a handout with the loops and any plan in words.
   The browser also keeps the one diagram that's open. If it can't, the page says so, and asks before you
   leave. Undo goes back 1,000 steps, until you leave the page or change the diagram in another tab.
+
+## The rules of a merge
+
+- The selected factor goes. The chosen one stays, with its own name and place, and becomes selected. It
+  takes over the other's arrows, its loops' names, its goal or its move, and its place in Routes.
+- Whatever an arrow said of either factor and a third, an arrow says of the merged factor and that third,
+  with the same sign and delay.
+- One Undo brings back the whole diagram, with its loops' names and its plan. Routes and the selection
+  aren't part of the diagram, so they stay on the factor that was kept.
+
+The ticket left these open, and its owner may want them otherwise.
+
+- **What both factors say alike is kept once.** Of two like arrows, that's the staying factor's own, with
+  its bend. Of two like moves, it's the earlier. Two loops that become one keep the name that either had.
+- **Where they disagree, the merge is refused,** says why, and changes nothing, so that the team chooses:
+  - Their arrows to a third factor, or from one, differ in sign or delay.
+  - One is the goal and the other has a move, or they have different moves.
+  - Two loops with different names would become one.
+- **An arrow between the two goes,** whatever its sign or delay, since a factor can't point at itself. A
+  loop that took that arrow is one shorter, and keeps its name. A loop of just those two ends, and any other
+  loop through both splits in two, so those lose their names. The message tells of each such arrow and name.
+- A name that's waiting for a deleted arrow follows the merge too. It can't be seen, so it never stops a
+  merge and isn't in the message. It gives way to the name of a loop that's drawn, and then to one that was
+  already waiting on the factor that stays.
+- A moved arrow keeps its bend. An open loop or route through the factor that goes closes. If Routes went
+  from one of the two to the other, it now has the same factor twice, and asks for another.
 
 ## The rules of a plan
 
