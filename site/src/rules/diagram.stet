@@ -3,6 +3,7 @@ import json { Json }
 import unicode
 import ./arrow { Arrow, FactorId }
 import ./mending { is_mended, with_names_mended }
+import ./merge { Merge, Obstacle }
 import ./names { tidy, visible_key }
 import ./plan { Goal, Move, Plan, has_one_move_each }
 
@@ -361,6 +362,32 @@ pub fn Diagram.remove_factor(edit self, id: FactorId) {
   @loop_names.retain((factors, _) => not factors.has(id))
   @plan.moves.retain(move => move.factor != id)
   if @plan.aims_at(id) { @plan.goal = none }
+}
+
+// One factor takes over all that's said of another, which goes.
+pub fn Diagram.merge_factors(edit self, merge: Merge) {
+  claim if fails { identical(self, old self) }
+  claim if succeeds { @factors == (old @factors).filter(factor => factor.id != merge.gone) }
+  claim @title == old @title
+
+  // Whatever an arrow said of either factor and a third, an arrow says of the merged factor and that
+  // third.
+  claim if succeeds {
+    every before in old @arrows {
+      (from, to) = (merge.factor(before.from), merge.factor(before.to))
+      from == to or any after in @arrows {
+        after.joins(from, to) and after.sign == before.sign and after.is_delayed == before.is_delayed
+      }
+    }
+  }
+
+  if merge.gone == merge.kept or not has_ids(@factors, [merge.gone, merge.kept]) {
+    fail Obstacle.not_two_factors
+  }
+
+  (arrows, plan) = (merge.arrows(@arrows), merge.plan(@plan))
+  @remove_factor(merge.gone)
+  (@arrows, @plan) = (arrows, plan)
 }
 
 // Why this arrow can't be added, if it can't.
