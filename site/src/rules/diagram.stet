@@ -386,8 +386,9 @@ pub fn Diagram.merge_factors(edit self, merge: Merge) {
   }
 
   (arrows, plan) = (merge.arrows(@arrows), merge.plan(@plan))
-  @remove_factor(merge.gone)
-  (@arrows, @plan) = (arrows, plan)
+  loop_names = merge.loop_names(@arrows, @loop_names)
+  @factors.retain(factor => factor.id != merge.gone)
+  (@arrows, @plan, @loop_names) = (arrows, plan, loop_names)
 }
 
 // Why this arrow can't be added, if it can't.

@@ -57,6 +57,16 @@ pub fn planned(take diagram: Diagram, plan: Str) -> Diagram {
   diagram
 }
 
+// Reads loops' names such as "AB:Seesaw ACD:Spiral".
+pub fn named(take diagram: Diagram, names: Str) -> Diagram {
+  for word in names.words() {
+    (factors, name) = word.cut(':')
+    diagram.name_loop(factors.bytes.map(letter => Int(letter) - 65), name else "")
+  }
+
+  diagram
+}
+
 // Every factor raises every other.
 pub fn tangle(count: Int) -> Diagram {
   var diagram = with_factors(count)

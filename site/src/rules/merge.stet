@@ -1,11 +1,16 @@
-// What becomes of arrows and a plan when two factors turn out to mean the same.
+// What becomes of arrows, a plan and loops' names when two factors turn out to mean the same.
 import ./arrow { Arrow, FactorId }
 import ./plan { Goal, Move, Plan, has_one_move_each }
 
 pub data Merge { gone: FactorId, kept: FactorId }
 
 // Why a merge is refused. Where the two factors disagree, it's for the team to choose.
-pub type Obstacle = not_two_factors | arrows_differ(Arrow, Arrow) | goal_and_move | moves_differ
+pub type Obstacle =
+  | not_two_factors
+  | arrows_differ(Arrow, Arrow)
+  | goal_and_move
+  | moves_differ
+  | names_differ(Text, Text)
 
 // The factor that stands for this one afterward.
 pub fn Merge.factor(self, id: FactorId) -> FactorId {
@@ -56,6 +61,60 @@ pub fn Merge.plan(self, plan: Plan) -> Plan {
       some(earlier) => if earlier.setting != move.setting { fail Obstacle.moves_differ }
       none => merged.moves.push(Move { ..move, factor })
     }
+  }
+
+  merged
+}
+
+// Whether these factors are a loop as the list would give it. If not, its name is only waiting.
+pub fn is_drawn(arrows: [Arrow], ids: [FactorId]) -> Bool {
+  ids.size >= 2
+    and ids.all(id => ids[0] <= id and ids.count(other => other == id) == 1)
+    and legs(ids).all(((from, to)) => arrows.any(arrow => arrow.joins(from, to)))
+}
+
+// Each factor of a loop, with the next one round.
+fn legs(ids: [FactorId]) -> List<(FactorId, FactorId)> {
+  List.filled_by(ids.size, at => (ids[at], ids[if at + 1 < ids.size { at + 1 } else { 0 }]))
+}
+
+// A loop's factors afterward, or none if the merge splits it in two or leaves nothing of it.
+pub fn Merge.loop_factors(self, ids: List<FactorId>) -> List<FactorId>? {
+  if not ids.has(@gone) { return ids }
+  if not ids.has(@kept) { return from_lowest(ids.map(id => @factor(id))) }
+  are_neighbors = legs(ids).has((@gone, @kept)) or legs(ids).has((@kept, @gone))
+  if ids.size == 2 or not are_neighbors { return none }
+  from_lowest(ids.filter(id => id != @gone))
+}
+
+// A name is kept under its loop's factors from the lowest id, which a merge can change.
+fn from_lowest(ids: [FactorId]) -> List<FactorId> {
+  var start = 0
+  for at, id in ids {
+    if id < ids[start] { start = at }
+  }
+
+  ids[start..] + ids[..start]
+}
+
+pub fn Merge.loop_names(
+  self,
+  arrows: [Arrow],
+  names: Map<List<FactorId>, Text>,
+) -> Map<List<FactorId>, Text> {
+  var drawn = Map<List<FactorId>, Text>()
+  for ids, name in names {
+    if not is_drawn(arrows, ids) { continue }
+    after = @loop_factors(ids) else continue
+    if drawn.get(after) is some(other) and other != name { fail Obstacle.names_differ(other, name) }
+    drawn[after] = name
+  }
+
+  // Nobody can see or clear a name that's waiting for an arrow, so it gives way to any other.
+  var merged = Map<List<FactorId>, Text>()
+  for ids, name in names {
+    after = @loop_factors(ids) else continue
+    merged[after] = drawn.get(after) else names.get(after) else name
   }
 
   merged

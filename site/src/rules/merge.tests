@@ -1,5 +1,7 @@
+import ./catalog
 import ./diagram { Diagram }
-import ./helpers { planned, sketch }
+import ./helpers { letters, named, planned, sketch }
+import ./loops { find_loops }
 
 // Merges E into B. Its id is the highest, and B's is neither the highest nor the lowest.
 fn merged(take diagram: Diagram) -> Diagram {
@@ -55,4 +57,49 @@ test "the factor that stays takes over the goal or the move, and two like moves 
 test "a plan that the merged factor couldn't keep stops the merge" {
   expect merged(planned(sketch("E+A"), each("E< B+", "B< E="))) fails Obstacle.goal_and_move
   expect merged(planned(sketch("E+A"), each("E+ B-", "B+ E="))) fails Obstacle.moves_differ
+}
+
+// The loops as they're listed, such as "ABA Seesaw", with "?" for no name.
+fn listed(diagram: Diagram) -> Text {
+  entries = catalog.entries(diagram, find_loops(diagram).paths)
+  entries.map(entry => "{letters(entry.path)} {entry.name else "?"}").join(", ")
+}
+
+test "a loop keeps its name, even if it now starts from another factor" {
+  var diagram = named(sketch("C+D D+E E+C A+C C+A"), "CDE:Moved AC:Apart")
+  expect listed(merged(diagram)) == "ACA Apart, BCDB Moved"
+  diagram = named(sketch("A+B B+C C+A"), "ABC:Turned")
+  diagram.merge_factors(Merge { gone: 0, kept: 4 })
+  expect listed(diagram) == "BCEB Turned"
+}
+
+test "a loop that took an arrow between the two is one shorter, and keeps its name" {
+  (arrows, name) = each(("A+B B+E E+A", "ABE:Short"), ("A+E E+B B+A", "AEB:Short"))
+  expect listed(merged(named(sketch(arrows), name))) == "ABA Short"
+  expect listed(merged(named(sketch("B+C C+E E+B"), "BCE:Short"))) == "BCB Short"
+}
+
+test "a loop that ends or splits in two loses its name" {
+  expect merged(named(sketch("B+E E+B"), "BE:Ended")) == merged(sketch(""))
+  expect listed(merged(named(sketch("A+B B+C C+E E+A"), "ABCE:Split"))) == "ABA ?, BCB ?"
+}
+
+test "two loops that become one keep the name that either had, unless their names differ" {
+  twins = sketch("A+B B+A A+E E+A")
+  expect listed(merged(named(twins, each("AB:One", "AE:One", "AB:One AE:One")))) == "ABA One"
+  expect merged(named(twins, "AB:One AE:Other")) fails Obstacle.names_differ("One", "Other")
+}
+
+test "a name that's waiting for an arrow follows the merge, and gives way to any other" {
+  var waiting =
+    merged(named(sketch("A+E"), each("AE:Back", "AB:Back AE:Moved", "AE:Moved AB:Back")))
+  waiting.add_arrow(Arrow { from: 1, to: 0, sign: :same })
+  expect listed(waiting) == "ABA Back"
+  expect listed(merged(named(sketch("A+E E+A"), "AE:Seen AB:Waiting"))) == "ABA Seen"
+  expect listed(merged(named(sketch("A+B B+A"), "AB:Seen AE:Waiting"))) == "ABA Seen"
+}
+
+test "a name that a file has under no listed loop doesn't stop a merge" {
+  twins = sketch("A+B B+A A+E E+A")
+  expect listed(merged(named(twins, "AB:Seen EA:Backward AEAE:Twice E:Alone :Empty"))) == "ABA Seen"
 }
