@@ -3,7 +3,7 @@ import json { Json }
 import unicode
 import ./arrow { Arrow, FactorId }
 import ./mending { is_mended, with_names_mended }
-import ./merge { Merge, Obstacle }
+import ./merge { Merge, Obstacle, is_drawn }
 import ./names { tidy, visible_key }
 import ./plan { Goal, Move, Plan, has_one_move_each }
 
@@ -389,6 +389,16 @@ pub fn Diagram.merge_factors(edit self, merge: Merge) {
   loop_names = merge.loop_names(@arrows, @loop_names)
   @factors.retain(factor => factor.id != merge.gone)
   (@arrows, @plan, @loop_names) = (arrows, plan, loop_names)
+}
+
+// The names of the loops that this merge would split in two, or leave nothing of.
+pub fn Diagram.names_lost_by(self, merge: Merge) -> List<Text> {
+  var lost = List<Text>()
+  for ids, name in @loop_names {
+    if merge.loop_factors(ids) is none and is_drawn(@arrows, ids) { lost.push(name) }
+  }
+
+  lost
 }
 
 // Why this arrow can't be added, if it can't.
