@@ -1,10 +1,16 @@
 // The factor or arrow that's selected on the board, the one that the keys act on, and what can be
 // done to them.
+import widgets/toasts
 import ../rules/arrow { Arrow, FactorId }
 import ../rules/diagram { Factor }
+import ../rules/merge { Merge }
+import ../rules/merge_sentences { describe_losses, describe_merge, explain_obstacle }
 import ./document
 import ./study
 import ./tracing
+
+// A toast of several sentences stays for longer than usual.
+const reading_time = 12s
 
 pub type Piece = nothing | factor(FactorId) | arrow(FactorId, FactorId)
 
@@ -68,6 +74,29 @@ pub fn remove(unwanted: Piece) {
     :nothing => {}
     :factor(id) => document.change(it => it.remove_factor(id))
     :arrow(from, to) => document.change(it => it.remove_arrow(from, to))
+  }
+}
+
+pub fn merge_into(kept: FactorId) {
+  merging = Merge { gone: (@factor else return).id, kept }
+  before = copy document.current
+
+  // Routes lets go of a factor once it has gone, so these are read first.
+  (cause, effect) = (copy tracing.cause, copy tracing.target)
+  document.change(it => it.merge_factors(merging)) catch obstacle {
+    return toasts.show(explain_obstacle(before, obstacle), duration: reading_time)
+  }
+
+  if cause == merging.gone or effect == merging.gone {
+    tracing.choose(cause.map(id => merging.factor(id)), effect.map(id => merging.factor(id)))
+  }
+
+  // This isn't `select_factor`, which would also pick it in Routes.
+  select(:factor(kept))
+  Window.focus("board")
+  toasts.show(describe_merge(before, merging))
+  if describe_losses(before, merging) is some(losses) {
+    toasts.show(losses, kind: :warning, duration: reading_time)
   }
 }
 

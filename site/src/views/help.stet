@@ -16,6 +16,14 @@ pub view Help() {
       </p>
     </section>
     <section>
+      <h3>"Merge"</h3>
+      <p>
+        "If two factors mean the same, select the spare one and choose the other under “Merge into”. "
+        "That one takes over its arrows, its loops' names and its part in the plan. If the two "
+        "disagree, nothing changes, and the page says what to settle first."
+      </p>
+    </section>
+    <section>
       <h3>"Loops"</h3>
       <p>
         "A loop with an even number of opposite arrows is "

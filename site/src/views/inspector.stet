@@ -1,5 +1,6 @@
 // The bar under the board. It edits what's selected, and otherwise explains the board.
 import icons { Icon }
+import widgets/menus
 import widgets/toasts
 import ../rules/arrow { Arrow }
 import ../rules/diagram { Factor, Refusal }
@@ -72,8 +73,20 @@ view FactorTools(factor: Factor) {
   />
   <div class="tools">
     <button on.click={trace_effects()}><Icon name={icons.route}/>"Trace its effects"</button>
+    <MergeMenu factor={factor}/>
     <DeleteButton label="Delete factor" piece={:factor(factor.id)}/>
   </div>
+}
+
+// This isn't a select, since there the arrow keys choose each option on their way.
+view MergeMenu(factor: Factor) {
+  <menus.Menu disabled={document.current.factors.size < 2}>
+    view label() { <Icon name={icons.merge}/>"Merge into" }
+    for other in document.current.factors {
+      if other.id == factor.id { continue }
+      <menus.MenuItem on.click={selection.merge_into(other.id)}>{other.name}</menus.MenuItem>
+    }
+  </menus.Menu>
 }
 
 view ArrowTools(link: Arrow) {

@@ -1,0 +1,197 @@
+// Merging two factors from the bar under the board.
+import json
+import test_tabs { BrowserTab, css, open_tab, wait }
+import ../rules/diagram { Diagram }
+import ../rules/helpers { named, planned, sketch }
+import ./driver {
+  act, add_arrow, add_factor, card, choose_file, factor_piece, open_with, plan_shown, verdict_shown,
+  want,
+}
+
+with test_tabs
+
+fn choice(name: Str) -> Text { css("[role=menuitem]", text: name) }
+
+fn merge_selected(tab: BrowserTab, kept: Str) {
+  tab.click("Merge into")
+  tab.click(choice(kept))
+}
+
+fn merge(tab: BrowserTab, gone: Str, kept: Str) {
+  tab.click(card(gone))
+  merge_selected(tab, kept)
+}
+
+fn open_adding(names: [Str]) -> BrowserTab {
+  tab = open_tab("/")
+  tab.click("Build")
+  for name in names { add_factor(tab, name) }
+  tab
+}
+
+fn open_with_errors() -> BrowserTab {
+  tab = open_adding(["Errors", "Morale"])
+  tab.click("after a delay")
+  add_arrow(tab, "Errors", "lowers", "Morale")
+  add_arrow(tab, "Morale", "lowers", "Resignations")
+  tab.click("Loops")
+  tab
+}
+
+fn saved(tab: BrowserTab) -> Text { tab.stored(:unsent, "diagram") else "" }
+fn loop_names(tab: BrowserTab) -> Text { tab.texts(css(".loop .tag, .loop strong")).join(" ") }
+
+// The toasts, oldest first.
+fn messages(tab: BrowserTab) -> List<Text> {
+  tab.texts(css(".toast")).reversed().map(text => text.replace(" ×", ""))
+}
+
+fn place(tab: BrowserTab, name: Str) -> (Text?, Text?) {
+  (tab.attribute(card(name), "x"), tab.attribute(card(name), "y"))
+}
+
+const five_loops = "B1 Catching up R1 Rework B2 More hands R2 Burnout R3 Exodus"
+const six_loops = "{five_loops} R4 Reinforcing loop"
+
+test "merging Errors into Mistakes closes a sixth loop" {
+  tab = open_with_errors()
+  expect loop_names(tab) == five_loops
+  before = place(tab, "Mistakes")
+  merge(tab, "Errors", "Mistakes")
+  expect messages(tab) == ["Merged Errors into Mistakes."]
+  expect tab.texts(css(".selected .name")) == ["Mistakes"] and place(tab, "Mistakes") == before
+  expect tab.count(css(".factor")) == 10 and tab.count(css(".arrow")) == 15
+  expect tab.is_visible("A rise in Mistakes lowers Morale, after a delay.")
+  expect loop_names(tab) == six_loops
+  expect tab.texts(css(".itinerary"))[5]
+    == "Overtime → Fatigue → Mistakes → Morale → Resignations → Team size → Work done → Backlog → Overtime"
+  expect tab.texts(css(".loop .facts"))[5] == "8 arrows · 2 delays"
+}
+
+test "one Undo takes a merge back, and one that's redone outlasts a reload" {
+  tab = open_with_errors()
+  (before, spot) = (saved(tab), place(tab, "Errors"))
+  merge(tab, "Errors", "Mistakes")
+  tab.click("Undo")
+  expect saved(tab) == before and place(tab, "Errors") == spot and loop_names(tab) == five_loops
+  expect tab.is_visible("A rise in Errors lowers Morale, after a delay.")
+  tab.click("Redo")
+  tab.reload()
+  expect loop_names(tab) == six_loops and tab.count(card("Errors")) == 0
+}
+
+test "a loop keeps its name through the factor that stays, in a file and in the handout too" {
+  tab = open_with_errors()
+  merge(tab, "Mistakes", "Errors")
+  expect loop_names(tab) == six_loops
+  expect tab.texts(css(".itinerary"))[1] == "Overtime → Fatigue → Errors → Backlog → Overtime"
+  for target in ["Save", "File to open here later", "Save", "Handout with the loops in words"] {
+    tab.click(target)
+  }
+
+  handout = tab.downloads()[1].text()
+  expect handout.contains("Errors") and not handout.contains("Mistakes")
+  later = open_tab("/", browser: "another")
+  choose_file(later, "ours.json", tab.downloads()[0].text())
+  expect later.texts(css(".loop")) == tab.texts(css(".loop"))
+}
+
+test "a move passes to the factor that stays, and keeps its place" {
+  tab = open_adding(["Long hours"])
+  want(tab, "Backlog", "lower")
+  act(tab, "Raise", "Long hours")
+  act(tab, "Hold", "Hiring")
+  expect tab.texts(css(".verdict h3")) == ["No route"]
+  before = saved(tab)
+  merge(tab, "Long hours", "Overtime")
+  expect plan_shown(tab) == ["We want Backlog lower", "Raise Overtime", "Hold Hiring"]
+  expect verdict_shown(tab) == "Ambiguous, Helps, Hurts, Better before worse"
+  expect tab.has_text(css(".verdict"), "helps along 1 route, and hurts along 3 routes.")
+  tab.click("Undo")
+  expect saved(tab) == before
+}
+
+test "the goal and the second factor in Routes pass to the factor that stays" {
+  tab = open_adding(["Queue"])
+  want(tab, "Queue", "lower")
+  act(tab, "Lower", "Fatigue")
+  expect tab.texts(css(".verdict h3")) == ["No route"]
+  for target in ["Routes", card("Overtime"), card("Queue")] { tab.click(target) }
+  expect tab.texts(css(".verdict h3")) == ["No route"]
+  tab.click(each("Routes", "Plan"))
+  merge_selected(tab, "Backlog")
+  tab.click("Plan")
+  expect plan_shown(tab) == ["We want Backlog lower", "Lower Fatigue"]
+  expect tab.texts(css(".verdict h3")) == ["Helps"] and tab.count(css(".route")) == 3
+  tab.click("Routes")
+  expect (tab.value("From"), tab.value("To")) == ("0", "1")
+  expect tab.texts(css(".verdict h3")) == ["Ambiguous"] and tab.count(css(".route")) == 4
+}
+
+test "in Routes, a merge replaces the factor that goes, and picks nothing else" {
+  set_time_limit(5m)
+  (from, to, after) = each(
+    ("E", "C", ("1", "2")),
+    ("E", "Every other factor", ("1", "")),
+    ("Choose a factor", "E", ("", "1")),
+    ("B", "C", ("1", "2")),
+    ("A", "C", ("0", "2")),
+    ("E", "B", ("1", "1")),
+  )
+
+  tab = open_with(sketch("A+E E+C"))
+  for target in [card("E"), "Routes"] { tab.click(target) }
+  tab.type("From", from)
+  tab.type("To", to)
+  merge_selected(tab, "B")
+  expect (tab.value("From"), tab.value("To")) == after
+}
+
+test "a merge that's refused says why, and changes nothing" {
+  diagram = each(
+    sketch("E+A B-A"),
+    planned(sketch("E+A"), each("E< B+", "E+ B-")),
+    named(sketch("A+B B+A A+E E+A"), "AB:One AE:Other"),
+  )
+
+  tab = open_with(diagram)
+  for target in ["Routes", card("E")] { tab.click(target) }
+  merge_selected(tab, "B")
+  expect messages(tab).size == 1 and messages(tab)[0].starts_with("Can't merge: ")
+  expect json.decode<Diagram>(saved(tab)) == diagram and tab.is_disabled("Undo")
+  expect tab.texts(css(".selected .name")) == ["E"] and tab.value("From") == "4"
+}
+
+test "a merge tells of what it has no place for, and Undo brings that back" {
+  tab = open_tab("/")
+  merge(tab, "Mistakes", "Overtime")
+  expect messages(tab)
+    == ["Merged Mistakes into Overtime.", "“Rework” went through both, and is no longer a loop."]
+  tab.click("Undo")
+  expect loop_names(tab) == five_loops
+}
+
+test "a name that's just been typed is the one in the message" {
+  tab = open_adding(["Errors"])
+  tab.click(card("Errors"))
+  tab.type("Name", "Slips")
+  merge_selected(tab, "Mistakes")
+  expect messages(tab) == ["Merged Slips into Mistakes."] and tab.value("Name") == "Mistakes"
+}
+
+test "merging is offered once there's another factor, with just that to choose" {
+  tab = open_with(Diagram())
+  tab.click("Build")
+  add_factor(tab, "Errors")
+  tab.click(card("Errors"))
+  expect tab.is_disabled("Merge into")
+  add_factor(tab, "Mistakes")
+  tab.click("Merge into")
+  expect tab.texts(css("[role=menuitem]")) == ["Mistakes"]
+}
+
+test "Help tells of merging" {
+  tab = open_tab("/")
+  tab.click("Help")
+  expect tab.has_text(css("dialog"), "choose the other under “Merge into”")
+}
