@@ -1,2 +1,2 @@
 .app { display: grid; grid-template: auto minmax(0, 1fr) / minmax(0, 1fr); height: 100dvh }
-.workspace { display: flex; flex-direction: column; height: 100% }
+.workspace { container-type: inline-size; display: flex; flex-direction: column; height: 100% }

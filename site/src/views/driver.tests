@@ -46,6 +46,15 @@ pub fn arrow_piece(cause: Str, effect: Str) -> Text {
   css(".arrow[aria-label^=\"A rise in {cause} \"][aria-label*=\"s {effect}\"]")
 }
 
+pub fn tab_to(tab: BrowserTab, piece: Str, key: Str = "tab") {
+  for _ in 0..30 {
+    tab.press(key)
+    if tab.is_focused(piece) { return }
+  }
+
+  panic("Tab never reached the piece")
+}
+
 // `direction` is "higher" or "lower".
 pub fn want(tab: BrowserTab, name: Str, direction: Str) {
   tab.click("Plan")

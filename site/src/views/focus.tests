@@ -5,18 +5,9 @@ import test_tabs { BrowserTab, css, open_tab, wait }
 import ../rules/arrow { Arrow }
 import ../rules/diagram { Diagram }
 import ../rules/helpers { sketch }
-import ./driver { arrow_piece, card, factor_piece, open_with, sign }
+import ./driver { arrow_piece, card, factor_piece, open_with, sign, tab_to }
 
 with test_tabs
-
-fn tab_to(tab: BrowserTab, piece: Str, key: Str = "tab") {
-  for _ in 0..30 {
-    tab.press(key)
-    if tab.is_focused(piece) { return }
-  }
-
-  panic("Tab never reached the piece")
-}
 
 test "Delete takes the factor that was tabbed to, and not the one that's selected" {
   tab = open_tab("/")

@@ -13,6 +13,7 @@
 #factor-name { flex: 1; min-width: 6rem; max-width: 22rem; font-weight: 600 }
 .refusal { flex-basis: 100%; font-size: 0.85rem }
 .tools { display: flex; align-items: center; gap: 0.5rem; white-space: nowrap }
+.other-factor { max-width: 18rem; white-space: normal; overflow-wrap: anywhere }
 .meaning { flex: 1 1 12rem; font: 1.1rem / 1.2 var(--font-heading); overflow-wrap: anywhere }
 
 .legend, .hint { color: var(--muted-foreground); font-size: 0.85rem }
@@ -30,6 +31,11 @@
 .same { border: 1.5px solid; color: var(--same) }
 .opposite { background: var(--opposite); color: var(--paper) }
 .delay { width: 0.55rem; height: 1rem; border-inline: 2px solid var(--same) }
+
+/* Here a factor's tools go under its name. */
+@container (max-width: 30rem) {
+  .inspector { min-height: 5.25rem }
+}
 
 @media (max-width: 760px) {
   .inspector { min-height: 5.25rem; padding-inline: 0.75rem }

@@ -2,10 +2,10 @@
 import json
 import test_tabs { BrowserTab, css, open_tab, wait }
 import ../rules/diagram { Diagram }
-import ../rules/helpers { named, planned, sketch }
+import ../rules/helpers { file_with_names, named, planned, sketch }
 import ./driver {
-  act, add_arrow, add_factor, card, choose_file, factor_piece, open_with, plan_shown, verdict_shown,
-  want,
+  act, add_arrow, add_factor, card, choose_file, factor_piece, open_with, plan_shown, tab_to,
+  verdict_shown, want,
 }
 
 with test_tabs
@@ -194,4 +194,78 @@ test "Help tells of merging" {
   tab = open_tab("/")
   tab.click("Help")
   expect tab.has_text(css("dialog"), "choose the other under “Merge into”")
+}
+
+test "the keyboard alone merges, and passing over a choice merges nothing" {
+  tab = open_tab("/")
+  tab.press("n")
+  add_factor(tab, "Long hours")
+  before = saved(tab)
+  tab_to(tab, factor_piece("Overtime"), "shift+tab")
+  tab.press("enter")
+  tab_to(tab, "Merge into")
+  tab.press("enter")
+  for _ in 0..8 { tab.press("down") }
+  expect tab.is_focused(choice("Long hours")) and saved(tab) == before
+  tab.press("enter")
+  expect messages(tab) == ["Merged Overtime into Long hours."] and tab.is_focused("Diagram")
+  expect tab.count(css(".factor")) == 9 and tab.count(css(".arrow")) == 13
+  tab.click("Loops")
+  expect loop_names(tab) == five_loops
+  expect tab.texts(css(".itinerary")).map(line => line.contains("Long hours"))
+    == [true, true, false, true, true]
+  tab.press("ctrl+z")
+  expect saved(tab) == before
+}
+
+test "keys in the list of choices aren't taken for the page's shortcuts" {
+  set_time_limit(5m)
+  tab = open_adding(["New hires"])
+  for target in ["Loops", card("Fatigue")] { tab.click(target) }
+  before = saved(tab)
+  if each(true, false) { tab.press_in("Merge into", "enter") } else { tab.click("Merge into") }
+  for key in ["backspace", "delete", "n"] { tab.press(key) }
+  expect tab.is_focused(choice("New hires")) and loop_names(tab) == five_loops
+  tab.press("escape")
+  expect tab.is_focused("Merge into") and tab.value("Name") == "Fatigue" and saved(tab) == before
+
+  // With the list closed, they're shortcuts again.
+  tab.press("delete")
+  expect tab.count(card("Fatigue")) == 0
+}
+
+fn is_on_screen(tab: BrowserTab, target: Str, width: F64, height: F64) -> Bool {
+  box = tab.bounding_box(target)
+  box.x >= 0.0 and box.x + box.width <= width and box.y >= 0.0 and box.y + box.height <= height
+}
+
+test "a factor's tools and the choices fit a phone, even with many factors and a long name" {
+  set_time_limit(5m)
+  names = ["W".repeat(60)] + List.filled_by(40, number => "F{number}")
+  tab = open_with(json.decode<Diagram>(file_with_names(names)))
+  tab.resize(360, 740)
+  tab.press_in(factor_piece("F0"), "enter")
+  for target in ["Name", "Trace its effects", "Merge into", "Delete factor"] {
+    expect is_on_screen(tab, target, 360.0, 740.0)
+  }
+
+  tab.click("Merge into")
+  expect is_on_screen(tab, css("[role=menu]"), 360.0, 740.0)
+  expect not tab.overflows_horizontally(css("[role=menu]"))
+  expect not tab.overflows_horizontally(css("html"))
+  tab.click(choice("F39"))
+  expect messages(tab) == ["Merged F0 into F39."]
+}
+
+test "selecting a factor doesn't make the board jump, however narrow it is" {
+  set_time_limit(5m)
+  tab = open_tab("/")
+  for width in [360, 768, 820, 880, 902, 1024] {
+    tab.resize(width, 900)
+    before = tab.bounding_box(css("#board"))
+    tab.click(card("Fatigue"))
+    expect (width, tab.bounding_box(css("#board"))) == (width, before)
+    tab.press("escape")
+    wait(1s)
+  }
 }
