@@ -53,6 +53,8 @@ The ticket left these open, and its owner may want them otherwise.
 - A name that's waiting for a deleted arrow follows the merge too. It can't be seen, so it never stops a
   merge and isn't in the message. It gives way to the name of a loop that's drawn, and then to one that was
   already waiting on the factor that stays.
+- While Routes shows, selecting its first or second factor lets go of that choice. A merge of that factor
+  takes the choice back, unless something else has been chosen there, or a factor has come or gone.
 - A moved arrow keeps its bend. An open loop or route through the factor that goes closes. If Routes went
   from one of the two to the other, it now has the same factor twice, and asks for another.
 

@@ -82,7 +82,7 @@ pub fn merge_into(kept: FactorId) {
   before = copy document.current
 
   // Routes lets go of a factor once it has gone, so these are read first.
-  (cause, effect) = (copy tracing.cause, copy tracing.target)
+  (cause, effect) = tracing.ends_before_selecting(merging.gone)
   document.change(it => it.merge_factors(merging)) catch obstacle {
     return toasts.show(explain_obstacle(before, obstacle), duration: reading_time)
   }

@@ -10,6 +10,9 @@ live chosen_cause = factor_choice()
 live chosen_target = factor_choice()
 var chosen_route: List<FactorId> = []
 
+// The factor that the last pick let go of, with the cause and the target until then.
+var released: (FactorId, (FactorId?, FactorId?))? = none
+
 pub live cause = @chosen_cause.id
 pub live target = @chosen_target.id
 pub live from_cause: Routes? = @cause.map(id => Routes(document.current, id))
@@ -30,6 +33,7 @@ pub live lit = @from_cause.map(all => {
 pub fn choose(from: FactorId?, to: FactorId?) {
   @chosen_cause.set(from)
   @chosen_target.set(to)
+  @released = none
   close_route()
 }
 
@@ -37,8 +41,16 @@ pub fn choose(from: FactorId?, to: FactorId?) {
 // Picking either of them again lets go of it.
 pub fn pick(id: FactorId) {
   if @cause is none { return choose(id, none) }
-  if @cause == id { return choose(none, none) }
-  choose(@cause, if @target == id { none } else { id })
+  if @cause != id and @target != id { return choose(@cause, id) }
+  ends = (copy @cause, copy @target)
+  choose(if @cause == id { none } else { @cause }, none)
+  @released = (id, ends)
+}
+
+// The cause and the target for a merge of this factor to carry on with. It has to be selected
+// first, and that's a pick, so having just let go of it doesn't count.
+pub fn ends_before_selecting(id: FactorId) -> (FactorId?, FactorId?) {
+  if @released is some((last, ends)) and last == id { ends } else { (@cause, @target) }
 }
 
 pub fn toggle_route(route: [Arrow]) {
@@ -46,3 +58,10 @@ pub fn toggle_route(route: [Arrow]) {
 }
 
 pub fn close_route() { @chosen_route = [] }
+
+// A new factor may get a removed one's id.
+task forget_released {
+  restart on document.current.factors.size
+
+  @released = none
+}

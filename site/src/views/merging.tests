@@ -112,6 +112,7 @@ test "a move passes to the factor that stays, and keeps its place" {
 }
 
 test "the goal and the second factor in Routes pass to the factor that stays" {
+  set_time_limit(5m)
   tab = open_adding(["Queue"])
   want(tab, "Queue", "lower")
   act(tab, "Lower", "Fatigue")
@@ -147,7 +148,34 @@ test "in Routes, a merge replaces the factor that goes, and picks nothing else" 
   expect (tab.value("From"), tab.value("To")) == after
 }
 
+test "the click that selects a factor for merging doesn't cost it its place in Routes" {
+  set_time_limit(5m)
+  (from, to, after) = each(("A", "E", ("0", "1")), ("E", "C", ("1", "2")))
+  tab = open_with(sketch("A+E E+C"))
+  tab.click("Routes")
+  tab.type("From", from)
+  tab.type("To", to)
+  merge(tab, "E", "B")
+  expect (tab.value("From"), tab.value("To")) == after
+}
+
+test "a merge brings back no choice in Routes that's since been replaced, or was another factor's" {
+  set_time_limit(5m)
+  tab = open_with(sketch("A+E E+C"))
+  tab.click("Routes")
+  tab.type("From", "A")
+  tab.type("To", "E")
+  tab.click(card("E"))
+  is_replaced = each(true, false)
+  if is_replaced { tab.type("To", "C") }
+  tab.click("Loops")
+  merge(tab, if is_replaced { "E" } else { "A" }, "B")
+  tab.click("Routes")
+  expect (tab.value("From"), tab.value("To")) == if is_replaced { ("0", "2") } else { ("1", "") }
+}
+
 test "a merge that's refused says why, and changes nothing" {
+  set_time_limit(5m)
   diagram = each(
     sketch("E+A B-A"),
     planned(sketch("E+A"), each("E< B+", "E+ B-")),
