@@ -367,19 +367,51 @@ pub fn Diagram.remove_factor(edit self, id: FactorId) {
 // One factor takes over all that's said of another, which goes.
 pub fn Diagram.merge_factors(edit self, merge: Merge) {
   claim if fails { identical(self, old self) }
-  claim if succeeds { @factors == (old @factors).filter(factor => factor.id != merge.gone) }
+  claim if succeeds {
+    @factors == (old @factors).filter(factor => factor.id != merge.gone)
+  }
+
   claim @title == old @title
 
-  // Whatever an arrow said of either factor and a third, an arrow says of the merged factor and that
-  // third.
+  // Whatever an arrow said of either factor and a third, an arrow says of the merged factor and
+  // that third.
   claim if succeeds {
     every before in old @arrows {
       (from, to) = (merge.factor(before.from), merge.factor(before.to))
       from == to or any after in @arrows {
-        after.joins(from, to) and after.sign == before.sign and after.is_delayed == before.is_delayed
+        after.joins(from, to)
+          and after.sign == before.sign
+          and after.is_delayed == before.is_delayed
       }
     }
   }
+
+  // No arrow is made up, and those that didn't touch the factor that goes stay as they were.
+  claim if succeeds {
+    every after in @arrows {
+      any before in old @arrows { after == merge.arrow(before) }
+    }
+  }
+
+  claim if succeeds {
+    every arrow in old @arrows {
+      arrow.from == merge.gone or arrow.to == merge.gone or @arrows.has(arrow)
+    }
+  }
+
+  claim if succeeds { merge.carries_plan(old @plan, @plan) }
+
+  // A drawn loop that's still one loop keeps its name.
+  claim if succeeds {
+    every ids, name in old @loop_names {
+      if is_drawn(old @arrows, ids) and merge.loop_factors(ids) is some(after) {
+        @loop_name(after) == name
+      }
+    }
+  }
+
+  // It's refused only for a reason that's true.
+  claim if fails why { (old self).stands_in_the_way(merge, why) }
 
   if merge.gone == merge.kept or not has_ids(@factors, [merge.gone, merge.kept]) {
     fail Obstacle.not_two_factors
@@ -389,6 +421,19 @@ pub fn Diagram.merge_factors(edit self, merge: Merge) {
   loop_names = merge.loop_names(@arrows, @loop_names)
   @factors.retain(factor => factor.id != merge.gone)
   (@arrows, @plan, @loop_names) = (arrows, plan, loop_names)
+}
+
+spec fn Diagram.stands_in_the_way(self, merge: Merge, obstacle: Obstacle) -> Bool {
+  match obstacle {
+    :not_two_factors => merge.gone == merge.kept
+      or not has_id(@factors, merge.gone)
+      or not has_id(@factors, merge.kept)
+    :arrows_differ(one, other) =>
+      @arrows.has(one) and @arrows.has(other) and merge.arrows_clash(one, other)
+    :goal_and_move => merge.joins_goal_and_move(@plan)
+    :moves_differ => merge.moves_clash(@plan.moves)
+    :names_differ(one, other) => merge.names_clash(@arrows, @loop_names, one, other)
+  }
 }
 
 // The names of the loops that this merge would split in two, or leave nothing of.

@@ -36,9 +36,65 @@ fn Merge.twin(self, arrows: [Arrow], arrow: Arrow) -> Arrow? {
   arrows.first_where(other => other.joins(@factor(arrow.from), @factor(arrow.to)))
 }
 
+// Whether the two would join the same factors, but differ in sign or delay.
+pub spec fn Merge.arrows_clash(self, one: Arrow, other: Arrow) -> Bool {
+  @factor(one.from) == @factor(other.from)
+    and @factor(one.to) == @factor(other.to)
+    and @factor(one.from) != @factor(one.to)
+    and (one.sign != other.sign or one.is_delayed != other.is_delayed)
+}
+
+pub spec fn has_one_each_way(arrows: [Arrow]) -> Bool {
+  every j in 0..arrows.size {
+    every i in 0..j {
+      arrows[i].from != arrows[j].from or arrows[i].to != arrows[j].to
+    }
+  }
+}
+
 pub fn Merge.arrows(self, arrows: [Arrow]) -> List<Arrow> {
+  proved require has_one_each_way(arrows) and every arrow in arrows { arrow.from != arrow.to }
+  proved require @gone != @kept
+  claim if fails why {
+    why is :arrows_differ(one, other)
+      and arrows.has(one)
+      and arrows.has(other)
+      and @arrows_clash(one, other)
+  }
+
+  claim if succeeds { has_one_each_way(result) }
+  claim if succeeds {
+    every after in result {
+      after.from != after.to and any before in arrows { after == @arrow(before) }
+    }
+  }
+
+  claim if succeeds {
+    every before in arrows {
+      @swallows(before) or match @twin(arrows, before) {
+        some(twin) =>
+          result.has(twin) and twin.sign == before.sign and twin.is_delayed == before.is_delayed
+        none => result.has(@arrow(before))
+      }
+    }
+  }
+
   var merged = List<Arrow>()
-  for arrow in arrows {
+  for at, arrow in arrows {
+    invariant has_one_each_way(merged)
+    invariant every after in merged {
+      any i in 0..at {
+        after == @arrow(arrows[i]) and not @swallows(arrows[i]) and @twin(arrows, arrows[i]) is none
+      }
+    }
+
+    invariant every before in arrows[..at] {
+      @swallows(before) or match @twin(arrows, before) {
+        some(twin) => twin.sign == before.sign and twin.is_delayed == before.is_delayed
+        none => merged.has(@arrow(before))
+      }
+    }
+
     if @swallows(arrow) { continue }
     if @twin(arrows, arrow) is some(twin) {
       if twin.sign != arrow.sign or twin.is_delayed != arrow.is_delayed {
@@ -52,7 +108,41 @@ pub fn Merge.arrows(self, arrows: [Arrow]) -> List<Arrow> {
   merged
 }
 
+// Whether the goal and each move are still there, on the factor that now stands for theirs.
+pub spec fn Merge.carries_plan(self, before: Plan, after: Plan) -> Bool {
+  moved = before.moves.map(move => Move { ..move, factor: @factor(move.factor) })
+  after.goal == before.goal.map(goal => Goal { ..goal, factor: @factor(goal.factor) })
+    and (every move: Move { after.moves.has(move) == moved.has(move) })
+    and if has_one_move_each(moved) { after.moves == moved } else { true }
+}
+
+pub spec fn Merge.joins_goal_and_move(self, plan: Plan) -> Bool {
+  plan.goal is some(goal)
+    and any move in plan.moves { @factor(move.factor) == @factor(goal.factor) }
+}
+
+pub spec fn Merge.moves_clash(self, moves: [Move]) -> Bool {
+  any one in moves {
+    any other in moves {
+      @factor(one.factor) == @factor(other.factor) and one.setting != other.setting
+    }
+  }
+}
+
 pub fn Merge.plan(self, plan: Plan) -> Plan {
+  claim if succeeds {
+    @carries_plan(plan, result) and has_one_move_each(result.moves)
+  }
+
+  claim if succeeds {
+    every move in result.moves { not result.aims_at(move.factor) }
+  }
+
+  claim if fails why {
+    (why == :goal_and_move and @joins_goal_and_move(plan))
+      or (why == :moves_differ and @moves_clash(plan.moves))
+  }
+
   var merged = Plan { goal: plan.goal.map(goal => Goal { ..goal, factor: @factor(goal.factor) }) }
   for move in plan.moves {
     factor = @factor(move.factor)
@@ -80,6 +170,24 @@ fn legs(ids: [FactorId]) -> List<(FactorId, FactorId)> {
 
 // A loop's factors afterward, or none if the merge splits it in two or leaves nothing of it.
 pub fn Merge.loop_factors(self, ids: List<FactorId>) -> List<FactorId>? {
+  claim if not ids.has(@gone) { result == ids }
+
+  // A loop through just the factor that goes is the same loop through the one that stays.
+  claim if ids.has(@gone) and not ids.has(@kept) {
+    result is some(after) and is_read_from_lowest(after, ids.map(id => @factor(id)))
+  }
+
+  // One through both is the same loop less a factor, if the two were next to each other on it.
+  claim if ids.has(@gone) and ids.has(@kept) {
+    if result is some(after) { is_read_from_lowest(after, ids.filter(id => id != @gone)) }
+  }
+
+  claim if result is some(after) {
+    every id in after {
+      any before in ids { id == @factor(before) }
+    }
+  }
+
   if not ids.has(@gone) { return ids }
   if not ids.has(@kept) { return from_lowest(ids.map(id => @factor(id))) }
   are_neighbors = legs(ids).has((@gone, @kept)) or legs(ids).has((@kept, @gone))
@@ -87,8 +195,15 @@ pub fn Merge.loop_factors(self, ids: List<FactorId>) -> List<FactorId>? {
   from_lowest(ids.filter(id => id != @gone))
 }
 
+spec fn is_read_from_lowest(turned: [FactorId], ids: [FactorId]) -> Bool {
+  (any start in 0..=ids.size { turned == ids[start..] + ids[..start] })
+    and every id in turned { turned[0] <= id }
+}
+
 // A name is kept under its loop's factors from the lowest id, which a merge can change.
 fn from_lowest(ids: [FactorId]) -> List<FactorId> {
+  claim is_read_from_lowest(result, ids)
+
   var start = 0
   for at, id in ids {
     if id < ids[start] { start = at }
@@ -97,13 +212,63 @@ fn from_lowest(ids: [FactorId]) -> List<FactorId> {
   ids[start..] + ids[..start]
 }
 
+// Whether two drawn loops that would become one have these two names.
+pub spec fn Merge.names_clash(
+  self,
+  arrows: [Arrow],
+  names: Map<List<FactorId>, Text>,
+  one: Str,
+  other: Str,
+) -> Bool {
+  one != other and any first, first_name in names {
+    any second, second_name in names {
+      first_name == one
+        and second_name == other
+        and is_drawn(arrows, first)
+        and is_drawn(arrows, second)
+        and @loop_factors(first) is not none
+        and @loop_factors(first) == @loop_factors(second)
+    }
+  }
+}
+
 pub fn Merge.loop_names(
   self,
   arrows: [Arrow],
   names: Map<List<FactorId>, Text>,
 ) -> Map<List<FactorId>, Text> {
+  claim if fails why {
+    why is :names_differ(one, other) and @names_clash(arrows, names, one, other)
+  }
+
+  claim if succeeds {
+    every ids, name in names {
+      if is_drawn(arrows, ids) and @loop_factors(ids) is some(after) { result.get(after) == name }
+    }
+  }
+
+  claim if succeeds {
+    every after, _ in result {
+      any ids, _ in names { @loop_factors(ids) == after }
+    }
+  }
+
   var drawn = Map<List<FactorId>, Text>()
   for ids, name in names {
+    invariant every after, given in drawn {
+      any before, had in names {
+        had == given and is_drawn(arrows, before) and @loop_factors(before) == after
+      }
+    }
+
+    invariant every before, had in names {
+      if not _rest.has(before)
+          and is_drawn(arrows, before)
+          and @loop_factors(before) is some(after) {
+        drawn.get(after) == had
+      }
+    }
+
     if not is_drawn(arrows, ids) { continue }
     after = @loop_factors(ids) else continue
     if drawn.get(after) is some(other) and other != name { fail Obstacle.names_differ(other, name) }
@@ -113,6 +278,14 @@ pub fn Merge.loop_names(
   // Nobody can see or clear a name that's waiting for an arrow, so it gives way to any other.
   var merged = Map<List<FactorId>, Text>()
   for ids, name in names {
+    invariant every before, had in names {
+      if not _rest.has(before)
+          and is_drawn(arrows, before)
+          and @loop_factors(before) is some(after) {
+        merged.get(after) == had
+      }
+    }
+
     after = @loop_factors(ids) else continue
     merged[after] = drawn.get(after) else names.get(after) else name
   }
