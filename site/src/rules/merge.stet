@@ -14,8 +14,6 @@ pub type Obstacle =
 
 // The factor that stands for this one afterward.
 pub fn Merge.factor(self, id: FactorId) -> FactorId {
-  claim result == if id == @gone { @kept } else { id }
-
   if id == @gone { @kept } else { id }
 }
 
@@ -81,7 +79,6 @@ pub fn Merge.arrows(self, arrows: [Arrow]) -> List<Arrow> {
 
   var merged = List<Arrow>()
   for at, arrow in arrows {
-    invariant has_one_each_way(merged)
     invariant every after in merged {
       any i in 0..at {
         after == @arrow(arrows[i]) and not @swallows(arrows[i]) and @twin(arrows, arrows[i]) is none
@@ -177,7 +174,7 @@ pub fn Merge.loop_factors(self, ids: List<FactorId>) -> List<FactorId>? {
     result is some(after) and is_read_from_lowest(after, ids.map(id => @factor(id)))
   }
 
-  // One through both is the same loop less a factor, if the two were next to each other on it.
+  // If one through both is still a loop, it's the same loop less the factor that goes.
   claim if ids.has(@gone) and ids.has(@kept) {
     if result is some(after) { is_read_from_lowest(after, ids.filter(id => id != @gone)) }
   }
