@@ -116,10 +116,23 @@ These are **proved**, for every diagram, of the functions in site/src/rules.
   factor is renamed just if its name looks blank, or like an earlier one. A loop's name is dropped just if
   it goes through a factor that the diagram doesn't have.
 - No loop through a new factor has a name until it's given one.
-- Each edit to a factor, an arrow or a loop's name does what was asked, and changes nothing else. A
-  removed factor takes its arrows, its loops' names and its move or the goal with it.
-- An edit is refused only if it would break one of those rules, if a factor's name is too long or looks
+- But for a merge, each edit to a factor, an arrow or a loop's name does what was asked, and changes nothing
+  else. A removed factor takes its arrows, its loops' names and its move or the goal with it.
+- Such an edit is refused only if it would break one of those rules, if a factor's name is too long or looks
   blank or taken, or if what it edits has gone. Then it picks a true reason, and changes nothing.
+
+These are **proved** of a merge, which also keeps the rules above on factors' names and arrows, and the
+plan's first rule below.
+
+- Whatever an arrow said of either factor and a third, an arrow says of the merged factor and that third.
+  No arrow is made up, and those that didn't touch the factor that goes are still there, unchanged.
+- Just that factor goes. The others keep their names, places and order, and the diagram keeps its title.
+- The goal and each move pass to the factor that stands for theirs, and none is added. Unless both factors
+  had a move, the moves keep their order.
+- A drawn loop that doesn't go through both factors keeps its name, and so does one through both that's
+  still one loop. Which loops count as drawn, and which of those through both are still one, is only tested.
+- A merge is refused only if it isn't given two factors of the diagram, or for one of the three
+  disagreements. Then it picks a true reason, and changes nothing.
 
 These are **proved** of a plan.
 
@@ -157,6 +170,9 @@ in the diagram would be one. These are **only tested**:
   none, and how many arrows have each color.
 - A plan's sentences, "Worse before better" and its reverse, the order of suggestions that tie, and that
   Loops and Routes show the same with a plan as without one.
+- That a merge's loops are listed under the right names. Every merge of 300 generated diagrams is compared
+  with redrawing the arrows by hand. Also the names that are waiting, which of two like arrows or moves
+  stays, the messages, the menu, the selection and Routes afterward, and that one Undo takes a merge back.
 - That the limit is 30,000 paths. For loops, those are the paths that start at their lowest id, whether
   or not they close.
 - Which names count as blank or as the same, and how a name is tidied. The claims take that from
@@ -225,7 +241,7 @@ in the diagram would be one. These are **only tested**:
 
 | In site/src | |
 |-|-|
-| rules/ | The diagram, the search, loops, routes, plans and sentences, with the claims |
+| rules/ | The diagram, the search, loops, routes, plans, merges and sentences, with the claims |
 | drawing/ | Where cards, arrows and markers go, as plain functions |
 | export/ | The picture and the handout |
 | state/ | The page's vars, and what changes them |
@@ -236,4 +252,5 @@ shortcuts, icons and file button. It leaves three parts that might have fitted:
 
 - **extra/zoomable's frame** is for a picture with edges, and the board has none.
 - **extra/data_table** is for columns, and a loop or a route is a card that opens into sentences.
-- **widgets/combobox** is for more options than a workshop has factors, so the page has plain selects.
+- **widgets/combobox** is for more options than a workshop has factors, so the page has plain selects, and a
+  menu for merging.
