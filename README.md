@@ -90,77 +90,91 @@ there's none. A factor that they enter is marked ↑ for raised, ↓ for lowered
 
 ## The rules that it keeps
 
-These are **proved**, for every diagram, of the functions in site/src/rules.
+The proofs cover the answers that are worked out, for every diagram. That the page shows those answers is
+only tested. So is the word or symbol that stands for an answer, such as Raises, Helps, Lower or ↑, except
+for a loop's label and the sentences that are named below.
+
+These are **proved** of loops, routes and edits, in site/src/rules.
 
 - A loop is reinforcing exactly when it has an even number of opposite arrows. A change that's followed
   round it, from any factor and in either direction, comes back the way that its label says.
 - Each loop is found once, wherever it starts. Everything that's found is a loop, and none of the chosen
   length or less is missed, as far as the search got.
 - The same goes for the routes between two factors. Both come shortest first.
-- An effect is ambiguous exactly when two of the routes found disagree. It's never called a rise while
-  one of them lowers, or a fall while one of them raises. If only the chosen length hides a disagreement
-  that the search reached, a warning is called for.
+- An effect is ambiguous exactly when two of the routes found disagree. It's never a rise while one of
+  them lowers, or a fall while one of them raises. If it would be ambiguous with the longer routes that
+  the search found, it's flagged for a warning.
 - A search gets all the way, unless one more length would take it past its limit of paths. Then it
   reports the length that it finished, and has missed nothing up to there.
 - A list goes without a notice only if it has every loop in the diagram, or every route between the two
   factors. A count of those left out is only called exact if the search finished.
 - Each sentence of a story, a loop's conclusion and the reason for its label say the rise or fall that
-  the arrows' signs give. So does a verdict, which counts each side when routes disagree, and the
-  routes when three or more agree.
+  the arrows' signs give. So does the verdict's sentence in Routes, which counts each side when routes
+  disagree, and the routes when three or more agree.
 - A loop's tag is R or B as its signs say, with its number among that kind. No two in a list share one.
-- No factor's name looks blank, or like another's. Every arrow joins two different factors of the diagram,
-  and at most one leads from one factor to another. That holds after each edit, and of any diagram that's
-  read.
+- No factor's name counts as blank, or as the same as another's. Every arrow joins two different factors
+  of the diagram, and at most one leads from one factor to another. That holds after each edit, and of any
+  diagram that's read.
 - No name or plan keeps a diagram from opening. Once its JSON has been read, it's refused just if two factors
   share an id, or an arrow breaks the rule above. Otherwise it keeps its title, factors and arrows, and a
-  factor is renamed just if its name looks blank, or like an earlier one. A loop's name is dropped just if
-  it goes through a factor that the diagram doesn't have.
+  factor is renamed just if its name counts as blank or taken. A loop's name is dropped just if the loop
+  goes through a factor that the diagram doesn't have.
 - No loop through a new factor has a name until it's given one.
-- But for a merge, each edit to a factor, an arrow or a loop's name does what was asked, and changes nothing
-  else. A removed factor takes its arrows, its loops' names and its move or the goal with it.
-- Such an edit is refused only if it would break one of those rules, if a factor's name is too long or looks
-  blank or taken, or if what it edits has gone. Then it picks a true reason, and changes nothing.
+- Each edit to a factor, an arrow or a loop's name does what was asked, and changes nothing else. A removed
+  factor takes its arrows, its loops' names and its move or the goal with it. Merges have their own list.
+- Such an edit is refused only if it would break one of those rules, if a factor's name is too long, blank
+  or taken, or if what it edits has gone. Then it picks a true reason, and changes nothing.
 
-These are **proved** of a merge, which also keeps the rules above on factors' names and arrows, and the
-plan's first rule below.
+These are **proved** of a merge.
 
+- The rules above on factors' names and arrows still hold. No factor has two moves, and the goal has none.
 - Whatever an arrow said of either factor and a third, an arrow says of the merged factor and that third.
   No arrow is made up, and those that didn't touch the factor that goes are still there, unchanged.
 - Just that factor goes. The others keep their names, places and order, and the diagram keeps its title.
 - The goal and each move pass to the factor that stands for theirs, and none is added. Unless both factors
   had a move, the moves keep their order.
-- A drawn loop that doesn't go through both factors keeps its name, and so does one through both that's
-  still one loop. Which loops count as drawn, and which of those through both are still one, is only tested.
-- A merge is refused only if it isn't given two factors of the diagram, or for one of the three
-  disagreements. Then it picks a true reason, and changes nothing.
+- A loop that has all its arrows keeps its name, unless the merge ends it or splits it.
+- A merge is refused only if it isn't given two factors of the diagram, or if their arrows, their parts in
+  the plan or their loops' names disagree. Then it picks a true reason, and changes nothing.
+
+The last two rely on a step that's only tested: telling which named loops have all their arrows, and which
+of those through both factors end or split. A loop that keeps its name needn't keep its label. If it took an
+opposite arrow between the two factors, it changes from reinforcing to balancing, or the reverse.
 
 These are **proved** of a plan.
 
 - Its goal and moves are on factors of the diagram, no factor has two moves, and the goal has none.
   Setting or removing one does just that, and changes no factor, arrow or name. Setting one is refused
-  just if it would break that rule. Reading drops just what the rules above say.
+  just if it would break that rule. Opening a diagram drops just what "The rules of a plan" says.
 - Its routes start at a raised or lowered factor, and enter no factor with a move. Each is found once,
   shortest first, and none is missed, as far as the search got. Those to the goal go without a notice
   only if all of them are listed.
-- Take its routes to the goal that are within the length, as far as the search got. It helps exactly when
-  one of those helps and none hurts. It hurts in the reverse case, and is ambiguous exactly when two
-  disagree, whichever moves they start from.
-- A timing line, a side effect and a suggestion each say what their own routes add up to. For those and
-  the verdict, a warning is called for exactly when only the length hides a disagreement that was found.
+- The verdict goes by the routes found to the goal, within the length. The plan helps exactly when one of
+  those helps and none hurts. It hurts in the reverse case, and is ambiguous exactly when two disagree,
+  whichever moves they start from.
+- "At first" and "Later" each go by their own routes. It's proved which way those push the goal, and only
+  tested that this is then called Helps or Hurts, on the right line.
+- A side effect and a suggestion each say what their own routes add up to. That pressing a suggestion adds
+  the move that it advises is only tested.
+- Each of those answers is flagged for a warning exactly when it isn't ambiguous, but would be with the
+  longer routes that the search found.
 - The suggestions' routes are those to the goal that enter no factor with a move, and none is missed, as
-  far as that search got. Each other factor gets one suggestion, with its count of unbroken loops, and
-  the highest counts come first. A loop is broken exactly when one of its factors has a move.
+  far as that search got. Each factor that isn't the goal and has no move gets one suggestion.
+- Suggestions in the most unbroken loops come first, counting only the loops that are listed. A loop is
+  broken exactly when one of its factors has a move.
 
-These are **proved** of the marks that drawing/spotlight.stet gives with no route open. Which factors get
-one is only tested.
+These are **proved** of the board's marks in Routes and Plan, with no route open. Which factors get one is
+only tested.
 
 - A mark is ↑ just if one of the routes found to its factor, within the length, raises it and none lowers
   it. It's ↓ in the reverse case, and ⇅ just if two disagree, whichever goal or second factor is chosen.
 - A mark matches the effect that Routes works out for its factor. In Plan it matches the side effect, or
   for the goal, the effect that the verdict goes by.
 
-The proofs are about calls that return, and don't rule out a panic. A sentence about a factor that isn't
-in the diagram would be one. These are **only tested**:
+The proofs don't rule out a panic, where the code stops with an error and gives no answer. It would if it
+were asked for a sentence about a factor that isn't in the diagram.
+
+These are **only tested**:
 
 - That the page passes the right diagram, factors and length to those functions, and shows their answers,
   notices and warnings. For generated diagrams of five factors, its lists, labels, verdicts, warnings
@@ -175,8 +189,8 @@ in the diagram would be one. These are **only tested**:
   stays, the messages, the menu, the selection and Routes afterward, and that one Undo takes a merge back.
 - That the limit is 30,000 paths. For loops, those are the paths that start at their lowest id, whether
   or not they close.
-- Which names count as blank or as the same, and how a name is tidied. The claims take that from
-  rules/names.stet.
+- Which names count as blank or as the same, and how a name is tidied. Letters that only look alike, such
+  as a Latin and a Cyrillic a, count as different.
 - A loop's or a route's line of factors, but for where it ends, and its count of arrows and delays.
 - The words of a notice or a refusal, and the limit on a loop's name, which only its field keeps.
 - A loop's marks on the board, the legend, the drawing, the signs that slide, and the bend of a reversed arrow.
@@ -184,7 +198,8 @@ in the diagram would be one. These are **only tested**:
   board, for generated diagrams, and the picture is checked to have the same lines.
 - That the Goal tab leaves a gap above its factor's name, and hides the head of no arrow into it. Chromium
   measures that too.
-- Which piece the keys act on, after random mixes of clicks, drags and tabbing.
+- Which piece the keys act on, after random mixes of clicks, drags and tabbing. After a tap on a touch
+  screen it can be the wrong one, as REVIEWS.md shows.
 - The forms, keys, dragging, undo, saving, the JSON itself, the picture and the handout.
 - Which number a mended name gets, and the page's count of the names that were changed.
 
