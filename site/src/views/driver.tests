@@ -88,3 +88,19 @@ pub fn open_with_goal() -> BrowserTab {
   want(tab, "Backlog", "lower")
   tab
 }
+
+// Presses a key for each letter, wherever the focus is.
+pub fn press_letters(tab: BrowserTab, text: Str) {
+  for letter in text.chars { tab.press(if letter == ' ' { "space" } else { "{letter}" }) }
+}
+
+// How many factors and arrows the board has.
+pub fn counts(tab: BrowserTab) -> (Int, Int) {
+  (tab.count(css(".factor")), tab.count(css(".arrow")))
+}
+
+pub fn loops_listed(tab: BrowserTab) -> List<Text> { tab.texts(css(".loop strong")) }
+
+pub fn saved_diagram(tab: BrowserTab) -> Diagram {
+  json.decode<Diagram>(tab.stored(:unsent, "diagram") else "")
+}
