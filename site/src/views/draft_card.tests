@@ -1,4 +1,5 @@
 // Naming a new factor on the board.
+import json
 import test_tabs { BrowserTab, css, open_tab, wait }
 import ../examples
 import ./driver { card, counts, loops_listed, press_letters, saved_diagram }
@@ -53,4 +54,50 @@ test "after a refused name, a second double click names a factor at the second p
   expect counts(tab) == (10, 13) and tab.is_visible("5 feedback loops")
   tab.click("Undo")
   expect saved_diagram(tab) == examples.all()[0] and tab.is_disabled("Undo")
+}
+
+// The ways to start naming something on the board.
+table Start    | field: Str            | first_text: Str {
+  double_click | "Name the new factor" | ""
+  pull_arrow   | "Name the new factor" | ""
+  rename       | "Name"                | "Hiring"
+}
+
+// `name` is the factor to rename, and (`x`, `y`) is the place for a new one.
+fn Start.make(self, tab: BrowserTab, name: Str, x: F64, y: F64) {
+  match self {
+    :double_click => double_click_at(tab, x, y)
+    :pull_arrow => pull_from_focus(tab, x, y)
+    :rename => tab.double_click(card(name))
+  }
+}
+
+type Parting = stay | enter | escape | select_another
+
+test "however the last name was left, the next field starts afresh and gets every key" {
+  set_time_limit(10m)
+  (first, typed) = (each(Start.all), each("", "Morale", "Backlog"))
+  tab = open_tab("/")
+  for parting in Parting.all {
+    for second in Start.all {
+      first.make(tab, "Team size", 700.0, 20.0)
+      tab.type(first.field, typed)
+      match parting {
+        :stay => {}
+        :enter | :escape => tab.press(parting.name)
+        :select_another => tab.click(card("Mistakes"))
+      }
+
+      wait(10s)  // This lets a toast go, and keeps two clicks from being a double one.
+      second.make(tab, "Hiring", 760.0, 330.0)
+      expect tab.is_focused(second.field) and tab.value(second.field) == second.first_text
+      before = tab.stored(:unsent, "diagram")
+      for key in ["end", "n", "space", "b", "backspace", "delete"] { tab.press(key) }
+      expect tab.value(second.field) == "{second.first_text}n "
+      expect tab.stored(:unsent, "diagram") == before
+      tab.press("escape")
+      tab.store(:unsent, "diagram", json.encode(examples.all()[0]))
+      wait(10s)
+    }
+  }
 }
