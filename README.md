@@ -232,6 +232,8 @@ These are **only tested**:
   character that isn't ASCII, which can change how it looks.
 - A rename that's refused stays in its field, with the reason, and is never saved. Selecting something
   else drops it, and Escape drops whatever has been typed there.
+- A new factor's name that's refused stays in its field on the board. Starting another factor drops it, and
+  gives an empty field that takes the typing.
 - A title or a name that's being typed is saved as the page is left, unless it would be refused. The
   Build tab's forms add nothing until they're submitted.
 - A file and the browser's copy are read by one rule. A name that typing would refuse as blank or taken

@@ -9,6 +9,9 @@ import ./selection
 
 pub var area: Area? = none
 
+// Each draft has a number of its own, so that one that replaces another gets a new field.
+pub var number = 0
+
 // The factor whose arrow was pulled to this place, if there was one.
 live cause = factor_choice()
 
@@ -22,6 +25,7 @@ pub fn begin(place: Point, from: FactorId? = none) {
   camera.hold_still()
   selection.clear()
   @area = Area { center: place, width: 180.0, height: 44.0 }
+  @number += 1
   @cause.set(from)
 }
 

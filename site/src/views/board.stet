@@ -32,7 +32,7 @@ pub view Board() {
       on.wheel.prevent={camera.follow(gestures.wheel(event), event)}
     >
       <Picture/>
-      if draft.area is some(area) { <DraftCard area={area}/> }
+      if draft.area is some(area) { <DraftCard key={draft.number} area={area}/> }
     </svg>
     if document.current.factors.is_empty() and draft.area is none {
       <div class="invitation">
