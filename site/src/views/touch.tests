@@ -1,10 +1,14 @@
 // A finger on the board, on a screen that has a keyboard too.
-import test_tabs { BrowserTab, css, open_blank_tab }
-import ./driver { card, counts, loops_listed }
+import random
+import test_tabs { BrowserTab, css, open_blank_tab, wait }
+import ../examples
+import ../rules/diagram { Diagram }
+import ../rules/sentences { describe_arrow }
+import ./driver { card, counts, loops_listed, saved_diagram }
 
 with test_tabs
 
-const screens = [(768, 1024), (820, 1180), (360, 740)]
+const screens = [(768, 1024), (820, 1180), (360, 740), (1180, 820)]
 
 fn open_on_touch_screen(size: (Int, Int)) -> BrowserTab {
   tab = open_blank_tab()
@@ -21,4 +25,65 @@ test "Delete takes the factor that was tapped" {
   expect tab.count(css(".focus-frame")) == 0
   tab.press("delete")
   expect counts(tab) == (8, 9) and loops_listed(tab) == ["Catching up", "More hands"]
+}
+
+// The diagram without the factor or the arrow that has this label on the board.
+fn without(label: Str, take diagram: Diagram) -> Diagram {
+  if diagram.arrows.first_where(it => describe_arrow(diagram, it) == label) is some(link) {
+    diagram.remove_arrow(link.from, link.to)
+  } else if diagram.factors.first_where(it => it.name == label) is some(factor) {
+    diagram.remove_factor(factor.id)
+  }
+
+  diagram
+}
+
+fn touch(tab: BrowserTab, x: F64, y: F64) {
+  tab.finger_down(css("html"), x, y)
+  tab.finger_up()
+}
+
+// Routes adds a legend under the board at the first tap, so there it moves on a wide screen too.
+test "wherever a tap selects a piece, the keys act on that piece, however the board then moves" {
+  set_time_limit(10m)
+  (size, topic) = (each(screens), each("Loops", "Routes"))
+  (tab, example) = (open_on_touch_screen(size), examples.all()[0])
+  tab.tap(topic)
+  var rng = random.new(size.0), selections = 0
+  for box in tab.bounding_boxes(css(".factor rect, .sign")) {
+    touch(tab, box.x + box.width * rng.float(), box.y + box.height * rng.float())
+    expect tab.count(css(".focus-frame")) == 0
+    if tab.count(css("#board .selected")) == 1 {
+      selections += 1
+      label = tab.name_of(css("#board .selected"))
+      expect tab.is_focused(css("#board .selected"))
+      tab.press("delete")
+      expect saved_diagram(tab) == without(label, example)
+      tab.press("ctrl+z")
+    }
+
+    for key in ["escape", "0"] { tab.press(key) }
+    wait(1s)
+  }
+
+  // A tap on the very corner of a piece can miss it.
+  expect selections >= 18
+}
+
+test "a double tap on any factor goes to its name, where Backspace deletes no piece" {
+  set_time_limit(10m)
+  tab = open_on_touch_screen(each(screens))
+  tab.tap(each("Loops", "Routes"))
+  for factor in examples.all()[0].factors {
+    box = tab.bounding_box(card(factor.name))
+    for _ in 0..2 {
+      touch(tab, box.x + box.width / 2.0, box.y + box.height / 2.0)
+    }
+
+    expect tab.is_focused("Name") and tab.value("Name") == factor.name
+    for key in ["backspace", "escape"] { tab.press(key) }
+    expect counts(tab) == (9, 13)
+    tab.press_in(css("#board"), "escape")
+    wait(1s)
+  }
 }
