@@ -60,6 +60,9 @@ pub fn lift(event: PointerEvent) {
   (grip, place) = @pressed.take() else return
   if @dragged.take() is some(held) { return finish(held) }
   if not is_tap { return }
+
+  // A mouse's press has done this already, but a finger's hasn't.
+  Window.focus(element_of(grip))
   if @taps.is_double(event) { double_tap(grip, place) } else { tap(grip) }
 }
 
@@ -70,6 +73,16 @@ pub fn cancel(event: PointerEvent) {
 
 // Abandons the drag, if there is one.
 pub fn let_go() { (@pressed, @dragged) = (none, none) }
+
+// The id of the element that a grip is on.
+pub fn element_of(grip: Grip) -> HtmlName {
+  match grip {
+    :background => "board"
+    :factor(id) | :handle(id) => "factor-{id}"
+    :arrow(from, to) => "arrow-{from}-{to}"
+    :marker(factors) => "marker-{factors.map(id => "{id}").join("-")}"
+  }
+}
 
 pub fn tap(grip: Grip) {
   match grip {

@@ -29,6 +29,9 @@ pub view Board() {
       on.pointermove={pointer.move(event)}
       on.pointerup={pointer.lift(event)}
       on.pointercancel={pointer.cancel(event)}
+      // Otherwise the browser follows a tap with a mouse's press and click. The tap may have moved
+      // the board by then, so those would land on another piece, or on the bar under it.
+      on.touchend={event.prevent_default()}
       on.wheel.prevent={camera.follow(gestures.wheel(event), event)}
     >
       <Picture/>

@@ -23,6 +23,7 @@ view Piece(grip: Grip, label: Str, children: view(), ...g) {
   }
 
   <g
+    id={pointer.element_of(grip)}
     role="button"
     tabindex="0"
     aria-label={label}
