@@ -198,8 +198,8 @@ These are **only tested**:
   board, for generated diagrams, and the picture is checked to have the same lines.
 - That the Goal tab leaves a gap above its factor's name, and hides the head of no arrow into it. Chromium
   measures that too.
-- Which piece the keys act on, after random mixes of clicks, drags and tabbing. After a tap on a touch
-  screen it can be the wrong one, as REVIEWS.md shows.
+- Which piece the keys act on, after random mixes of clicks, drags and tabbing, and after a tap on each piece
+  of the first example on four touch screens. Those are emulated.
 - The forms, keys, dragging, undo, saving, the JSON itself, the picture and the handout.
 - Which number a mended name gets, and the page's count of the names that were changed.
 
@@ -244,6 +244,8 @@ These are **only tested**:
   One that's tabbed to has a dashed frame, and isn't selected until you press Enter. If it's deleted, or the
   focus leaves it unselected, the keys act on no piece, and don't go back to an earlier selection. The bar
   under the board, with its Delete button, always edits what's selected.
+- A tap selects as a click does, on any screen. A double tap or click acts on what the first of the two
+  landed on, even if the board has moved since.
 - Opening another diagram asks first, unless this one is blank or an untouched example.
 - A sign is in the middle of its arrow, unless it would overlap another sign there. Then both slide along
   their arrows, where there's room, on the board and in the picture. A delay mark goes with its sign.

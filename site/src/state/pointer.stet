@@ -18,6 +18,9 @@ var touched = Grip.background
 var pressed: (Grip, Point)? = none
 var dragged: Drag? = none
 
+// A double tap goes by its first tap, since the board may move before the second one lands.
+var last_tapped = Grip.background
+
 pub live preview = {
   var diagram = copy document.current
   if @dragged is some(held) { held.apply(edit diagram) }
@@ -60,10 +63,12 @@ pub fn lift(event: PointerEvent) {
   (grip, place) = @pressed.take() else return
   if @dragged.take() is some(held) { return finish(held) }
   if not is_tap { return }
+  if @taps.is_double(event) { return double_tap(copy @last_tapped, place) }
+  @last_tapped = grip
 
   // A mouse's press has done this already, but a finger's hasn't.
   Window.focus(element_of(grip))
-  if @taps.is_double(event) { double_tap(grip, place) } else { tap(grip) }
+  tap(grip)
 }
 
 pub fn cancel(event: PointerEvent) {

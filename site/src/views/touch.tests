@@ -87,3 +87,18 @@ test "a double tap on any factor goes to its name, where Backspace deletes no pi
     wait(1s)
   }
 }
+
+test "a tap on a new factor's field goes back to it" {
+  tab = open_on_touch_screen(screens[0])
+  for _ in 0..2 {
+    tab.finger_down(css("#board"), 700.0, 20.0)
+    tab.finger_up()
+  }
+
+  tab.type("Name the new factor", "Focus")
+  wait(1s)
+  tab.tap(card("Hiring"))
+  wait(1s)
+  tab.tap("Name the new factor")
+  expect tab.is_focused("Name the new factor")
+}
