@@ -4,8 +4,30 @@
 import assert from "node:assert/strict";
 import { withChromium } from "./support/chromium.mjs";
 
+// Each name reads in its own direction, so these are its letters from left to right.
+const reversed = (text) => [...text].reverse().join("");
+const spellings = new Map([["לחץ!", reversed("לחץ!")], ["Pay?", "Pay?"]]);
+
+// Names with no direction, with both, that wrap, and with unseen characters that could turn the
+// rest of a line. Those can be pasted, or come in a file.
+const awkwardNames = [
+  ...spellings.keys(),
+  "إرهاق",
+  "2027",
+  "٣٤",
+  "(?)",
+  "QA עומס",
+  "עומס QA",
+  "حلقة الإرهاق والعمل الإضافي في نهاية كل شهر من السنة",
+  "\u202eoverride",
+  "Mark\u200f",
+  "פתוח\u2067",
+  "\u2069סגור",
+  "a\u001cפסקה",
+];
+
 // This runs in the page. It gives each line that has an arrow, as its names and arrows in the order
-// that they're seen: from left to right, and then down.
+// that they're seen: from left to right, and then down. Each comes with its letters in that order.
 function linesSeen(selector) {
   return [...document.querySelectorAll(selector)].filter((line) => line.textContent.includes("→")).map((line) => {
     const letters = [], walker = document.createTreeWalker(line, NodeFilter.SHOW_TEXT);
@@ -22,10 +44,13 @@ function linesSeen(selector) {
     const text = line.textContent.replace(/ \(\w+ · [^()]*\)$/, "");
     const boxes = [...text.matchAll(/→|[^→ ]([^→]*[^→ ])?/g)].flatMap((part) =>
       letters.slice(part.index, part.index + part[0].length)
-        .filter((box, at) => box.width > 0 && part[0][at] !== " ")
-        .map((box) => ({ part, x: box.left + box.width / 2, y: box.top + box.height / 2 })));
+        .map((box, at) => ({ part, letter: part[0][at], x: box.x + box.width / 2, y: box.y + box.height / 2, width: box.width }))
+        .filter((box) => box.width > 0 && box.letter !== " "));
     boxes.sort((a, b) => (Math.abs(a.y - b.y) > 8 ? a.y - b.y : a.x - b.x));
-    return boxes.filter((box, at) => box.part !== boxes[at - 1]?.part).map((box) => box.part[0]);
+    return boxes.filter((box, at) => box.part !== boxes[at - 1]?.part).map(({ part }) => ({
+      text: part[0],
+      letters: boxes.filter((box) => box.part === part).map((box) => box.letter).join(""),
+    }));
   });
 }
 
@@ -68,8 +93,13 @@ function ring(names) {
 async function checkRing(openTab, names, width = 1280) {
   const tab = await openTab();
   const route = names.flatMap((name) => ["→", name]).slice(1), loop = [...route, "→", names[0]];
-  const expectLines = async (place, selector, lines) =>
-    assert.deepEqual({ [place]: await tab.run(linesSeen, selector) }, { [place]: lines });
+  const expectLines = async (place, selector, lines) => {
+    const seen = await tab.run(linesSeen, selector);
+    assert.deepEqual({ [place]: seen.map((line) => line.map((part) => part.text)) }, { [place]: lines });
+    for (const { text, letters } of seen.flat()) {
+      if (spellings.has(text)) assert.equal(letters, spellings.get(text), `${text} in ${place}`);
+    }
+  };
 
   await tab.send("Emulation.setDeviceMetricsOverride", { width, height: 800, deviceScaleFactor: 1, mobile: false });
   await tab.run(step, "open", "input[type=file]", ring(names));
@@ -99,4 +129,12 @@ async function checkRing(openTab, names, width = 1280) {
 await withChromium(async (openTab) => {
   await checkRing(openTab, ["Overtime", "إرهاق", "أخطاء", "Backlog"]);
   await checkRing(openTab, ["לחץ", "עייפות", "טעויות"]);
+
+  // Each step through the list gives a name other neighbors.
+  for (let first = 0; first < awkwardNames.length; first++) {
+    for (const [stride, width] of [[1, 1280], [5, 360]]) {
+      const names = [0, 1, 2, 3, 4].map((at) => awkwardNames[(first + at * stride) % awkwardNames.length]);
+      await checkRing(openTab, names, width);
+    }
+  }
 });
