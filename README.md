@@ -9,7 +9,7 @@ tried in Chromium.
 
     stet run --watch    # serves the page, and needs Node 22.15 or later
     stet prove          # proves the claims
-    stet test           # runs the tests, some of them in Chromium
+    stet test           # runs the tests, some of them in Chromium, and with --scripts those in test/
     stet release        # writes the site to site/dist
 
 ## Using it
@@ -111,6 +111,7 @@ These are **proved** of loops, routes and edits, in site/src/rules.
 - Each sentence of a story, a loop's conclusion and the reason for its label say the rise or fall that
   the arrows' signs give. So does the verdict's sentence in Routes, which counts each side when routes
   disagree, and the routes when three or more agree.
+- A loop's or a route's line names the factor that it starts from, and then each arrow's effect in turn.
 - A loop's tag is R or B as its signs say, with its number among that kind. No two in a list share one.
 - No factor's name counts as blank, or as the same as another's. Every arrow joins two different factors
   of the diagram, and at most one leads from one factor to another. That holds after each edit, and of any
@@ -191,7 +192,8 @@ These are **only tested**:
   or not they close.
 - Which names count as blank or as the same, and how a name is tidied. Letters that only look alike, such
   as a Latin and a Cyrillic a, count as different.
-- A loop's or a route's line of factors, but for where it ends, and its count of arrows and delays.
+- Where a line's names come on the screen, which Chromium measures on the page and in the handout, for names
+  in both directions. Also the line's count of arrows and delays.
 - The words of a notice or a refusal, and the limit on a loop's name, which only its field keeps.
 - A loop's marks on the board, the legend, the drawing, the signs that slide, and the bend of a reversed arrow.
 - That nothing cuts a loop's name, and that the zoom buttons cover nothing. Chromium measures that on the
@@ -226,6 +228,8 @@ These are **only tested**:
 - Loops are numbered shortest first, so an edit can change a loop's number. Its name stays with it.
   A name also outlasts the deletion of one of the loop's arrows. It stays in saved files, and comes back
   if the arrow is drawn again.
+- A loop's or a route's line gives its factors from left to right, in the order that the arrows take them,
+  in Loops, Routes, Plan and the handout. Each name reads in its own direction, and is saved as it was typed.
 - A loop's card gives its kind in words once: as its title, or under its name if it has one.
 - A name that's typed has at most 60 characters. Two factors' names have to differ in more than case,
   spacing, or how an accent is encoded. Unseen characters don't count either, except joiners after a

@@ -5,6 +5,7 @@ import ../rules/diagram { Diagram }
 import ../rules/omissions { omission }
 import ../rules/paths { Found }
 import ../rules/sentences { loop_conclusion, loop_reason, story }
+import ./handout_line { write_line }
 import ./handout_plan { write_plan }
 import ./picture
 
@@ -46,6 +47,7 @@ fn write_loop(diagram: Diagram, entry: Entry) -> Html {
   """
     <section class="{entry.kind.name}">
       <h3>{entry.tag} {entry.title()}</h3>
+      <p>{write_line(diagram, entry.path)}</p>
       <ol>{steps}</ol>
       <p><b>{loop_conclusion(diagram, entry.path, :up)}</b> {loop_reason(entry.path)}</p>
     </section>

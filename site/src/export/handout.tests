@@ -8,10 +8,12 @@ test "each loop's heading, story and conclusion tell the same thing" {
   sections = text.words().list().join(" ").split_text("<section ").list()[1..].join("\n")
   expect sections.lines() == [
     `class="balancing"> <h3>B1 Balancing loop</h3> `
+      + "<p><bdi>A</bdi> → <bdi>B</bdi> → <bdi>A</bdi></p> "
       + "<ol><li>A rise in A raises B.</li><li>A rise in B lowers A, after a delay.</li></ol> "
       + "<p><b>So a rise in A comes back as a fall. The loop pushes back.</b> "
       + "It has 1 opposite arrow. That&#39;s odd, so it&#39;s balancing.</p> </section>",
     `class="reinforcing"> <h3>R1 Us &amp; them</h3> `
+      + "<p><bdi>B</bdi> → <bdi>C</bdi> → <bdi>B</bdi></p> "
       + "<ol><li>A rise in B lowers C.</li><li>A fall in C raises B.</li></ol> "
       + "<p><b>So a rise in B comes back as a further rise. The loop feeds on itself.</b> "
       + "It has 2 opposite arrows. That&#39;s even, so it&#39;s reinforcing.</p> </section> </html>",

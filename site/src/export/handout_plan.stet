@@ -10,7 +10,8 @@ import ../rules/plan_sentences {
   verdict_warnings,
 }
 import ../rules/routes { Effect }
-import ../rules/sentences { itinerary, measure }
+import ../rules/sentences { measure }
+import ./handout_line { write_line }
 
 // `loops` has those that are listed, and `loops_notice` says what that list leaves out.
 pub fn write_plan(diagram: Diagram, loops: [Entry], loops_notice: Html, longest: Int) -> Html {
@@ -38,10 +39,11 @@ pub fn write_plan(diagram: Diagram, loops: [Entry], loops_notice: Html, longest:
 
 fn write_verdict(diagram: Diagram, judged: Judgement, longest: Int) -> Html {
   timing = "At first: {judged.at_first().label}. Later: {judged.later().label}."
-  routes = judged.found.up_to(longest).map(route => {
+  var routes = List<Html>()
+  for route in judged.found.up_to(longest) {
     verdict = verdict_of_route(diagram.plan, judged.goal, route)
-    "{itinerary(diagram, route)} ({verdict.label} · {measure(route)})"
-  })
+    routes.push("<li>{write_line(diagram, route)} ({verdict.label} · {measure(route)})</li>")
+  }
 
   """
     <h3>Verdict: {judged.verdict().label}</h3>
@@ -49,7 +51,7 @@ fn write_verdict(diagram: Diagram, judged: Judgement, longest: Int) -> Html {
     <p>{judged.turn().map(name => "{timing} {name}.") else timing}</p>
     {verdict_warnings(judged).map(text => warning(text))}
     <h3>Routes to the goal</h3>
-    {list(routes)}
+    {list_of(routes)}
     {warning(omission(judged.found, longest).notice("route"))}
     """
 }
@@ -72,10 +74,13 @@ fn write_side_effects(diagram: Diagram, found: Found, longest: Int) -> Html {
 }
 
 fn list(lines: [Text]) -> Html {
-  if lines.is_empty() { return "<p>None.</p>" }
   var items = List<Html>()
   for line in lines { items.push("<li>{line}</li>") }
-  "<ul>{items}</ul>"
+  list_of(items)
+}
+
+fn list_of(items: List<Html>) -> Html {
+  if items.is_empty() { "<p>None.</p>" } else { "<ul>{items}</ul>" }
 }
 
 fn warning(text: Text?) -> Html {

@@ -7,6 +7,8 @@ import ./handout
 fn lines(diagram: Diagram, longest: Int = 8) -> List<Text> {
   text = handout.write(diagram, find_loops(diagram), longest).text()
   part = (text.cut_text("<article").1 else return []).cut_text("</article>").0
+    .replace("<bdi>", "")
+    .replace("</bdi>", "")
   part.split('<').list().map(tag => Text((tag.cut('>').1 else "").trim())).filter(it => it != "")
 }
 
@@ -63,4 +65,5 @@ test "a diagram with no plan has no part about one, and a name can't become mark
   expect not handout.write(diagram, find_loops(diagram), 8).text().lower_ascii().contains("plan")
   diagram.rename_factor(0, "<b>R&D")
   expect lines(planned(diagram, "A=")).has("Hold &lt;b&gt;R&amp;D")
+  expect lines(planned(diagram, "B> A+")).has("&lt;b&gt;R&amp;D → B (Helps · 1 arrow)")
 }

@@ -5,6 +5,7 @@
   section, svg { break-inside: avoid }
   h3 { margin: 0; color: var(--color) }
   ol, ul, p { margin: 0.5rem 0 }
+  bdi { display: inline-block }
   .reinforcing { --color: #b84e08 }
   .balancing { --color: #0b7a75 }
   article h3 { margin-top: 1rem; break-after: avoid }

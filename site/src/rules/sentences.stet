@@ -77,11 +77,13 @@ pub fn loop_reason(path: [Arrow]) -> Text {
   "It has {count.with_noun("opposite arrow", "opposite arrows")}. That's {parity}, so it's {kind_of(path).name}."
 }
 
-// Such as "Backlog → Overtime → Backlog".
-pub fn itinerary(diagram: Diagram, path: [Arrow]) -> Text {
-  claim result.ends_with(diagram.name_of(path[path.size - 1].to))
+// The names in a line such as "Backlog → Overtime → Backlog". They aren't joined, since in one text
+// two right-to-left names would change places around their arrow.
+pub fn itinerary(diagram: Diagram, path: [Arrow]) -> List<Text> {
+  claim result.size == path.size + 1 and result[0] == diagram.name_of(path[0].from)
+  claim every at, arrow in path { result[at + 1] == diagram.name_of(arrow.to) }
 
-  ([path[0].from] + path.map(arrow => arrow.to)).map(id => diagram.name_of(id)).join(" → ")
+  ([path[0].from] + path.map(arrow => arrow.to)).map(id => diagram.name_of(id))
 }
 
 // Such as "4 arrows · 1 delay".

@@ -10,7 +10,7 @@ test "a story carries the change from one sentence to the next" {
     == "So a fall in A comes back as a further fall. The loop feeds on itself."
   expect loop_reason(diagram.arrows)
     == "It has 2 opposite arrows. That's even, so it's reinforcing."
-  expect itinerary(diagram, diagram.arrows) == "A → B → C → A"
+  expect itinerary(diagram, diagram.arrows) == ["A", "B", "C", "A"]
   expect measure(diagram.arrows) == "3 arrows · 1 delay"
 }
 

@@ -1,12 +1,12 @@
 // The list of feedback loops.
 import ../rules/catalog { Entry }
 import ../rules/loops { Kind }
-import ../rules/sentences { itinerary, measure }
-import ../state/document
+import ../rules/sentences { measure }
 import ../state/reading
 import ../state/study
 import ./limits { EarlyStop, LeftOut, LengthSlider, ShowMore }
 import ./loop_reader { LoopReader }
+import ./path_line { PathLine }
 
 pub view LoopsPanel() {
   var shown = limits.rows_at_a_time
@@ -53,7 +53,7 @@ view LoopRow(entry: Entry) {
           if entry.name is not none { <b>{entry.kind.label}</b>" · " }
           {measure(entry.path)}
         </small>
-        <small class="itinerary">{itinerary(document.current, entry.path)}</small>
+        <small class="itinerary"><PathLine path={entry.path}/></small>
       </span>
     </button>
     if @is_open { <LoopReader entry={entry}/> }

@@ -3,11 +3,12 @@ import ../drawing/spotlight { tone_of }
 import ../rules/arrow { Arrow, Direction, FactorId, follow, tails }
 import ../rules/findings { Timing }
 import ../rules/routes { Routes, effect_of }
-import ../rules/sentences { itinerary, measure, verdict }
+import ../rules/sentences { measure, verdict }
 import ../state/document
 import ../state/study
 import ../state/tracing
 import ./limits { LeftOut, ShowMore }
+import ./path_line { PathLine }
 import ./story { Story }
 import ./timing_lines { TimingLines }
 
@@ -69,7 +70,7 @@ pub view RouteRow(
     <button class="summary plain" aria-expanded={is_open} on.click={on.toggle()}>
       <span class="symbol" aria-hidden="true">{@tone.symbol}</span>
       <span class="about">
-        <strong>{itinerary(document.current, route)}</strong>
+        <strong><PathLine path={route}/></strong>
         <small class="facts">children()" · {measure(route)}"</small>
       </span>
     </button>
