@@ -4,8 +4,8 @@ import test_tabs { BrowserTab, css, open_tab, wait }
 import ../rules/diagram { Diagram }
 import ../rules/helpers { file_with_names, named, planned, sketch }
 import ./driver {
-  act, add_arrow, add_factor, card, choose_file, factor_piece, open_with, plan_shown, tab_to,
-  verdict_shown, want,
+  act, add_arrow, add_factor, card, choose_file, counts, factor_piece, open_with, plan_shown, sign,
+  tab_to, verdict_shown, want,
 }
 
 with test_tabs
@@ -197,6 +197,45 @@ test "a merge tells of what it has no place for, and Undo brings that back" {
     == ["Merged Mistakes into Overtime.", "“Rework” went through both, and is no longer a loop."]
   tab.click("Undo")
   expect loop_names(tab) == five_loops
+}
+
+test "two factors that an opposite arrow joins aren't merged, either way round" {
+  tab = open_tab("/")
+  (gone, kept) = each(("Work done", "Backlog"), ("Backlog", "Work done"))
+  merge(tab, gone, kept)
+  expect loop_names(tab) == five_loops and counts(tab) == (9, 13) and tab.is_disabled("Undo")
+  expect messages(tab) == [
+    "Can't merge: they move opposite ways. A rise in Work done lowers Backlog. Change or delete that arrow first.",
+  ]
+}
+
+test "an opposite arrow stops a merge even if it's delayed, and no loop takes it" {
+  tab = open_adding(["Morale"])
+  tab.click("after a delay")
+  add_arrow(tab, "Fatigue", "lowers", "Morale")
+  before = saved(tab)
+  merge(tab, "Morale", "Fatigue")
+  expect saved(tab) == before
+  expect messages(tab)[0].contains("A rise in Fatigue lowers Morale, after a delay.")
+}
+
+test "deleting the opposite arrow and then merging doesn't bring its loops' names back flipped" {
+  tab = open_tab("/")
+  for target in [sign("Work done", "Backlog"), "Delete arrow"] { tab.click(target) }
+  merge(tab, "Work done", "Backlog")
+  expect loop_names(tab)
+    == "R1 Reinforcing loop R2 Reinforcing loop R3 Rework B1 Balancing loop B2 Balancing loop"
+}
+
+test "an arrow between the two that goes the same way is removed, and every loop keeps its kind" {
+  tab = open_tab("/")
+  merge(tab, "Mistakes", "Fatigue")
+  expect messages(tab) == [
+    "Merged Mistakes into Fatigue.",
+    "The arrow between them was removed, since a factor can't point at itself.",
+  ]
+  expect counts(tab) == (8, 12) and loop_names(tab) == five_loops
+  expect tab.texts(css(".itinerary"))[1] == "Overtime → Fatigue → Backlog → Overtime"
 }
 
 test "a name that's just been typed is the one in the message" {
