@@ -1,7 +1,7 @@
 // The document that a workshop builds, and the changes that can be made to it.
 import json { Json }
 import unicode
-import ./arrow { Arrow, FactorId }
+import ./arrow { Arrow, FactorId, is_even }
 import ./mending { is_mended, with_names_mended }
 import ./merge { Merge, Obstacle, is_drawn }
 import ./names { tidy, visible_key }
@@ -396,6 +396,15 @@ pub fn Diagram.merge_factors(edit self, merge: Merge) {
   claim if succeeds {
     every arrow in old @arrows {
       arrow.from == merge.gone or arrow.to == merge.gone or @arrows.has(arrow)
+    }
+  }
+
+  // What's left of a loop is as reinforcing or balancing as it was, and so for a route's effect.
+  claim if succeeds {
+    every path: List<Arrow> {
+      if path.all(arrow => (old @arrows).has(arrow)) {
+        is_even(path.filter(arrow => not merge.swallows(arrow))) == is_even(path)
+      }
     }
   }
 

@@ -66,6 +66,15 @@ fn disagree<K: Equal, V: Equal>(sayings: [(K, V)]) -> Bool {
   sayings.any(one => sayings.any(other => one.0 == other.0 and one.1 != other.1))
 }
 
+// Each loop's name, and whether the loop has an even number of opposite arrows.
+fn named_kinds(diagram: Diagram) -> List<(Text, Bool)> {
+  loops_of(diagram).filter_map(
+    path => some(
+      (try diagram.loop_name(tails(path)), path.count(it => it.sign == :opposite) % 2 == 0)
+    )
+  )
+}
+
 // Returns whether the merge went ahead.
 fn check_merge(before: Diagram, merge: Merge) -> Bool {
   (arrows, names) = (redrawn(before.arrows, merge), surviving_names(before, merge))
@@ -106,4 +115,31 @@ test "every merge of a generated diagram does what redrawing it by hand would" {
 
   // The generator has to try both outcomes often.
   expect merged > 1000 and refused > 1000
+}
+
+test "no name ends up on a loop of the other kind, even if the arrows between the two are deleted" {
+  set_time_limit(5m)
+  var compared = 0
+  is_deleted = each(false, true)
+  for seed in 0..300 {
+    var diagram = random_diagram(seed)
+    for at, path in loops_of(diagram) { diagram.name_loop(tails(path), "Loop {at}") }
+    kinds = named_kinds(diagram)
+    for link in diagram.arrows {
+      for merge in [
+        Merge { gone: link.from, kept: link.to },
+        Merge { gone: link.to, kept: link.from },
+      ] {
+        var after = copy diagram
+        if is_deleted { after.remove_arrow(link.from, link.to) }
+        after.merge_factors(merge) catch _ { continue }
+        for kind in named_kinds(after) {
+          expect kinds.has(kind)
+          compared += 1
+        }
+      }
+    }
+  }
+
+  expect compared > 200
 }
