@@ -36,6 +36,10 @@ tried in Chromium.
   takes over the other's arrows, its loops' names, its goal or its move, and its place in Routes.
 - Whatever an arrow said of either factor and a third, an arrow says of the merged factor and that third,
   with the same sign and delay.
+- Two factors that move opposite ways don't mean the same. So a merge is refused if an opposite arrow joins
+  them, in either direction, delayed or not, and whether or not a loop takes it. The refusal reads that arrow
+  out, and says to change or delete it first.
+- A loop that keeps its name stays reinforcing, or stays balancing. A loop that the merge splits loses its name.
 - One Undo brings back the whole diagram, with its loops' names and its plan. Routes and the selection
   aren't part of the diagram, so they stay on the factor that was kept.
 
@@ -47,7 +51,7 @@ The ticket left these open, and its owner may want them otherwise.
   - Their arrows to a third factor, or from one, differ in sign or delay.
   - One is the goal and the other has a move, or they have different moves.
   - Two loops with different names would become one.
-- **An arrow between the two goes,** whatever its sign or delay, since a factor can't point at itself. A
+- **A same-way arrow between the two goes,** delayed or not, since a factor can't point at itself. A
   loop that took that arrow is one shorter, and keeps its name. A loop of just those two ends, and any other
   loop through both splits in two, so those lose their names. The message tells of each such arrow and name.
 - A name that's waiting for a deleted arrow follows the merge too. It can't be seen, so it never stops a
@@ -131,16 +135,18 @@ These are **proved** of a merge.
 - The rules above on factors' names and arrows still hold. No factor has two moves, and the goal has none.
 - Whatever an arrow said of either factor and a third, an arrow says of the merged factor and that third.
   No arrow is made up, and those that didn't touch the factor that goes are still there, unchanged.
+- It's always refused if an opposite arrow joins the two. So taking the arrows between them out of a loop
+  never changes its kind. That each name is then on a loop of its old kind is only tested.
 - Just that factor goes. The others keep their names, places and order, and the diagram keeps its title.
 - The goal and each move pass to the factor that stands for theirs, and none is added. Unless both factors
   had a move, the moves keep their order.
 - A loop that has all its arrows keeps its name, unless the merge ends it or splits it.
-- A merge is refused only if it isn't given two factors of the diagram, or if their arrows, their parts in
-  the plan or their loops' names disagree. Then it picks a true reason, and changes nothing.
+- A merge is refused only if it isn't given two factors of the diagram, if an opposite arrow joins them, or
+  if their arrows, their parts in the plan or their loops' names disagree. Then it picks a true reason, and
+  changes nothing.
 
 The last two rely on a step that's only tested: telling which named loops have all their arrows, and which
-of those through both factors end or split. A loop that keeps its name needn't keep its label. If it took an
-opposite arrow between the two factors, it changes from reinforcing to balancing, or the reverse.
+of those through both factors end or split.
 
 These are **proved** of a plan.
 

@@ -399,6 +399,9 @@ pub fn Diagram.merge_factors(edit self, merge: Merge) {
     }
   }
 
+  // Two factors that move opposite ways don't mean the same.
+  claim every arrow in old @arrows { fails or not merge.joins_opposites(arrow) }
+
   // What's left of a loop is as reinforcing or balancing as it was, and so for a route's effect.
   claim if succeeds {
     every path: List<Arrow> {
@@ -426,6 +429,10 @@ pub fn Diagram.merge_factors(edit self, merge: Merge) {
     fail Obstacle.not_two_factors
   }
 
+  if @arrows.first_where(it => merge.swallows(it) and it.sign == :opposite) is some(arrow) {
+    fail Obstacle.opposite_arrow(arrow)
+  }
+
   (arrows, plan) = (merge.arrows(@arrows), merge.plan(@plan))
   loop_names = merge.loop_names(@arrows, @loop_names)
   @factors.retain(factor => factor.id != merge.gone)
@@ -437,6 +444,7 @@ spec fn Diagram.stands_in_the_way(self, merge: Merge, obstacle: Obstacle) -> Boo
     :not_two_factors => merge.gone == merge.kept
       or not has_id(@factors, merge.gone)
       or not has_id(@factors, merge.kept)
+    :opposite_arrow(arrow) => @arrows.has(arrow) and merge.joins_opposites(arrow)
     :arrows_differ(one, other) =>
       @arrows.has(one) and @arrows.has(other) and merge.arrows_clash(one, other)
     :goal_and_move => merge.joins_goal_and_move(@plan)

@@ -7,6 +7,7 @@ pub data Merge { gone: FactorId, kept: FactorId }
 // Why a merge is refused. Where the two factors disagree, it's for the team to choose.
 pub type Obstacle =
   | not_two_factors
+  | opposite_arrow(Arrow)
   | arrows_differ(Arrow, Arrow)
   | goal_and_move
   | moves_differ
@@ -32,6 +33,10 @@ pub fn Merge.swallows(self, arrow: Arrow) -> Bool { @factor(arrow.from) == @fact
 fn Merge.twin(self, arrows: [Arrow], arrow: Arrow) -> Arrow? {
   if arrow.from != @gone and arrow.to != @gone { return none }
   arrows.first_where(other => other.joins(@factor(arrow.from), @factor(arrow.to)))
+}
+
+pub spec fn Merge.joins_opposites(self, arrow: Arrow) -> Bool {
+  arrow.sign == :opposite and (arrow.joins(@gone, @kept) or arrow.joins(@kept, @gone))
 }
 
 // Whether the two would join the same factors, but differ in sign or delay.

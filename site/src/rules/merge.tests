@@ -25,8 +25,13 @@ test "of two like arrows, the staying factor's own is kept, and a moved one keep
   expect merged(before).arrows.map(arrow => (arrow.to, arrow.bend)) == [(0, some(1)), (2, some(2))]
 }
 
-test "arrows between the two factors go" {
-  expect merged(sketch("B+E E-B~ E+A")).arrows == sketch("B+A").arrows
+test "arrows between the two factors that go the same way are removed" {
+  expect merged(sketch("B+E E+B~ E+A")).arrows == sketch("B+A").arrows
+}
+
+test "an opposite arrow between the two factors stops the merge" {
+  before = sketch(each("B-E", "E-B", "B-E~", "E-B~ B+E E+A", "B-E E-B"))
+  expect merged(before) fails Obstacle.opposite_arrow(_)
 }
 
 test "arrows that differ in sign or delay stop the merge" {

@@ -79,6 +79,8 @@ fn named_kinds(diagram: Diagram) -> List<(Text, Bool)> {
 fn check_merge(before: Diagram, merge: Merge) -> Bool {
   (arrows, names) = (redrawn(before.arrows, merge), surviving_names(before, merge))
   is_disputed = disagree(arrows.map(it => ((it.from, it.to), it)))
+    or before.arrow(merge.gone, merge.kept)?.sign == :opposite
+    or before.arrow(merge.kept, merge.gone)?.sign == :opposite
     or disagree(names)
     or disagree(parts(before, merge))
   var after = copy before

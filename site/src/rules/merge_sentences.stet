@@ -34,6 +34,8 @@ pub fn describe_losses(diagram: Diagram, merge: Merge) -> Text? {
 pub fn explain_obstacle(diagram: Diagram, obstacle: Obstacle) -> Text {
   reason = match obstacle {
     :not_two_factors => "it takes two factors that are in the diagram."
+    :opposite_arrow(arrow) =>
+      "they move opposite ways. {describe_arrow(diagram, arrow)} Change or delete that arrow first."
     :arrows_differ(one, other) => "two arrows disagree. {describe_arrow(diagram, one)} {describe_arrow(diagram, other)} Change or delete one first."
     :goal_and_move =>
       "one is the goal, and the other has a move. Remove the goal or the move first."

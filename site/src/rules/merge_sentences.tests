@@ -9,7 +9,7 @@ fn losses(arrows: Str, names: Str = "") -> Text? {
 test "a merge tells of the arrows between the two factors" {
   expect describe_merge(sketch(""), e_into_b) == "Merged E into B."
   expect losses("A+B A+E E+A", "AE:Kept") is none
-  expect losses("A+B B-E E+A", "ABE:Kept")
+  expect losses("A+B B+E E+A", "ABE:Kept")
     == "The arrow between them was removed, since a factor can't point at itself."
   expect losses("B+E E+B", "BE:Seesaw")
     == "Both arrows between them were removed, since a factor can't point at itself. “Seesaw” went through both, and is no longer a loop."
@@ -30,6 +30,8 @@ fn refusal(diagram: Diagram) -> Text {
 test "a refusal says what disagrees, and what to do about it" {
   expect refusal(sketch("E+C B+A E+A~"))
     == "Can't merge: two arrows disagree. A rise in E raises A, after a delay. A rise in B raises A. Change or delete one first."
+  expect refusal(sketch("B+E E-B~"))
+    == "Can't merge: they move opposite ways. A rise in E lowers B, after a delay. Change or delete that arrow first."
   expect refusal(planned(sketch(""), "B< E+"))
     == "Can't merge: one is the goal, and the other has a move. Remove the goal or the move first."
   expect refusal(planned(sketch(""), "B= E+"))

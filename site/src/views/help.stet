@@ -20,7 +20,8 @@ pub view Help() {
       <p>
         "If two factors mean the same, select the spare one and choose the other under “Merge into”. "
         "That one takes over its arrows, its loops' names and its part in the plan. If the two "
-        "disagree, nothing changes, and the page says what to settle first."
+        "disagree, or an opposite arrow joins them, nothing changes, and the page says what to "
+        "settle first."
       </p>
     </section>
     <section>
