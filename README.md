@@ -56,7 +56,10 @@ The ticket left these open, and its owner may want them otherwise.
   loop through both splits in two, so those lose their names. The message tells of each such arrow and name.
 - A name that's waiting for a deleted arrow follows the merge too. It can't be seen, so it never stops a
   merge and isn't in the message. It gives way to the name of a loop that's drawn, and then to one that was
-  already waiting on the factor that stays.
+  already waiting on the factor that stays. If the merge puts another arrow in the deleted one's place, the
+  name comes back whatever that arrow's sign, as it would if the arrow were drawn again.
+- A name that's waiting for an arrow between the two is dropped, since that arrow may have been opposite. So to
+  keep those loops' names through the merge, change the arrow instead of deleting it.
 - While Routes shows, selecting its first or second factor lets go of that choice. A merge of that factor
   takes the choice back, unless something else has been chosen there, or a factor has come or gone.
 - A moved arrow keeps its bend. An open loop or route through the factor that goes closes. If Routes went

@@ -170,6 +170,17 @@ fn legs(ids: [FactorId]) -> List<(FactorId, FactorId)> {
   List.filled_by(ids.size, at => (ids[at], ids[if at + 1 < ids.size { at + 1 } else { 0 }]))
 }
 
+// Whether the loop is waiting for an arrow between the two factors. A merge would close that gap
+// with no sign, and so could bring the loop's name back on one of the other kind.
+fn Merge.closes_gap(self, arrows: [Arrow], ids: [FactorId]) -> Bool {
+  claim not (result and is_drawn(arrows, ids))
+
+  legs(ids).any(((from, to)) => {
+    is_between = (from, to) == (@gone, @kept) or (from, to) == (@kept, @gone)
+    is_between and not arrows.any(arrow => arrow.joins(from, to))
+  })
+}
+
 // A loop's factors afterward, or none if the merge splits it in two or leaves nothing of it.
 pub fn Merge.loop_factors(self, ids: List<FactorId>) -> List<FactorId>? {
   claim if not ids.has(@gone) { result == ids }
@@ -288,6 +299,7 @@ pub fn Merge.loop_names(
       }
     }
 
+    if @closes_gap(arrows, ids) { continue }
     after = @loop_factors(ids) else continue
     merged[after] = drawn.get(after) else names.get(after) else name
   }

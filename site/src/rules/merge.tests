@@ -104,6 +104,14 @@ test "a name that's waiting for an arrow follows the merge, and gives way to any
   expect listed(merged(named(sketch("A+B B+A"), "AB:Seen AE:Waiting"))) == "ABA Seen"
 }
 
+test "a name that's waiting for an arrow between the two is dropped, but not one that has it" {
+  expect listed(merged(named(sketch(each("A+B E+A", "A+B E+A E+B")), "ABE:Gap"))) == "ABA ?"
+  expect listed(merged(named(sketch("A+E B+A"), "AEB:Gap"))) == "ABA ?"
+  var waiting = merged(named(sketch("A+B B+E"), "ABE:Back"))
+  waiting.add_arrow(Arrow { from: 1, to: 0, sign: :same })
+  expect listed(waiting) == "ABA Back"
+}
+
 test "a name that a file has under no listed loop doesn't stop a merge" {
   twins = sketch("A+B B+A A+E E+A")
   expect listed(merged(named(twins, "AB:Seen EA:Backward AEAE:Twice E:Alone :Empty"))) == "ABA Seen"
