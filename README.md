@@ -257,6 +257,7 @@ These are **only tested**:
   One that's tabbed to has a dashed frame, and isn't selected until you press Enter. If it's deleted, or the
   focus leaves it unselected, the keys act on no piece, and don't go back to an earlier selection. The bar
   under the board, with its Delete button, always edits what's selected.
+- No shortcut works while a menu is open, or while you're typing in a field.
 - A tap selects as a click does, on any screen. A double tap or click acts on what the first of the two
   landed on, even if the board has moved since.
 - Opening another diagram asks first, unless this one is blank or an untouched example.

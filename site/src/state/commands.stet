@@ -44,7 +44,7 @@ pub fn set_help(is_shown: Bool) { @shows_help = is_shown }
 
 pub fn press(event: KeyEvent) {
   if event.key == "Tab" { selection.note_tab() }
-  if event.in_text_field { return }
+  if event.in_text_field or is_menu_open() { return }
   chosen = @listener.press(event, listed + unlisted) else return
   pointer.let_go()
   match chosen {
@@ -66,6 +66,9 @@ pub fn press(event: KeyEvent) {
     :help => set_help(true)
   }
 }
+
+// Someone who's typing to find an item in a menu doesn't mean Backspace to delete a factor.
+fn is_menu_open() -> Bool { not Window.find("[role=menu]", "role").is_empty() }
 
 // The board sends its own keys here, since elsewhere the arrow keys belong to sliders and tabs.
 pub fn press_on_board(event: KeyEvent) {

@@ -80,24 +80,15 @@ view FactorTools(factor: Factor) {
 
 // This isn't a select, since there the arrow keys choose each option on their way.
 view MergeMenu(factor: Factor) {
-  var is_on_button = false
-
-  // Someone who's typing to find a name in the list doesn't mean Backspace to delete a factor.
-  <div on.keydown={if not @is_on_button { event.stop_propagation() }}>
-    <menus.Menu
-      disabled={document.current.factors.size < 2}
-      on.focus={@is_on_button = true}
-      on.blur={@is_on_button = false}
-    >
-      view label() { <Icon name={icons.merge}/>"Merge into" }
-      for other in document.current.factors {
-        if other.id == factor.id { continue }
-        <menus.MenuItem on.click={selection.merge_into(other.id)}>
-          <span class="other-factor">{other.name}</span>
-        </menus.MenuItem>
-      }
-    </menus.Menu>
-  </div>
+  <menus.Menu disabled={document.current.factors.size < 2}>
+    view label() { <Icon name={icons.merge}/>"Merge into" }
+    for other in document.current.factors {
+      if other.id == factor.id { continue }
+      <menus.MenuItem on.click={selection.merge_into(other.id)}>
+        <span class="other-factor">{other.name}</span>
+      </menus.MenuItem>
+    }
+  </menus.Menu>
 }
 
 view ArrowTools(link: Arrow) {
