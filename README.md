@@ -43,7 +43,7 @@ tried in Chromium.
 - One Undo brings back the whole diagram, with its loops' names and its plan. Routes and the selection
   aren't part of the diagram, so they stay on the factor that was kept.
 
-The ticket left these open, and its owner may want them otherwise.
+The tickets left these open, and their owner may want them otherwise.
 
 - **What both factors say alike is kept once.** Of two like arrows, that's the staying factor's own, with
   its bend. Of two like moves, it's the earlier. Two loops that become one keep the name that either had.
@@ -199,8 +199,7 @@ These are **only tested**:
   stays, the messages, the menu, the selection and Routes afterward, and that one Undo takes a merge back.
 - That the limit is 30,000 paths. For loops, those are the paths that start at their lowest id, whether
   or not they close.
-- Which names count as blank or as the same, and how a name is tidied. Letters that only look alike, such
-  as a Latin and a Cyrillic a, count as different.
+- Which names count as blank or as the same, and how a name is tidied.
 - Where a line's names come on the screen, which Chromium measures on the page and in the handout, for names
   in both directions. Also the line's count of arrows and delays.
 - The words of a notice or a refusal, and the limit on a loop's name, which only its field keeps.
@@ -211,6 +210,7 @@ These are **only tested**:
   measures that too.
 - Which piece the keys act on, after random mixes of clicks, drags and tabbing, and after a tap on each piece
   of the first example on four touch screens. Those are emulated.
+- That no shortcut works in a menu, and that a name's field gets the keys however the last one was left.
 - The forms, keys, dragging, undo, saving, the JSON itself, the picture and the handout.
 - Which number a mended name gets, and the page's count of the names that were changed.
 
@@ -269,6 +269,16 @@ These are **only tested**:
   signs, other markers and the edge. With no room, there's only the tag. The picture does the same, and
   the list and the handout have the whole name. Widths are estimated, so a rare, very wide character can
   still overrun.
+
+## Limits
+
+- Names that only look alike, such as with a Latin and a Cyrillic a, can be typed. So can one that only looks
+  blank, such as an empty Braille cell.
+- An open loop stays marked on the board when its row goes back under "Show more".
+- Undoing the replacement of a diagram can leave the selection and Routes on other factors.
+- Each repeat of a held arrow key is one Undo. Nudging is slow in a tangle: about 0.3 seconds a press, with
+  30 factors, 100 arrows and Plan showing.
+- On a narrow touch screen, the bar under the board can need scrolling sideways.
 
 ## The code
 
