@@ -70,6 +70,22 @@ test "wherever a tap selects a piece, the keys act on that piece, however the bo
   expect selections >= 18
 }
 
+// In Routes, a second tap on the first factor lets go of it, which takes its mark away.
+test "the keys follow a tap that removes the very mark that it landed on" {
+  set_time_limit(10m)
+  tab = open_on_touch_screen(each(screens))
+  tab.tap("Routes")
+  for factor in examples.all()[0].factors {
+    tab.type("From", factor.name)
+    box = tab.bounding_box(css("#board .origin circle"))
+    touch(tab, box.x + box.width / 2.0, box.y + box.height / 2.0)
+    expect tab.count(css("#board .origin")) == 0 and tab.texts(css(".selected")) == [factor.name]
+    expect tab.count(css(".focus-frame")) == 0 and tab.is_focused(css("#board .selected"))
+    tab.press("escape")
+    wait(1s)
+  }
+}
+
 test "a double tap on any factor goes to its name, where Backspace deletes no piece" {
   set_time_limit(10m)
   tab = open_on_touch_screen(each(screens))
