@@ -13,6 +13,7 @@ pub view DraftCard(area: Area) {
       autofocus
       value={edit @name}
       on.pointerdown={event.stop_propagation()}
+      on.touchstart={event.stop_propagation()}
       on.touchend={event.stop_propagation()}
       on.keydown.enter={draft.finish(@name)}
       on.keydown.escape={draft.abandon()}
