@@ -31,8 +31,8 @@ pub view Board() {
       on.pointercancel={pointer.cancel(event)}
       // Otherwise the browser follows a tap with a mouse's press and click. The tap may have moved
       // the board by then, so those would land on another piece, or on the bar under it. It takes
-      // both: a touch's end doesn't get here if the tap removes what it landed on, and canceling its
-      // start isn't enough for a finger that's just outside the board.
+      // both: a touch's end doesn't get here if the tap removes what it landed on, and canceling
+      // its start isn't enough for a finger that's just outside the board.
       on.touchstart={event.prevent_default()}
       on.touchend={event.prevent_default()}
       on.wheel.prevent={camera.follow(gestures.wheel(event), event)}

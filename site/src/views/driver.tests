@@ -91,7 +91,9 @@ pub fn open_with_goal() -> BrowserTab {
 
 // Presses a key for each letter, wherever the focus is.
 pub fn press_letters(tab: BrowserTab, text: Str) {
-  for letter in text.chars { tab.press(if letter == ' ' { "space" } else { "{letter}" }) }
+  for letter in text.chars {
+    tab.press(if letter == ' ' { "space" } else { "{letter}" })
+  }
 }
 
 // How many factors and arrows the board has.
