@@ -1,7 +1,8 @@
-import json
 import test_tabs { BrowserTab, css, open_tab }
 import ./rules/helpers { file_with_names, sketch }
-import ./views/driver { add_factor, card, open_with, sign }
+import ./views/driver {
+  add_factor, card, counts, loop_row, open_with, pull_arrow, sign, store_diagram,
+}
 
 test "a new visitor sees the overtime example, with its signs and delays" with test_tabs {
   tab = open_tab("/")
@@ -16,11 +17,11 @@ test "shortcuts work, but not while a name is being typed" with test_tabs {
   tab = open_tab("/")
   tab.press_in("Hiring", "enter")
   tab.press_in("Name", "delete")
-  expect tab.count(css(".factor")) == 9
+  expect counts(tab) == (9, 13)
   tab.press_in("Hiring", "backspace")
-  expect tab.count(css(".factor")) == 8
+  expect counts(tab) == (8, 11)
   tab.press("ctrl+z")
-  expect tab.count(css(".factor")) == 9
+  expect counts(tab) == (9, 13)
   tab.press("?")
   expect tab.has_text(css("dialog"), "an even number of opposite arrows is reinforcing")
   tab.click("Close")
@@ -31,7 +32,7 @@ test "shortcuts work, but not while a name is being typed" with test_tabs {
 test "the page fits a phone" with test_tabs {
   tab = open_tab("/")
   tab.resize(360, 740)
-  tab.click(css(".loop strong", text: "Exodus"))
+  tab.click(loop_row("Exodus"))
   for topic in ["Loops", "Build", "Routes", "Plan"] {
     tab.click(topic)
     expect not tab.overflows_horizontally(css("html"))
@@ -58,7 +59,7 @@ test "the page says so if it can't read what was saved" with test_tabs {
   tab = open_tab("/")
   tab.store(:unsent, "diagram", "[1, 2")
   tab.reload()
-  expect tab.has_text(css(".toast"), "couldn't be read") and tab.count(css(".factor")) == 9
+  expect tab.has_text(css(".toast"), "couldn't be read") and counts(tab) == (9, 13)
 }
 
 test "a diagram that was kept with repeated names isn't lost" with test_tabs {
@@ -78,12 +79,12 @@ test "the browser asks before leaving, just while there's work that it couldn't 
   tab.set_storage_full(false)
   add_factor(tab, "Pay")
   tab.reload()
-  expect tab.count(css(".factor")) == 11 and tab.browser_messages() == []
+  expect counts(tab) == (11, 13) and tab.browser_messages() == []
 
   tab.click("Build")
   tab.set_storage_full(true)
   for name in ["Meetings", "Trust"] { add_factor(tab, name) }
-  expect tab.count(css(".factor")) == 13
+  expect counts(tab) == (13, 13)
   tab.click("Dismiss")
   tab.reload()
   expect tab.browser_messages() == ["Leave site?"]
@@ -119,13 +120,7 @@ fn take_hold_of_e(tab: BrowserTab, hold: Hold) {
       tab.click("Plan")
       tab.type(if hold == :moved { "Factor to move" } else { "Factor for the goal" }, "E")
     }
-    :drafted_from => {
-      tab.hover(card("E"))
-      tab.hover(css(".factor[aria-label=E] .handle"))
-      tab.pointer_down()
-      tab.point_at(css("#board"), 400.0, 300.0)
-      tab.pointer_up()
-    }
+    :drafted_from => pull_arrow(tab, "E", 400.0, 300.0)
   }
 }
 
@@ -142,9 +137,9 @@ test "nothing that held a removed factor takes hold of the next one to get its i
 
   // Another tab makes the edits, so no handler in this one can tidy up after them.
   diagram.remove_factor(4)
-  tab.store(:unsent, "diagram", json.encode(diagram))
+  store_diagram(tab, diagram)
   expect diagram.add_factor("Morale", 800, 0) == 4
   for arrow in sketch("D+E E+D").arrows { diagram.add_arrow(arrow) }
-  tab.store(:unsent, "diagram", json.encode(diagram))
+  store_diagram(tab, diagram)
   expect tab.is_visible(card("Morale")) and not holds_something(tab)
 }

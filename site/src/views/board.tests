@@ -1,29 +1,17 @@
-import json
 import test_tabs { BrowserTab, css }
 import ../rules/diagram { Diagram }
 import ../rules/helpers { sketch }
-import ./driver { card, open_with, sign }
+import ./driver {
+  arrow_piece, board, card, counts, double_click_at, factor_piece, hold, open_with, pull_arrow,
+  saved_diagram, sign,
+}
 
 with test_tabs
 
 // In a sketch, A is at (0, 0), B at (200, 200), C at (400, 0), D at (600, 200) and E at (800, 0).
-fn board() -> Text { css("#board") }
-
 fn is_saved_near(tab: BrowserTab, name: Str, x: Int, y: Int) -> Bool {
-  saved = json.decode<Diagram>(tab.stored(:unsent, "diagram") else "")
-  saved.factors.any(it => it.name == name and (it.x - x).abs() <= 2 and (it.y - y).abs() <= 2)
-}
-
-fn hold(tab: BrowserTab, target: Str, x: F64, y: F64) {
-  tab.hover(target)
-  tab.pointer_down()
-  tab.point_at(board(), x, y)
-}
-
-fn pull_arrow(tab: BrowserTab, from: Str, x: F64, y: F64) {
-  tab.hover(card(from))
-  hold(tab, css(".factor[aria-label={from}] .handle"), x, y)
-  tab.pointer_up()
+  saved_diagram(tab).factors
+    .any(it => it.name == name and (it.x - x).abs() <= 2 and (it.y - y).abs() <= 2)
 }
 
 test "a factor follows the pointer, and its move is one step to undo" {
@@ -40,7 +28,7 @@ test "an arrow is pulled from a handle, and closes a loop" {
   tab = open_with(sketch("A+B"))
   pull_arrow(tab, "B", 200.0, 200.0)
   pull_arrow(tab, "A", 200.0, 200.0)
-  expect tab.count(css(".arrow")) == 1 and tab.is_disabled("Undo")
+  expect counts(tab) == (5, 1) and tab.is_disabled("Undo")
   pull_arrow(tab, "B", 0.0, 0.0)
   expect tab.texts(css(".meaning")) == ["A rise in B raises A."]
   expect tab.texts(css(".loop strong, .facts")) == ["Reinforcing loop", "2 arrows"]
@@ -92,9 +80,8 @@ test "a double click adds a factor, unless it's left blank or escaped" {
   tab.double_click(board())
   tab.type("Name the new factor", "Doubt")
   tab.press("escape")
-  expect tab.count(css(".factor")) == 0
-  tab.point_at(board(), 0.0, 0.0)
-  tab.double_click(board())
+  expect counts(tab) == (0, 0)
+  double_click_at(tab, 0.0, 0.0)
   tab.type("Name the new factor", "Morale")
   tab.click("Build")
   expect is_saved_near(tab, "Morale", 0, 0) and tab.count(css(".invitation")) == 0
@@ -111,7 +98,7 @@ test "an arrow that's pulled to an empty place ends at a new factor" {
   expect tab.texts(css(".meaning")) == ["A rise in B raises Morale."]
   expect is_saved_near(tab, "Morale", 400, 300)
   tab.click("Undo")
-  expect tab.count(css(".factor")) == 5 and tab.count(css(".arrow, .sketch")) == 0
+  expect counts(tab) == (5, 0) and tab.count(css(".sketch")) == 0
 }
 
 test "a loop's marker opens it" {
@@ -133,12 +120,12 @@ test "Escape abandons a drag, and so does deleting what's held" {
   expect tab.count(css(".sketch")) == 1
   tab.press("delete")
   tab.pointer_up()
-  expect tab.count(css(".factor")) == 4 and tab.count(css(".arrow, .sketch")) == 0
+  expect counts(tab) == (4, 0) and tab.count(css(".sketch")) == 0
 }
 
 test "a factor can be selected and moved with the keys" {
   tab = open_with(sketch(""))
-  tab.press_in(css(".factor[aria-label=B]"), "enter")
+  tab.press_in(factor_piece("B"), "enter")
   for key in ["right", "right", "up"] { tab.press(key) }
   expect is_saved_near(tab, "B", 240, 180)
 }
@@ -168,9 +155,9 @@ test "whatever a pointer can drag, each arrow key moves its own way" {
   dragged = each(Draggable.all)
   tab = open_with(sketch("B+C C+B"))
   (piece, watched) = match dragged {
-    :factor | :background => (css(".factor[aria-label=B]"), card("B"))
-    :arrow => (css(`.arrow[aria-label$="C."]`), sign("B", "C"))
-    :arrow_back => (css(`.arrow[aria-label$="B."]`), sign("C", "B"))
+    :factor | :background => (factor_piece("B"), card("B"))
+    :arrow => (arrow_piece("B", "C"), sign("B", "C"))
+    :arrow_back => (arrow_piece("C", "B"), sign("C", "B"))
   }
 
   // Looking one way moves the diagram the other.

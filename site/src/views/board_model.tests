@@ -2,7 +2,7 @@
 // spotlight. The tests that try every order of the factors A to E supply the routes.
 import test_tabs { BrowserTab, css }
 import ../rules/arrow { Arrow, FactorId }
-import ./driver { outcomes }
+import ./driver { outcomes, route_row }
 
 fn name(id: FactorId) -> Text { "{Char(u8(65 + id))}" }
 fn end(route: [Arrow]) -> FactorId { route[route.size - 1].to }
@@ -53,7 +53,7 @@ pub fn expect_board(
 
   open = lit.max_by(route => route.size) else return
   stops = ([open[0].from] + open.map(arrow => arrow.to)).map(id => name(id)).join(" → ")
-  tab.click(css(".route strong", text: stops))
+  tab.click(route_row(stops))
   expect_lit(tab, [open], beginnings([open]), lowered)
   tab.click(css(".route.open strong"))
   expect_lit(tab, lit, routes, lowered)

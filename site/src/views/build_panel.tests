@@ -1,6 +1,6 @@
 import test_tabs { css, open_tab }
 import ../rules/diagram { Diagram }
-import ./driver { add_arrow, add_factor, card, loop_row, open_with }
+import ./driver { add_arrow, add_factor, card, counts, loop_row, open_with }
 
 with test_tabs
 
@@ -47,7 +47,7 @@ test "a character that can't be seen doesn't make a name new, or keep it from be
   tab.type("New factor", "")
   tab.paste("New factor", "\u{200e}")
   tab.press("enter")
-  expect tab.count(css(".factor")) == 9
+  expect counts(tab) == (9, 13)
 }
 
 test "undoing a factor takes it out of a half-filled arrow" {
@@ -57,9 +57,9 @@ test "undoing a factor takes it out of a half-filled arrow" {
   tab.type("Cause", "Morale")
   tab.type("Effect", "Focus")
   tab.click("Undo")
-  expect tab.count(css(".factor")) == 9 and tab.is_disabled("Add arrow")
+  expect counts(tab) == (9, 13) and tab.is_disabled("Add arrow")
   tab.click("Redo")
-  expect tab.count(css(".factor")) == 10 and tab.is_disabled("Redo")
+  expect counts(tab) == (10, 13) and tab.is_disabled("Redo")
 }
 
 test "a new factor doesn't take a deleted one's place in a half-filled arrow" {

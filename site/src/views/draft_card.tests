@@ -1,25 +1,11 @@
 // Naming a new factor on the board.
-import json
 import test_tabs { BrowserTab, css, open_tab, wait }
 import ../examples
-import ./driver { card, counts, loops_listed, press_letters, saved_diagram }
+import ./driver { card, counts, double_click_at, loops_listed, press_letters, pull_arrow, saved_diagram, saved_json, store_diagram }
 
 with test_tabs
 
 const field = "Name the new factor"
-
-fn double_click_at(tab: BrowserTab, x: F64, y: F64) {
-  tab.point_at(css("#board"), x, y)
-  tab.double_click(css("#board"))
-}
-
-fn pull_from_focus(tab: BrowserTab, x: F64, y: F64) {
-  tab.hover(card("Focus"))
-  tab.hover(css(".factor[aria-label=Focus] .handle"))
-  tab.pointer_down()
-  tab.point_at(css("#board"), x, y)
-  tab.pointer_up()
-}
 
 fn open_with_refused_name() -> BrowserTab {
   tab = open_tab("/")
@@ -34,7 +20,7 @@ fn open_with_refused_name() -> BrowserTab {
 test "after a refused name, an arrow that's pulled to an empty place gets an empty field" {
   tab = open_with_refused_name()
   loops = loops_listed(tab)
-  pull_from_focus(tab, 760.0, 330.0)
+  pull_arrow(tab, "Focus", 760.0, 330.0)
   expect tab.value(field) == ""
   press_letters(tab, "Team mp")
   tab.press("backspace")
@@ -67,7 +53,7 @@ table Start    | field: Str            | first_text: Str {
 fn Start.make(self, tab: BrowserTab, name: Str, x: F64, y: F64) {
   match self {
     :double_click => double_click_at(tab, x, y)
-    :pull_arrow => pull_from_focus(tab, x, y)
+    :pull_arrow => pull_arrow(tab, "Focus", x, y)
     :rename => tab.double_click(card(name))
   }
 }
@@ -91,12 +77,12 @@ test "however the last name was left, the next field starts afresh and gets ever
       wait(10s)  // This lets a toast go, and keeps two clicks from being a double one.
       second.make(tab, "Hiring", 760.0, 330.0)
       expect tab.is_focused(second.field) and tab.value(second.field) == second.first_text
-      before = tab.stored(:unsent, "diagram")
+      before = saved_json(tab)
       for key in ["end", "n", "space", "b", "backspace", "delete"] { tab.press(key) }
       expect tab.value(second.field) == "{second.first_text}n "
-      expect tab.stored(:unsent, "diagram") == before
+      expect saved_json(tab) == before
       tab.press("escape")
-      tab.store(:unsent, "diagram", json.encode(examples.all()[0]))
+      store_diagram(tab, examples.all()[0])
       wait(10s)
     }
   }

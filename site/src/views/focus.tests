@@ -1,11 +1,13 @@
 // Which piece of the board the keys act on.
-import json
 import random
 import test_tabs { BrowserTab, css, open_tab, wait }
 import ../rules/arrow { Arrow }
 import ../rules/diagram { Diagram }
 import ../rules/helpers { sketch }
-import ./driver { arrow_piece, card, factor_piece, open_with, sign, tab_to }
+import ./driver {
+  arrow_piece, board, card, counts, factor_piece, handle, loops_listed, open_with, saved_diagram,
+  sign, tab_to,
+}
 
 with test_tabs
 
@@ -15,12 +17,12 @@ test "Delete takes the factor that was tabbed to, and not the one that's selecte
   tab_to(tab, factor_piece("Hiring"))
   tab.press("delete")
   expect tab.count(card("Hiring")) == 0 and tab.count(card("Fatigue")) == 1
-  expect tab.count(css(".arrow")) == 11
-  expect tab.texts(css(".loop strong")) == ["Catching up", "Rework", "Burnout", "Exodus"]
+  expect counts(tab) == (8, 11)
+  expect loops_listed(tab) == ["Catching up", "Rework", "Burnout", "Exodus"]
 
   // A key that's held a moment too long mustn't go on to the selected factor.
   tab.press("delete")
-  expect tab.count(css(".factor")) == 8
+  expect counts(tab) == (8, 11)
   tab.click("Undo")
   expect tab.count(css(".loop")) == 5 and tab.is_disabled("Undo")
 }
@@ -30,8 +32,8 @@ test "Delete takes just the arrow that was tabbed to" {
   tab.click(card("Fatigue"))
   tab_to(tab, arrow_piece("Work done", "Backlog"), "shift+tab")
   tab.press("delete")
-  expect tab.count(css(".factor")) == 9 and tab.count(css(".arrow")) == 12
-  expect tab.texts(css(".loop strong")) == ["Rework"]
+  expect counts(tab) == (9, 12)
+  expect loops_listed(tab) == ["Rework"]
 }
 
 test "a piece that's only focused has a frame, and isn't drawn as selected" {
@@ -130,12 +132,12 @@ fn Person.make(edit self, tab: BrowserTab, move: Move, thing: Thing) {
     }
     :pull_arrow => {
       tab.hover(card("A"))
-      tab.drag(css(".factor[aria-label=A] .handle"), card("B"))
+      tab.drag(handle("A"), card("B"))
       self = Person { selected: :a_to_b, meant: :a_to_b }
     }
     :leave => {
       tab.focus("Save")
-      tab.focus(css("#board"))
+      tab.focus(board())
       @look_away()
     }
     :escape => {
@@ -157,14 +159,14 @@ test "whatever came before, a key acts on just the piece that was last tabbed to
   var rng = random.new(each(0..4)), person = Person {}, diagram = sketch("A+B B+C")
   for link in copy diagram.arrows { diagram.update_arrow(Arrow { ..link, bend: 10 }) }
   tab = open_with(diagram)
-  tab.click(css("#board"))
+  tab.click(board())
   for _ in 0..40 {
     person.make(tab, Move.all[rng.below(Move.all.size)], Thing.all[rng.below(Thing.all.size)])
     wait(10s)  // This lets a toast go, and keeps two clicks from being a double one.
     key = ["delete", "backspace", "b", "b", "up", "up", "up", "up"][rng.below(8)]
     tab.press(key)
     expected = person.meant?.after(key, diagram) else diagram
-    expect json.decode<Diagram>(tab.stored(:unsent, "diagram") else "") == expected
+    expect saved_diagram(tab) == expected
     if expected != diagram { tab.press("ctrl+z") }
     tab.press("0")
     if key is "delete" | "backspace" {
@@ -172,7 +174,7 @@ test "whatever came before, a key acts on just the piece that was last tabbed to
         selected: if person.selected == person.meant { none } else { person.selected },
       }
 
-      tab.focus(css("#board"))
+      tab.focus(board())
     }
   }
 }

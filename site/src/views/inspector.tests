@@ -1,6 +1,6 @@
 import test_tabs { BrowserTab, css, open_tab, wait }
 import ../rules/helpers { sketch }
-import ./driver { add_factor, card, loop_row, open_with, sign }
+import ./driver { add_factor, card, counts, loop_row, loops_listed, open_with, sign }
 
 with test_tabs
 
@@ -13,7 +13,7 @@ test "changing one sign reclasses the open loop" {
   expect tab.texts(css(".meaning")) == ["A rise in Mistakes lowers Backlog, after a delay."]
   expect tab.texts(css(".open .facts")) == ["Balancing · 4 arrows · 2 delays"]
   tab.click("Delete arrow")
-  expect tab.texts(css(".loop strong")) == ["Catching up", "More hands", "Burnout", "Exodus"]
+  expect loops_listed(tab) == ["Catching up", "More hands", "Burnout", "Exodus"]
   expect tab.count(css(".open, .dim, .meaning")) == 0
 }
 
@@ -77,10 +77,10 @@ test "deleting a factor ends its loops, and Undo brings them back with their nam
   tab.click("Play")
   tab.click(card("Fatigue"))
   tab.click("Delete factor")
-  expect tab.texts(css(".loop strong")) == ["Catching up", "More hands"]
-  expect tab.count(css(".arrow")) == 9
+  expect loops_listed(tab) == ["Catching up", "More hands"]
+  expect counts(tab) == (8, 9)
   tab.click("Undo")
-  expect tab.texts(css(".loop strong"))[3] == "Running on empty"
+  expect loops_listed(tab)[3] == "Running on empty"
 }
 
 test "factors that are picked on the board choose the routes" {

@@ -1,7 +1,7 @@
 import test_tabs { css, open_tab }
 import ../rules/arrow { Arrow }
 import ../rules/helpers { sketch, tangle, with_factors }
-import ./driver { open_with }
+import ./driver { loops_listed, open_with }
 
 with test_tabs
 
@@ -24,7 +24,7 @@ test "the example's loops are listed once each, shortest first" {
 test "a shorter length leaves loops out, and says so" {
   tab = open_tab("/")
   tab.type("Longest loop", "4")
-  expect tab.texts(css(".loop strong")) == ["Catching up", "Rework", "More hands"]
+  expect loops_listed(tab) == ["Catching up", "Rework", "More hands"]
   expect tab.texts(css(".tally span")) == ["1 reinforcing", "2 balancing"]
   expect tab.is_visible("This length leaves out 2 longer loops.")
   tab.type("Longest loop", "6")

@@ -2,7 +2,7 @@
 import test_tabs { BrowserTab, css, open_tab }
 import ../rules/arrow { Arrow }
 import ../rules/helpers { planned, sketch, tangle }
-import ./driver { act, arrow_piece, groups_shown, open_with, open_with_goal, outcomes, want }
+import ./driver { act, arrow_piece, ask_routes, groups_shown, open_with, open_with_goal, outcomes, route_row, want }
 
 with test_tabs
 
@@ -40,10 +40,7 @@ test "a plan's marks go by the chosen length, and by the arrows that still count
 
 test "the marks follow one route only while it's open" {
   tab = open_with_less_fatigue()
-  route = css(
-    ".route strong",
-    text: "Fatigue → Resignations → Team size → Work done → Backlog → Overtime",
-  )
+  route = route_row("Fatigue → Resignations → Team size → Work done → Backlog → Overtime")
   tab.click(route)
   expect outcomes(tab) == "Overtime ↓ Backlog ↓ Work done ↑ Resignations ↓ Team size ↑"
   tab.click(route)
@@ -91,9 +88,7 @@ fn open_with_many_routes(topic: Str) -> BrowserTab {
   var diagram = planned(tangle(6), "B> A+")
   diagram.update_arrow(Arrow { from: 5, to: 2, sign: :opposite })
   tab = open_with(diagram)
-  tab.click("Routes")
-  tab.type("From", "A")
-  tab.type("To", "B")
+  ask_routes(tab, "A", to: "B")
   tab.click(topic)
   tab
 }
@@ -104,7 +99,7 @@ test "the marks don't go on following a route whose row has left the list" {
   topic = each("Routes", "Plan")
   tab = open_with_many_routes(topic)
   tab.click("Show more (35 left)")
-  tab.click(css(".route strong", text: "A → C → D → E → F → B"))
+  tab.click(route_row("A → C → D → E → F → B"))
   expect outcomes(tab) == "B ↑ C ↑ D ↑ E ↑ F ↑"
 
   tab.click("Loops")

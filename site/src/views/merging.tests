@@ -3,10 +3,7 @@ import json
 import test_tabs { BrowserTab, css, open_tab, wait }
 import ../rules/diagram { Diagram }
 import ../rules/helpers { file_with_names, named, planned, sketch }
-import ./driver {
-  act, add_arrow, add_factor, card, choose_file, counts, factor_piece, open_with, plan_shown, sign,
-  tab_to, verdict_shown, want,
-}
+import ./driver { act, add_arrow, add_factor, ask_routes, board, card, choose_file, counts, download, factor_piece, loops_tagged, open_with, plan_shown, saved_diagram, saved_json, sign, tab_to, verdict_shown, want }
 
 with test_tabs
 
@@ -38,9 +35,6 @@ fn open_with_errors() -> BrowserTab {
   tab
 }
 
-fn saved(tab: BrowserTab) -> Text { tab.stored(:unsent, "diagram") else "" }
-fn loop_names(tab: BrowserTab) -> Text { tab.texts(css(".loop .tag, .loop strong")).join(" ") }
-
 // The toasts, oldest first.
 fn messages(tab: BrowserTab) -> List<Text> {
   tab.texts(css(".toast")).reversed().map(text => text.replace(" ×", ""))
@@ -55,14 +49,14 @@ const six_loops = "{five_loops} R4 Reinforcing loop"
 
 test "merging Errors into Mistakes closes a sixth loop" {
   tab = open_with_errors()
-  expect loop_names(tab) == five_loops
+  expect loops_tagged(tab) == five_loops
   before = place(tab, "Mistakes")
   merge(tab, "Errors", "Mistakes")
   expect messages(tab) == ["Merged Errors into Mistakes."]
   expect tab.texts(css(".selected .name")) == ["Mistakes"] and place(tab, "Mistakes") == before
-  expect tab.count(css(".factor")) == 10 and tab.count(css(".arrow")) == 15
+  expect counts(tab) == (10, 15)
   expect tab.is_visible("A rise in Mistakes lowers Morale, after a delay.")
-  expect loop_names(tab) == six_loops
+  expect loops_tagged(tab) == six_loops
   expect tab.texts(css(".itinerary"))[5]
     == "Overtime → Fatigue → Mistakes → Morale → Resignations → Team size → Work done → Backlog → Overtime"
   expect tab.texts(css(".loop .facts"))[5] == "8 arrows · 2 delays"
@@ -70,29 +64,27 @@ test "merging Errors into Mistakes closes a sixth loop" {
 
 test "one Undo takes a merge back, and one that's redone outlasts a reload" {
   tab = open_with_errors()
-  (before, spot) = (saved(tab), place(tab, "Errors"))
+  (before, spot) = (saved_json(tab), place(tab, "Errors"))
   merge(tab, "Errors", "Mistakes")
   tab.click("Undo")
-  expect saved(tab) == before and place(tab, "Errors") == spot and loop_names(tab) == five_loops
+  expect saved_json(tab) == before
+    and place(tab, "Errors") == spot
+    and loops_tagged(tab) == five_loops
   expect tab.is_visible("A rise in Errors lowers Morale, after a delay.")
   tab.click("Redo")
   tab.reload()
-  expect loop_names(tab) == six_loops and tab.count(card("Errors")) == 0
+  expect loops_tagged(tab) == six_loops and tab.count(card("Errors")) == 0
 }
 
 test "a loop keeps its name through the factor that stays, in a file and in the handout too" {
   tab = open_with_errors()
   merge(tab, "Mistakes", "Errors")
-  expect loop_names(tab) == six_loops
+  expect loops_tagged(tab) == six_loops
   expect tab.texts(css(".itinerary"))[1] == "Overtime → Fatigue → Errors → Backlog → Overtime"
-  for target in ["Save", "File to open here later", "Save", "Handout with the loops in words"] {
-    tab.click(target)
-  }
-
-  handout = tab.downloads()[1].text()
+  (file, handout) = (download(tab, :file), download(tab, :handout))
   expect handout.contains("Errors") and not handout.contains("Mistakes")
   later = open_tab("/", browser: "another")
-  choose_file(later, "ours.json", tab.downloads()[0].text())
+  choose_file(later, "ours.json", file)
   expect later.texts(css(".loop")) == tab.texts(css(".loop"))
 }
 
@@ -102,13 +94,13 @@ test "a move passes to the factor that stays, and keeps its place" {
   act(tab, "Raise", "Long hours")
   act(tab, "Hold", "Hiring")
   expect tab.texts(css(".verdict h3")) == ["No route"]
-  before = saved(tab)
+  before = saved_json(tab)
   merge(tab, "Long hours", "Overtime")
   expect plan_shown(tab) == ["We want Backlog lower", "Raise Overtime", "Hold Hiring"]
   expect verdict_shown(tab) == "Ambiguous, Helps, Hurts, Better before worse"
   expect tab.has_text(css(".verdict"), "helps along 1 route, and hurts along 3 routes.")
   tab.click("Undo")
-  expect saved(tab) == before
+  expect saved_json(tab) == before
 }
 
 test "the goal and the second factor in Routes pass to the factor that stays" {
@@ -152,9 +144,7 @@ test "the click that selects a factor for merging doesn't cost it its place in R
   set_time_limit(5m)
   (from, to, after) = each(("A", "E", ("0", "1")), ("E", "C", ("1", "2")))
   tab = open_with(sketch("A+E E+C"))
-  tab.click("Routes")
-  tab.type("From", from)
-  tab.type("To", to)
+  ask_routes(tab, from, to: to)
   merge(tab, "E", "B")
   expect (tab.value("From"), tab.value("To")) == after
 }
@@ -162,9 +152,7 @@ test "the click that selects a factor for merging doesn't cost it its place in R
 test "a merge brings back no choice in Routes that's since been replaced, or was another factor's" {
   set_time_limit(5m)
   tab = open_with(sketch("A+E E+C"))
-  tab.click("Routes")
-  tab.type("From", "A")
-  tab.type("To", "E")
+  ask_routes(tab, "A", to: "E")
   tab.click(card("E"))
   is_replaced = each(true, false)
   if is_replaced { tab.type("To", "C") }
@@ -186,7 +174,7 @@ test "a merge that's refused says why, and changes nothing" {
   for target in ["Routes", card("E")] { tab.click(target) }
   merge_selected(tab, "B")
   expect messages(tab).size == 1 and messages(tab)[0].starts_with("Can't merge: ")
-  expect json.decode<Diagram>(saved(tab)) == diagram and tab.is_disabled("Undo")
+  expect saved_diagram(tab) == diagram and tab.is_disabled("Undo")
   expect tab.texts(css(".selected .name")) == ["E"] and tab.value("From") == "4"
 }
 
@@ -196,14 +184,14 @@ test "a merge tells of what it has no place for, and Undo brings that back" {
   expect messages(tab)
     == ["Merged Mistakes into Overtime.", "“Rework” went through both, and is no longer a loop."]
   tab.click("Undo")
-  expect loop_names(tab) == five_loops
+  expect loops_tagged(tab) == five_loops
 }
 
 test "two factors that an opposite arrow joins aren't merged, either way round" {
   tab = open_tab("/")
   (gone, kept) = each(("Work done", "Backlog"), ("Backlog", "Work done"))
   merge(tab, gone, kept)
-  expect loop_names(tab) == five_loops and counts(tab) == (9, 13) and tab.is_disabled("Undo")
+  expect loops_tagged(tab) == five_loops and counts(tab) == (9, 13) and tab.is_disabled("Undo")
   expect messages(tab) == [
     "Can't merge: they move opposite ways. A rise in Work done lowers Backlog. Change or delete that arrow first.",
   ]
@@ -213,9 +201,9 @@ test "an opposite arrow stops a merge even if it's delayed, and no loop takes it
   tab = open_adding(["Morale"])
   tab.click("after a delay")
   add_arrow(tab, "Fatigue", "lowers", "Morale")
-  before = saved(tab)
+  before = saved_json(tab)
   merge(tab, "Morale", "Fatigue")
-  expect saved(tab) == before
+  expect saved_json(tab) == before
   expect messages(tab)[0].contains("A rise in Fatigue lowers Morale, after a delay.")
 }
 
@@ -223,7 +211,7 @@ test "deleting the opposite arrow and then merging doesn't bring its loops' name
   tab = open_tab("/")
   for target in [sign("Work done", "Backlog"), "Delete arrow"] { tab.click(target) }
   merge(tab, "Work done", "Backlog")
-  expect loop_names(tab)
+  expect loops_tagged(tab)
     == "R1 Reinforcing loop R2 Reinforcing loop R3 Rework B1 Balancing loop B2 Balancing loop"
 }
 
@@ -234,7 +222,7 @@ test "an arrow between the two that goes the same way is removed, and every loop
     "Merged Mistakes into Fatigue.",
     "The arrow between them was removed, since a factor can't point at itself.",
   ]
-  expect counts(tab) == (8, 12) and loop_names(tab) == five_loops
+  expect counts(tab) == (8, 12) and loops_tagged(tab) == five_loops
   expect tab.texts(css(".itinerary"))[1] == "Overtime → Fatigue → Backlog → Overtime"
 }
 
@@ -267,34 +255,36 @@ test "the keyboard alone merges, and passing over a choice merges nothing" {
   tab = open_tab("/")
   tab.press("n")
   add_factor(tab, "Long hours")
-  before = saved(tab)
+  before = saved_json(tab)
   tab_to(tab, factor_piece("Overtime"), "shift+tab")
   tab.press("enter")
   tab_to(tab, "Merge into")
   tab.press("enter")
   for _ in 0..8 { tab.press("down") }
-  expect tab.is_focused(choice("Long hours")) and saved(tab) == before
+  expect tab.is_focused(choice("Long hours")) and saved_json(tab) == before
   tab.press("enter")
   expect messages(tab) == ["Merged Overtime into Long hours."] and tab.is_focused("Diagram")
-  expect tab.count(css(".factor")) == 9 and tab.count(css(".arrow")) == 13
+  expect counts(tab) == (9, 13)
   tab.click("Loops")
-  expect loop_names(tab) == five_loops
+  expect loops_tagged(tab) == five_loops
   expect tab.texts(css(".itinerary")).map(line => line.contains("Long hours"))
     == [true, true, false, true, true]
   tab.press("ctrl+z")
-  expect saved(tab) == before
+  expect saved_json(tab) == before
 }
 
 test "keys in the list of choices aren't taken for the page's shortcuts" {
   set_time_limit(5m)
   tab = open_adding(["New hires"])
   for target in ["Loops", card("Fatigue")] { tab.click(target) }
-  before = saved(tab)
+  before = saved_json(tab)
   if each(true, false) { tab.press_in("Merge into", "enter") } else { tab.click("Merge into") }
   for key in ["backspace", "delete", "n"] { tab.press(key) }
-  expect tab.is_focused(choice("New hires")) and loop_names(tab) == five_loops
+  expect tab.is_focused(choice("New hires")) and loops_tagged(tab) == five_loops
   tab.press("escape")
-  expect tab.is_focused("Merge into") and tab.value("Name") == "Fatigue" and saved(tab) == before
+  expect tab.is_focused("Merge into")
+    and tab.value("Name") == "Fatigue"
+    and saved_json(tab) == before
 
   // With the list closed, they're shortcuts again.
   tab.press("delete")
@@ -329,9 +319,9 @@ test "selecting a factor doesn't make the board jump, however narrow it is" {
   tab = open_tab("/")
   for width in [360, 768, 820, 880, 902, 1024] {
     tab.resize(width, 900)
-    before = tab.bounding_box(css("#board"))
+    before = tab.bounding_box(board())
     tab.click(card("Fatigue"))
-    expect (width, tab.bounding_box(css("#board"))) == (width, before)
+    expect (width, tab.bounding_box(board())) == (width, before)
     tab.press("escape")
     wait(1s)
   }

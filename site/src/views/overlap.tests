@@ -8,7 +8,7 @@ import ../rules/diagram { Diagram }
 import ../rules/helpers { crossing }
 import ../rules/loops { find_loops }
 import ../rules/plan { Goal }
-import ./driver { factor_piece, loop_row, open_with, open_with_goal, sign }
+import ./driver { board, download, factor_piece, loop_row, open_with, open_with_goal, sign, store_diagram }
 
 with test_tabs
 
@@ -26,11 +26,11 @@ fn is_inside(a: BoundingBox, b: BoundingBox) -> Bool {
 
 // The lines of loops' names that a card, a sign, a marker or the board's edge cuts.
 fn cut_lines(tab: BrowserTab) -> List<Text> {
-  board = tab.bounding_box(css("#board"))
+  edges = tab.bounding_box(board())
   (lines, others) = (tab.texts(css(".nickname")), boxes(tab, ".factor rect, .sign, .marker path"))
   var cut = List<Text>()
   for at, line in boxes(tab, ".nickname") {
-    if not is_inside(line, board) or others.any(other => touches(line, other)) {
+    if not is_inside(line, edges) or others.any(other => touches(line, other)) {
       cut.push(lines[at])
     }
   }
@@ -40,13 +40,6 @@ fn cut_lines(tab: BrowserTab) -> List<Text> {
 
 fn caption(tab: BrowserTab, tag: Str) -> Text {
   tab.texts(css(".marker[aria-label=\"Loop {tag}\"] .nickname")).join(" ")
-}
-
-fn saved(tab: BrowserTab, choice: Str) -> Text {
-  earlier = tab.downloads().size
-  tab.click("Save")
-  tab.click(choice)
-  tab.downloads()[earlier].text()
 }
 
 test "a long loop name is cut by nothing on the board, and is whole in the list and the handout" {
@@ -61,7 +54,7 @@ test "a long loop name is cut by nothing on the board, and is whole in the list 
   tab.press("enter")
   expect cut_lines(tab) == [] and caption(tab, "B2").starts_with("Hiring our way")
   expect tab.is_visible(loop_row(name))
-  expect saved(tab, "Handout with the loops in words").contains("<h3>B2 {name}</h3>")
+  expect download(tab, :handout).contains("<h3>B2 {name}</h3>")
 }
 
 // Wide and narrow letters, long words, and scripts that are drawn in other fonts.
@@ -113,9 +106,9 @@ test "wherever a loop is and whatever it's called, nothing cuts its name, here o
   first = each(0, 10, 20)
   var shown = 0
   for seed in first..first + 10 {
-    tab.store(:unsent, "diagram", json.encode(scattered(seed)))
+    store_diagram(tab, scattered(seed))
     expect cut_lines(tab) == []
-    expect lines_in_picture(saved(tab, "Picture (SVG)")) == tab.texts(css(".nickname"))
+    expect lines_in_picture(download(tab, :picture)) == tab.texts(css(".nickname"))
     shown += tab.count(css(".marker:has(.nickname)"))
   }
 
@@ -137,7 +130,7 @@ test "where two arrows cross, each sign shows whole on its own arrow, here and i
   // One arrow is the line x = y, and the other is x + y = 400.
   expect minus[0].is_near(minus[1], 0.2) and (minus[0] + minus[1] - 400.0).abs() > 30.0
   expect (plus[0] + plus[1]).is_near(400.0, 0.2) and (plus[0] - plus[1]).abs() > 30.0
-  circles = saved(tab, "Picture (SVG)").split_text("<circle ").list()[1..]
+  circles = download(tab, :picture).split_text("<circle ").list()[1..]
   for at, place in [minus, plus] {
     drawn = numbers_in(circles[at].replace("\"", " "))
     expect drawn[0].is_near(place[0], 0.1) and drawn[1].is_near(place[1], 0.1)
@@ -173,10 +166,10 @@ test "the zoom buttons are on the board and cover nothing, whatever its shape or
   tab.visit("/")
   for (width, height) in [(390, 800), (360, 640), (844, 390), (744, 1133), (1366, 768)] {
     tab.resize(width, height)
-    board = tab.bounding_box(css(".board"))
-    expect boxes(tab, ".board button").all(button => is_inside(button, board))
+    edges = tab.bounding_box(css(".board"))
+    expect boxes(tab, ".board button").all(button => is_inside(button, edges))
     for across in [600, 1000, 1400, 2000, 4000] {
-      tab.store(:unsent, "diagram", json.encode(cornered(across, 1000)))
+      store_diagram(tab, cornered(across, 1000))
       expect count_covered(tab) == 0
     }
   }

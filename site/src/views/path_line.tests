@@ -2,7 +2,7 @@
 import json
 import test_tabs { css, open_tab }
 import ../rules/diagram { Diagram }
-import ./driver { card }
+import ./driver { card, download }
 
 test "factors that are renamed in Arabic keep their places in a line, and are saved as typed"
     with test_tabs {
@@ -17,7 +17,6 @@ test "factors that are renamed in Arabic keep their places in a line, and are sa
   expect tab.texts(names) == ["Overtime", "إرهاق", "أخطاء", "Backlog", "Overtime"]
   lefts = tab.bounding_boxes(names).map(box => box.x)
   for at in 1..lefts.size { expect lefts[at - 1] < lefts[at] }
-  for target in ["Save", "File to open here later"] { tab.click(target) }
-  saved = json.decode<Diagram>(tab.downloads()[0].text())
+  saved = json.decode<Diagram>(download(tab, :file))
   expect (saved.name_of(3), saved.name_of(4)) == ("إرهاق", "أخطاء")
 }

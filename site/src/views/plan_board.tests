@@ -1,6 +1,6 @@
 // What the board shows in the Plan tab.
 import test_tabs { BrowserTab, css, open_tab }
-import ./driver { act, arrow_piece, factor_piece, open_with_goal, outcomes }
+import ./driver { act, arrow_piece, factor_piece, open_with_goal, outcomes, route_row }
 
 with test_tabs
 
@@ -25,7 +25,7 @@ test "the board marks the goal and the moves, lights the routes, and crosses out
       == "The plan stops this arrow from counting."
   }
 
-  tab.click(css(".route strong", text: "Overtime → Work done → Backlog"))
+  tab.click(route_row("Overtime → Work done → Backlog"))
   expect outcomes(tab) == "Backlog ↑ Work done ↓"
   tab.click(each("Build", "Loops", "Routes"))
   expect tab.count(css("#board :is(.goal, .origin, .cut, .band, .dim)")) == 0

@@ -1,10 +1,10 @@
 import test_tabs { BrowserTab, css, open_tab }
-import ./driver { act, add_factor, choose_file, plan_shown, want }
+import ./driver { act, add_factor, choose_file, download, factor_piece, plan_shown, saved_json, start_new, want }
 
 with test_tabs
 
 fn delete(tab: BrowserTab, name: Str) {
-  tab.press_in(css(".factor[aria-label=\"{name}\"]"), "enter")
+  tab.press_in(factor_piece(name), "enter")
   tab.click("Delete factor")
 }
 
@@ -40,14 +40,14 @@ test "the goal can't have a move, and the page says why until something changes"
   tab = open_tab("/")
   want(tab, "Backlog", "lower")
   act(tab, "Raise", "Hiring")
-  kept = tab.stored(:unsent, "diagram")
+  kept = saved_json(tab)
   act(tab, "Hold", "Backlog")
   want(tab, "Hiring", "higher")
   expect tab.texts(css(".part .danger")) == [
     "A factor with a move can't be the goal. Remove its move first.",
     "The goal can't have a move. Choose another factor, or remove the goal first.",
   ]
-  expect tab.stored(:unsent, "diagram") == kept
+  expect saved_json(tab) == kept
   tab.type("Factor to move", "Focus")
   expect tab.count(css(".part .danger")) == 1
   tab.click("Undo")
@@ -87,12 +87,10 @@ test "a file carries its plan, less any move on a factor that was taken out by h
   }
 
   whole = plan_shown(tab)
-  for choice in ["Save", "File to open here later", "New", "Blank diagram", "Replace", "Plan"] {
-    tab.click(choice)
-  }
-
+  var file = download(tab, :file)
+  start_new(tab, "Blank diagram")
+  for choice in ["Replace", "Plan"] { tab.click(choice) }
   expect plan_shown(tab) == [] and whole.size == 4
-  var file = tab.downloads()[0].text()
   expect plan_shown(open_in_new_browser(file, "second")) == whole
   for part in [
     `,{"id":8,"name":"Hiring","x":70,"y":510}`,

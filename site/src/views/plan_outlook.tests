@@ -1,6 +1,6 @@
 import test_tabs { BrowserTab, css, open_tab }
 import ../rules/helpers { planned, tangle }
-import ./driver { act, factor_piece, groups_shown, open_with, open_with_goal, verdict_shown }
+import ./driver { act, ask_routes, factor_piece, groups_shown, open_with, open_with_goal, route_row, verdict_shown }
 
 with test_tabs
 
@@ -28,7 +28,7 @@ test "overtime helps now and hurts later, and cutting it does the reverse" {
   act(tab, "Lower", "Overtime")
   expect verdict_shown(tab) == "Ambiguous, Hurts, Helps, Worse before better"
   expect tab.texts(css(".route .symbol")) == ["↑", "↓", "↓", "↓"]
-  tab.click(css(".route strong", text: "Overtime → Work done → Backlog"))
+  tab.click(route_row("Overtime → Work done → Backlog"))
   expect tab.texts(css(".sentence"))
     == ["A fall in Overtime lowers Work done.", "A fall in Work done raises Backlog."]
   tab.press("escape")
@@ -63,9 +63,7 @@ test "a held factor blocks the routes through it, and a lowered one starts its o
 fn other_answers(tab: BrowserTab) -> List<Text> {
   tab.click("Loops")
   loops = tab.texts(css(".panel, #board"))
-  tab.click("Routes")
-  tab.type("From", "Overtime")
-  tab.type("To", "Backlog")
+  ask_routes(tab, "Overtime", to: "Backlog")
   loops + tab.texts(css(".panel, #board"))
 }
 

@@ -1,24 +1,18 @@
 import test_tabs { BrowserTab, css, open_tab }
 import ../rules/arrow { Arrow }
 import ../rules/helpers { sketch, tangle }
-import ./driver { open_with, outcomes }
+import ./driver { ask_routes, open_with, outcomes, route_row, verdict_shown }
 
 with test_tabs
 
-fn ask(tab: BrowserTab, from: Str, to: Str = "Every other factor") {
-  tab.click("Routes")
-  tab.type("From", from)
-  tab.type("To", to)
-}
-
 test "one factor shows where its change pulls both ways" {
   tab = open_tab("/")
-  ask(tab, "Hiring")
+  ask_routes(tab, "Hiring")
 
   // More hands clear the backlog, which lowers overtime and all that follows from it.
   expect tab.texts(css(".group > *")).join(", ")
     == "Raised, Work done, Focus, Team size, Lowered, Overtime, Backlog, Fatigue, Mistakes, Resignations"
-  ask(tab, "Overtime")
+  ask_routes(tab, "Overtime")
   expect tab.texts(css(".effect-ambiguous > *"))
     == ["Pulled both ways", "Backlog", "Work done", "Team size", "Hiring"]
   expect outcomes(tab)
@@ -30,7 +24,7 @@ test "one factor shows where its change pulls both ways" {
 
 test "routes that disagree are called ambiguous, and each can be read out" {
   tab = open_tab("/")
-  ask(tab, "Overtime", to: "Backlog")
+  ask_routes(tab, "Overtime", to: "Backlog")
   expect tab.texts(css(".verdict h3")) == ["Ambiguous"]
   expect tab.has_text(
     css(".verdict"),
@@ -49,7 +43,7 @@ test "routes that disagree are called ambiguous, and each can be read out" {
   expect tab.texts(css(".route .symbol")) == ["↓", "↑", "↑", "↑"]
   expect tab.attribute(css(".arrow:has(.tone-both)"), "aria-label")
     == "A rise in Work done lowers Backlog."
-  tab.click(css(".route strong", text: "Overtime → Work done → Backlog"))
+  tab.click(route_row("Overtime → Work done → Backlog"))
   expect tab.texts(css(".sentence"))
     == ["A rise in Overtime raises Work done.", "A rise in Work done lowers Backlog."]
   expect outcomes(tab) == "Backlog ↓ Work done ↑"
@@ -59,7 +53,7 @@ test "routes that disagree are called ambiguous, and each can be read out" {
 
 test "a length that hides a disagreement comes with a warning" {
   tab = open_tab("/")
-  ask(tab, "Overtime", to: "Backlog")
+  ask_routes(tab, "Overtime", to: "Backlog")
   expect tab.count(css(".alert")) == 0
   tab.type("Longest route", "2")
   expect tab.texts(css(".verdict h3")) == ["Lowers"]
@@ -71,7 +65,7 @@ test "a length that hides a disagreement comes with a warning" {
 
 test "the overview warns of each disagreement that the length hides" {
   tab = open_tab("/")
-  ask(tab, "Overtime")
+  ask_routes(tab, "Overtime")
   expect tab.count(css(".alert")) == 0
   tab.type("Longest route", "2")
   expect tab.texts(css(".effect-lowers button")) == ["Backlog", "Focus"]
@@ -82,13 +76,13 @@ test "the overview warns of each disagreement that the length hides" {
 
 test "the same factor twice has no verdict" {
   tab = open_tab("/")
-  ask(tab, "Focus", to: "Focus")
+  ask_routes(tab, "Focus", to: "Focus")
   expect tab.count(css(".verdict")) == 0 and tab.has_text(css(".empty"), "is a loop")
 }
 
 test "a tangle says how far its routes were searched" {
   tab = open_with(tangle(12))
-  ask(tab, "A", to: "B")
+  ask_routes(tab, "A", to: "B")
   expect tab.has_text(css(".alert"), "all the routes of up to 4 arrows")
 
   // That's 1 + 10 + 10 × 9 + 10 × 9 × 8.
@@ -111,14 +105,14 @@ test "a factor beyond where the search stopped isn't passed off as out of reach"
 
   tab = open_with(diagram)
   tab.type("Longest loop", "2")
-  ask(tab, "A", to: "P")
+  ask_routes(tab, "A", to: "P")
   expect tab.is_visible("No route was found from A to P.")
   expect tab.is_visible("There may be longer routes. This diagram is too tangled to count them.")
 }
 
 test "the chosen length limits the overview and the board alike" {
   tab = open_tab("/")
-  ask(tab, "Hiring")
+  ask_routes(tab, "Hiring")
   tab.type("Longest route", "3")
   expect tab.texts(css(".group > *"))
     .join(", ")
@@ -129,16 +123,16 @@ test "the chosen length limits the overview and the board alike" {
 
 test "the verdict for two factors says what happens at first and later" {
   tab = open_tab("/")
-  ask(tab, "Overtime", to: "Backlog")
-  expect tab.texts(css(".verdict h3, .timing dd")) == ["Ambiguous", "Lowers", "Raises"]
+  ask_routes(tab, "Overtime", to: "Backlog")
+  expect verdict_shown(tab) == "Ambiguous, Lowers, Raises"
   tab.type("To", "Fatigue")
-  expect tab.texts(css(".verdict h3, .timing dd")) == ["Raises", "No route", "Raises"]
+  expect verdict_shown(tab) == "Raises, No route, Raises"
 }
 
 test "a timing line gets its own warning, even under a verdict that's already ambiguous" {
   tab = open_with(sketch("A+D A+B~ B-D A+C C+E~ E+D"))
-  ask(tab, "A", to: "D")
+  ask_routes(tab, "A", to: "D")
   tab.type("Longest route", "2")
-  expect tab.texts(css(".verdict h3, .timing dd")) == ["Ambiguous", "Raises", "Lowers"]
+  expect verdict_shown(tab) == "Ambiguous, Raises, Lowers"
   expect tab.texts(css(".alert")) == ["With longer routes, it would be ambiguous later."]
 }

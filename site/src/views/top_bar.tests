@@ -1,22 +1,20 @@
 import json
 import test_tabs { BrowserTab, css, open_tab }
 import ../rules/helpers { file_with_names, tangle }
-import ./driver { add_arrow, add_factor, choose_file, loop_row, open_with, sign }
+import ./driver {
+  add_arrow, add_factor, choose_file, counts, download, loop_row, loops_listed, open_with, sign,
+  start_new,
+}
 
 with test_tabs
-
-fn start(tab: BrowserTab, choice: Str) {
-  tab.click("New")
-  tab.click(choice)
-}
 
 test "an example opens with nothing left over from the last diagram" {
   tab = open_tab("/")
   tab.click(loop_row("Rework"))
   tab.click("Routes")
   tab.type("From", "Overtime")
-  start(tab, "Example: Why has our growth stalled?")
-  expect tab.texts(css(".loop strong")) == ["Staffing up", "Word of mouth", "Growing pains"]
+  start_new(tab, "Example: Why has our growth stalled?")
+  expect loops_listed(tab) == ["Staffing up", "Word of mouth", "Growing pains"]
   expect tab.value("Title") == "Why has our growth stalled?"
   tab.click("Routes")
   expect tab.value("From") == ""
@@ -24,47 +22,47 @@ test "an example opens with nothing left over from the last diagram" {
 
 test "a team's own work is only replaced once they agree, and Undo brings it back" {
   tab = open_tab("/")
-  start(tab, "Blank diagram")
+  start_new(tab, "Blank diagram")
   add_factor(tab, "Morale")
-  start(tab, "Blank diagram")
+  start_new(tab, "Blank diagram")
   tab.click("Cancel")
   expect tab.texts(css(".factor")) == ["Morale"]
-  start(tab, "Blank diagram")
+  start_new(tab, "Blank diagram")
   tab.click("Replace")
-  expect tab.count(css(".factor")) == 0
+  expect counts(tab) == (0, 0)
   tab.click("Undo")
   expect tab.texts(css(".factor")) == ["Morale"]
 }
 
 test "a question that has no factors yet is only replaced once the team agrees" {
   tab = open_with(Diagram("Why are we late?"))
-  start(tab, "Example: Why has our growth stalled?")
+  start_new(tab, "Example: Why has our growth stalled?")
   expect tab.is_visible("Replace this diagram?")
 }
 
 test "a saved file opens as it was" {
   tab = open_tab("/")
   before = tab.texts(css(".loop, .factor, .sign"))
-  tab.click("Save")
-  tab.click("File to open here later")
-  saved = tab.downloads()[0]
-  expect saved.name == "why-does-overtime-keep-rising.json"
-  start(tab, "Blank diagram")
-  choose_file(tab, saved.name, saved.text())
+  file = download(tab, :file)
+  name = tab.downloads()[0].name
+  expect name == "why-does-overtime-keep-rising.json"
+  start_new(tab, "Blank diagram")
+  choose_file(tab, name, file)
   expect tab.texts(css(".loop, .factor, .sign")) == before
 }
 
 test "a loop's name outlasts the deletion of an arrow, even in a saved file" {
   tab = open_tab("/")
   tab.click(sign("Mistakes", "Backlog"))
-  for choice in ["Delete arrow", "Save", "File to open here later"] { tab.click(choice) }
+  tab.click("Delete arrow")
+  file = download(tab, :file)
   later = open_tab("/", browser: "another")
-  choose_file(later, "ours.json", tab.downloads()[0].text())
+  choose_file(later, "ours.json", file)
   expect later.count(loop_row("Rework")) == 0
   later.click("Build")
   add_arrow(later, "Mistakes", "raises", "Backlog")
   later.click("Loops")
-  expect later.texts(css(".loop strong"))[1] == "Rework"
+  expect loops_listed(later)[1] == "Rework"
 }
 
 test "a new loop doesn't get a name that a file had for a missing factor's loop" {
@@ -78,7 +76,7 @@ test "a new loop doesn't get a name that a file had for a missing factor's loop"
   add_arrow(tab, "A", "raises", "B")
   add_arrow(tab, "B", "raises", "A")
   tab.click("Loops")
-  expect tab.texts(css(".loop strong")) == ["Reinforcing loop"] and tab.count(css(".toast")) == 0
+  expect loops_listed(tab) == ["Reinforcing loop"] and tab.count(css(".toast")) == 0
 }
 
 test "a file that isn't a diagram changes nothing" {
@@ -87,7 +85,7 @@ test "a file that isn't a diagram changes nothing" {
   expect tab.is_visible("That file isn't a diagram that this page can read.")
   choose_file(tab, "huge.json", " ".repeat(500_001))
   expect tab.is_visible("That file is too large to open.")
-  expect tab.count(css(".factor")) == 9 and tab.is_disabled("Undo")
+  expect counts(tab) == (9, 13) and tab.is_disabled("Undo")
 }
 
 test "a file of just the largest size opens" {
@@ -101,8 +99,7 @@ const too_large_to_reopen =
 
 test "saving a file that's too large to open again comes with a warning" {
   tab = open_with(Diagram("x".repeat(500_000)))
-  tab.click("Save")
-  tab.click("File to open here later")
+  _ = download(tab, :file)
   expect tab.downloads().size == 1 and tab.is_visible(too_large_to_reopen)
 }
 
@@ -112,10 +109,9 @@ test "a saved file opens again just when there was no warning" {
   title = each("x", "é").repeat(1000)
   diagram = Diagram(title + "x".repeat(bytes - title.size))
   tab = open_with(diagram)
-  tab.click("Save")
-  tab.click("File to open here later")
+  file = download(tab, :file)
   later = open_tab("/", browser: "another")
-  choose_file(later, "ours.json", tab.downloads()[0].text())
+  choose_file(later, "ours.json", file)
   expect (later.value("Title") == diagram.title) != tab.is_visible(too_large_to_reopen)
 }
 
@@ -133,9 +129,9 @@ test "names that only unseen characters set apart are numbered, and then stay as
   listed: List<Text> = ["Reinforcing loop", "Fatigue → Fatigue 2 → Factor 3 → Fatigue"]
   expect tab.texts(css(".loop strong, .itinerary")) == listed
   expect tab.has_text(css(".toast"), "2 names were changed")
-  for choice in ["Save", "File to open here later"] { tab.click(choice) }
+  mended = download(tab, :file)
   later = open_tab("/", browser: "another")
-  choose_file(later, "mended.json", tab.downloads()[0].text())
+  choose_file(later, "mended.json", mended)
   expect later.texts(css(".loop strong, .itinerary")) == listed and later.count(css(".toast")) == 0
 }
 
@@ -145,7 +141,7 @@ test "an early file whose names differ in spacing opens, unless something else i
   choose_file(tab, "broken.json", file_with_names(names, arrows: "A+B B+A B+C"))
   expect tab.texts(css(".toast")).size == 1
   expect tab.is_visible("That file isn't a diagram that this page can read.")
-  expect tab.count(css(".factor")) == 9 and tab.is_disabled("Undo")
+  expect counts(tab) == (9, 13) and tab.is_disabled("Undo")
   choose_file(tab, "early.json", file_with_names(names))
   expect tab.texts(css(".itinerary")) == ["Error rate → Error rate 2 → Error rate"]
   expect tab.has_text(css(".toast"), "1 name was changed")
@@ -165,12 +161,7 @@ test "the page only says that names were changed once the file has opened" {
 test "the handout and the picture have the loops that are listed" {
   tab = open_tab("/")
   tab.type("Longest loop", "4")
-  for choice in ["Handout with the loops in words", "Picture (SVG)"] {
-    tab.click("Save")
-    tab.click(choice)
-  }
-
-  (handout, picture) = (tab.downloads()[0].text(), tab.downloads()[1].text())
+  (handout, picture) = (download(tab, :handout), download(tab, :picture))
   expect handout.contains("<h2>3 feedback loops of up to 4 arrows</h2>")
   expect handout.contains("<h3>B2 More hands</h3>") and not handout.contains("Burnout")
   expect handout.contains("<li>A fall in Backlog lowers Overtime.</li>")
@@ -181,25 +172,19 @@ test "the handout and the picture have the loops that are listed" {
 
 test "a tangle's handout claims no more than was searched" {
   tab = open_with(tangle(12))
-  tab.click("Save")
-  tab.click("Handout with the loops in words")
-  expect tab.downloads()[0].text().contains("<h2>3,476 feedback loops of up to 4 arrows</h2>")
+  expect download(tab, :handout).contains("<h2>3,476 feedback loops of up to 4 arrows</h2>")
 }
 
 test "a handout says how many loops its length leaves out" {
   tab = open_tab("/")
   tab.type("Longest loop", "4")
-  tab.click("Save")
-  tab.click("Handout with the loops in words")
-  expect tab.downloads()[0].text().contains("This length leaves out 2 longer loops.")
+  expect download(tab, :handout).contains("This length leaves out 2 longer loops.")
 }
 
 test "a control character that's pasted into a name doesn't spoil the picture" {
   tab = open_tab("/")
   tab.click(loop_row("Rework"))
   tab.paste("Loop name", "\u{b}again")  // A line break, as a slide copies it.
-  tab.click("Save")
-  tab.click("Picture (SVG)")
-  picture = tab.downloads()[0].text()
+  picture = download(tab, :picture)
   expect picture.contains("again") and picture.bytes.all(byte => byte >= ' ' or byte == '\n')
 }

@@ -4,7 +4,7 @@ import test_tabs { BrowserTab, css, open_blank_tab, wait }
 import ../examples
 import ../rules/diagram { Diagram }
 import ../rules/sentences { describe_arrow }
-import ./driver { card, counts, loops_listed, saved_diagram }
+import ./driver { board, card, counts, loops_listed, saved_diagram }
 
 with test_tabs
 
@@ -99,7 +99,7 @@ test "a double tap on any factor goes to its name, where Backspace deletes no pi
     expect tab.is_focused("Name") and tab.value("Name") == factor.name
     for key in ["backspace", "escape"] { tab.press(key) }
     expect counts(tab) == (9, 13)
-    tab.press_in(css("#board"), "escape")
+    tab.press_in(board(), "escape")
     wait(1s)
   }
 }
@@ -107,7 +107,7 @@ test "a double tap on any factor goes to its name, where Backspace deletes no pi
 test "a tap on a new factor's field goes back to it" {
   tab = open_on_touch_screen(screens[0])
   for _ in 0..2 {
-    tab.finger_down(css("#board"), 700.0, 20.0)
+    tab.finger_down(board(), 700.0, 20.0)
     tab.finger_up()
   }
 

@@ -1,6 +1,6 @@
 // What's been typed in a field mustn't be lost, even if nobody has pressed Enter yet.
 import test_tabs { BrowserTab, css, open_tab, wait }
-import ./driver { card, loop_row, sign }
+import ./driver { board, card, double_click_at, loop_row, saved_json, sign }
 
 with test_tabs
 
@@ -18,10 +18,7 @@ fn start_typing(field: Field, text: Str, browser: Str = "tab") -> BrowserTab {
     :title => {}
     :factor_name => tab.click(card("Focus"))
     :loop_name => tab.click(loop_row("Rework"))
-    :draft => {
-      tab.point_at(css("#board"), 700.0, 20.0)
-      tab.double_click(css("#board"))
-    }
+    :draft => double_click_at(tab, 700.0, 20.0)
     :build_form => tab.click("Build")
   }
 
@@ -62,7 +59,7 @@ test "leaving the page keeps just what Enter would, in every field that has no b
   entered.press("enter")
   left = start_typing(field, text)
   left.reload()
-  expect left.stored(:unsent, "diagram") == entered.stored(:unsent, "diagram")
+  expect saved_json(left) == saved_json(entered)
   expect left.screen().contains(text)
 }
 
@@ -78,13 +75,13 @@ test "no key that edits text does anything to the board, in any field" {
   field = each(Field.all)
   tab = start_typing(field, "Backlog")
   tab.click(card("Hiring"))
-  (saved, frame) = (tab.stored(:unsent, "diagram"), tab.attribute(css("#board"), "viewBox"))
+  (saved, frame) = (saved_json(tab), tab.attribute(board(), "viewBox"))
   for key in [
     "left", "shift+left", "up", "right", "down", "backspace", "delete", "0", "b", "n", "?",
   ] {
     tab.press_in(field.label, key)
-    expect tab.is_focused(field.label) and tab.stored(:unsent, "diagram") == saved
-    expect tab.attribute(css("#board"), "viewBox") == frame
+    expect tab.is_focused(field.label) and saved_json(tab) == saved
+    expect tab.attribute(board(), "viewBox") == frame
   }
 }
 
@@ -104,7 +101,7 @@ test "every field for a factor's name keeps what it refuses, says why, and saves
   tab.focus("Title")
   expect tab.value(field.label) == mistake.text and tab.is_visible(mistake.reason)
   tab.reload()
-  expect tab.stored(:unsent, "diagram") is none
+  expect saved_json(tab) is none
 }
 
 type Ending = escape | another_factor | an_arrow | background
@@ -122,8 +119,8 @@ test "Escape or another selection drops a refused name, which no factor ever get
       :another_factor => tab.click(card("Hiring"))
       :an_arrow => tab.click(sign("Mistakes", "Backlog"))
       :background => {
-        tab.point_at(css("#board"), 700.0, 20.0)
-        tab.click(css("#board"))
+        tab.point_at(board(), 700.0, 20.0)
+        tab.click(board())
       }
     }
 

@@ -1,6 +1,6 @@
 import test_tabs { css, open_tab }
 import ../rules/helpers { planned, tangle }
-import ./driver { act, groups_shown, open_with, open_with_goal, plan_shown, verdict_shown, want }
+import ./driver { act, download, groups_shown, open_with, open_with_goal, plan_shown, verdict_shown, want }
 
 with test_tabs
 
@@ -41,12 +41,12 @@ test "a suggestion that longer routes would make ambiguous has a warning, and ca
   tab.click("Raise Overtime (0 loops)")
   expect verdict_shown(tab) == "Helps, Helps, No route" and tab.count(css(".route")) == 1
   expect tab.is_focused(css(".verdict"))
-  for choice in ["Save", "Handout with the loops in words"] { tab.click(choice) }
+  handout = download(tab, :handout)
   for text in [
     "This length leaves out 3 longer routes.",
     "With longer routes, this verdict would be ambiguous.",
   ] {
-    expect tab.is_visible(text) and tab.downloads()[0].text().contains(text)
+    expect tab.is_visible(text) and handout.contains(text)
   }
 }
 
