@@ -4,14 +4,15 @@ import ./diagram { Diagram, Factor }
 import ./plan { Goal, Move }
 
 pub type SmallId = Int where 0 <= it < 5
+pub type Length = Int where 2 <= it <= 5
 pub data Link { from: SmallId, to: SmallId, sign: Sign }
 
-// The factors are called A, B, C and so on, and their ids count from 0.
+// The factors here are called A, B, C and so on, and their ids count from 0.
+pub fn name_of(id: FactorId) -> Text { "{Char(u8(65 + id))}" }
+
 pub fn with_factors(count: Int) -> Diagram {
   var diagram = Diagram()
-  for id in 0..count {
-    _ = diagram.add_factor("{Char(u8(65 + id))}", id * 200, id % 2 * 200)
-  }
+  for id in 0..count { _ = diagram.add_factor(name_of(id), id * 200, id % 2 * 200) }
 
   diagram
 }
@@ -24,6 +25,12 @@ pub fn linked(links: [Link]) -> Diagram {
   }
 
   diagram
+}
+
+// A ring through all five factors makes sure that there's a loop, and a route between any two.
+pub fn ringed(links: List<Link>) -> Diagram {
+  ring: List<SmallId> = [0, 1, 2, 3, 4]
+  linked(links + ring.map(from => Link { from, to: (from + 1) % 5, sign: :same }))
 }
 
 // Reads arrows such as "A+B B-A~", where "-" is opposite and "~" is delayed.
@@ -86,9 +93,12 @@ pub fn file_with_names(names: List<Text>, arrows: Str = "A+B B+A") -> Text {
 }
 
 // A path's factors as letters, such as "ABA".
-pub fn letters(path: [Arrow]) -> Text {
-  ([path[0].from] + path.map(arrow => arrow.to)).map(id => "{Char(u8(65 + id))}").join("")
+pub fn letters(path: [Arrow], between: Str = "") -> Text {
+  ([path[0].from] + path.map(arrow => arrow.to)).map(id => name_of(id)).join(between)
 }
+
+// The same as the page writes it, such as "A → B → A".
+pub fn stops(path: [Arrow]) -> Text { letters(path, between: " → ") }
 
 // A slow model of the search. It tries every order of every choice of the five factors, and keeps
 // those that arrows join up. With `is_closed`, an arrow has to lead back to the first one too.

@@ -2,9 +2,9 @@
 // spotlight. The tests that try every order of the factors A to E supply the routes.
 import test_tabs { BrowserTab, css }
 import ../rules/arrow { Arrow, FactorId }
+import ../rules/helpers { name_of, stops }
 import ./driver { outcomes, route_row }
 
-fn name(id: FactorId) -> Text { "{Char(u8(65 + id))}" }
 fn end(route: [Arrow]) -> FactorId { route[route.size - 1].to }
 
 fn is_rise(route: [Arrow], lowered: [FactorId]) -> Bool {
@@ -29,7 +29,7 @@ fn expect_lit(tab: BrowserTab, lit: [List<Arrow>], counted: [List<Arrow>], lower
     == Set.of(parts.map(part => end(part)))
       .into_list()
       .sorted()
-      .map(id => "{name(id)} {symbol(counted.filter(route => end(route) == id), lowered)}")
+      .map(id => "{name_of(id)} {symbol(counted.filter(route => end(route) == id), lowered)}")
       .join(" ")
 
   colors = Set.of(parts.map(part => part[part.size - 1]))
@@ -52,8 +52,7 @@ pub fn expect_board(
   if target is none { return }
 
   open = lit.max_by(route => route.size) else return
-  stops = ([open[0].from] + open.map(arrow => arrow.to)).map(id => name(id)).join(" → ")
-  tab.click(route_row(stops))
+  tab.click(route_row(stops(open)))
   expect_lit(tab, [open], beginnings([open]), lowered)
   tab.click(css(".route.open strong"))
   expect_lit(tab, lit, routes, lowered)

@@ -1,7 +1,10 @@
 // Naming a new factor on the board.
 import test_tabs { BrowserTab, css, open_tab, wait }
 import ../examples
-import ./driver { card, counts, double_click_at, loops_listed, press_letters, pull_arrow, saved_diagram, saved_json, store_diagram }
+import ./driver {
+  card, counts, double_click_at, loops_listed, press_letters, pull_arrow, saved_diagram, saved_json,
+  store_diagram,
+}
 
 with test_tabs
 

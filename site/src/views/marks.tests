@@ -2,7 +2,9 @@
 import test_tabs { BrowserTab, css, open_tab }
 import ../rules/arrow { Arrow }
 import ../rules/helpers { planned, sketch, tangle }
-import ./driver { act, arrow_piece, ask_routes, groups_shown, open_with, open_with_goal, outcomes, route_row, want }
+import ./driver {
+  act, arrow_piece, ask_routes, groups_shown, open_with, open_with_goal, outcomes, route_row, want,
+}
 
 with test_tabs
 

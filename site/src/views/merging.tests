@@ -3,7 +3,10 @@ import json
 import test_tabs { BrowserTab, css, open_tab, wait }
 import ../rules/diagram { Diagram }
 import ../rules/helpers { file_with_names, named, planned, sketch }
-import ./driver { act, add_arrow, add_factor, ask_routes, board, card, choose_file, counts, download, factor_piece, loops_tagged, open_with, plan_shown, saved_diagram, saved_json, sign, tab_to, verdict_shown, want }
+import ./driver {
+  act, add_arrow, add_factor, ask_routes, board, card, choose_file, counts, download, factor_piece,
+  loops_tagged, open_with, plan_shown, saved_diagram, saved_json, sign, tab_to, verdict_shown, want,
+}
 
 with test_tabs
 

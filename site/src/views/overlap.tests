@@ -8,7 +8,9 @@ import ../rules/diagram { Diagram }
 import ../rules/helpers { crossing }
 import ../rules/loops { find_loops }
 import ../rules/plan { Goal }
-import ./driver { board, download, factor_piece, loop_row, open_with, open_with_goal, sign, store_diagram }
+import ./driver {
+  board, download, factor_piece, loop_row, open_with, open_with_goal, sign, store_diagram,
+}
 
 with test_tabs
 

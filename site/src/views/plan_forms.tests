@@ -1,5 +1,7 @@
 import test_tabs { BrowserTab, css, open_tab }
-import ./driver { act, add_factor, choose_file, download, factor_piece, plan_shown, saved_json, start_new, want }
+import ./driver {
+  act, add_factor, choose_file, download, factor_piece, plan_shown, saved_json, start_new, want,
+}
 
 with test_tabs
 

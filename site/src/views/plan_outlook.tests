@@ -1,6 +1,8 @@
 import test_tabs { BrowserTab, css, open_tab }
 import ../rules/helpers { planned, tangle }
-import ./driver { act, ask_routes, factor_piece, groups_shown, open_with, open_with_goal, route_row, verdict_shown }
+import ./driver {
+  act, ask_routes, factor_piece, groups_shown, open_with, open_with_goal, route_row, verdict_shown,
+}
 
 with test_tabs
 

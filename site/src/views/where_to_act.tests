@@ -1,6 +1,8 @@
 import test_tabs { css, open_tab }
 import ../rules/helpers { planned, tangle }
-import ./driver { act, download, groups_shown, open_with, open_with_goal, plan_shown, verdict_shown, want }
+import ./driver {
+  act, download, groups_shown, open_with, open_with_goal, plan_shown, verdict_shown, want,
+}
 
 with test_tabs
 

@@ -1,24 +1,21 @@
-// The Plan tab, for generated diagrams and plans, against what's worked out here from the ticket's
-// words, without the search or the plan's rules.
+// The Plan tab, for generated diagrams and plans, against what's worked out here from the rules in
+// README.md, without the search or the plan's rules.
 import test_tabs { BrowserTab, css }
 import ../rules/arrow { Arrow, Direction, FactorId }
 import ../rules/diagram { Diagram }
-import ../rules/helpers { Link, SmallId, brute_force, letters, linked }
+import ../rules/helpers { Length, Link, SmallId, brute_force, letters, name_of, ringed }
 import ../rules/plan { Goal, Move, Setting }
 import ./board_model { expect_board }
 import ./driver { groups_shown, open_with, verdict_shown }
 
 with test_tabs
 
-type Length = Int where 2 <= it <= 5
 type Links = List<(Link, Bool)> where it.size <= 14
 type Moves = List<(SmallId, Setting)> where it.size <= 3
 
-// A ring makes sure of some routes. The goal is E, and the flag beside a link delays it.
+// The goal is E, and the flag beside a link delays it.
 fn generated(links: Links, moves: Moves, direction: Direction) -> Diagram {
-  ring: List<SmallId> = [0, 1, 2, 3, 4]
-  var diagram =
-    linked(links.map(it => it.0) + ring.map(from => Link { from, to: (from + 1) % 5, sign: :same }))
+  var diagram = ringed(links.map(it => it.0))
   for (link, is_delayed) in links {
     if diagram.arrow(link.from, link.to) is some(arrow) {
       diagram.update_arrow(Arrow { ..arrow, is_delayed })
@@ -73,8 +70,6 @@ const verdicts: List<Str> = ["Helps", "Hurts", "Ambiguous", "No route"]
 const headings: List<Str> = ["Raised", "Lowered", "Pulled both ways", "No route found"]
 const advice: List<Str> = ["Raise", "Lower", "Both ways", "No route"]
 
-fn name(id: FactorId) -> Text { "{Char(u8(65 + id))}" }
-
 fn grouped(order: [Str], items: [(Text, Text)]) -> Text {
   order
     .flat_map(heading => {
@@ -95,7 +90,7 @@ fn caveats(
   var texts = List<Text>()
   if not doubtful.is_empty() {
     texts.push(
-      "With longer routes, the {thing} would be ambiguous for {doubtful.map(id => name(id)).join(", ")}."
+      "With longer routes, the {thing} would be ambiguous for {doubtful.map(id => name_of(id)).join(", ")}."
     )
   }
 
@@ -175,7 +170,7 @@ test "the Plan tab agrees with trying every order of the factors" (
   expect groups_shown(tab, ".side-effects") == grouped(
     ["Pulled both ways", "Raised", "Lowered", "No route found"],
     sides.map(
-      id => (word(sum(pushes.filter(it => it.end() == id), longest), :up, headings), name(id))
+      id => (word(sum(pushes.filter(it => it.end() == id), longest), :up, headings), name_of(id))
     ),
   )
   expect caveats_shown(tab, ".side-effects") == caveats(
@@ -201,7 +196,7 @@ test "the Plan tab agrees with trying every order of the factors" (
     .sorted_by(((id, count)) => (-count, id))
   expect groups_shown(tab, ".suggestions") == grouped(advice, ranked.map(((id, count)) => {
     total = sum(rises.filter(it => it.route[0].from == id), longest)
-    (word(total, wanted, advice), "{name(id)} ({count.with_noun("loop")})")
+    (word(total, wanted, advice), "{name_of(id)} ({count.with_noun("loop")})")
   }))
 
   expect caveats_shown(tab, ".suggestions") == caveats(

@@ -1,27 +1,12 @@
-// The proofs stop at the rules' answers. These tests read the page itself, for generated diagrams,
-// and compare it with what's worked out here from the brief, without the search or the sentences.
+// The proofs stop at the rules' answers. These tests read Loops and Routes, for generated diagrams,
+// and compare them with what's worked out here from SPEC.md, without the search or the sentences.
 import test_tabs { BrowserTab, css }
-import ../rules/arrow { Arrow, FactorId }
-import ../rules/diagram { Diagram }
-import ../rules/helpers { Link, SmallId, brute_force, linked }
+import ../rules/arrow { Arrow }
+import ../rules/helpers { Length, Link, SmallId, brute_force, name_of, ringed, stops }
 import ./board_model { expect_board }
 import ./driver { open_with }
 
 with test_tabs
-
-type Length = Int where 2 <= it <= 5
-
-// A ring through all five factors makes sure that there's a loop, and a route between any two.
-fn ringed(links: List<Link>) -> Diagram {
-  ring: List<SmallId> = [0, 1, 2, 3, 4]
-  linked(links + ring.map(from => Link { from, to: (from + 1) % 5, sign: :same }))
-}
-
-fn name(id: FactorId) -> Text { "{Char(u8(65 + id))}" }
-
-fn stops(path: [Arrow]) -> Text {
-  name(path[0].from) + path.map(arrow => " → {name(arrow.to)}").join("")
-}
 
 fn is_even(path: [Arrow]) -> Bool { path.count(arrow => arrow.sign == :opposite) % 2 == 0 }
 
@@ -87,8 +72,8 @@ test "the page lists each route once, and says whether they agree" (
   tab = open_with(diagram)
   tab.click("Routes")
   tab.type("Longest route", "{longest}")
-  tab.type("From", name(from))
-  tab.type("To", name(to))
+  tab.type("From", name_of(from))
+  tab.type("To", name_of(to))
   expect rows_shown(tab, ".route strong", ".facts b") == rows(listed, "Raises", "Lowers")
   expect tab.texts(css(".verdict h3")) == [verdict]
   expect notices_shown(tab) == notices(all.size - listed.size, "route")
@@ -116,14 +101,14 @@ test "the overview groups every factor by its routes, and warns wherever longer 
       some(route) => if is_even(route) { "Raised" } else { "Lowered" }
     }
 
-    groups.get_or_insert(heading, []).push(name(to))
-    if disagree(all) and not disagree(listed) { doubtful.push(name(to)) }
+    groups.get_or_insert(heading, []).push(name_of(to))
+    if disagree(all) and not disagree(listed) { doubtful.push(name_of(to)) }
   }
 
   tab = open_with(diagram)
   tab.click("Routes")
   tab.type("Longest route", "{longest}")
-  tab.type("From", name(from))
+  tab.type("From", name_of(from))
   expect tab.texts(css(".group > *"))
     == ["Pulled both ways", "Raised", "Lowered", "No route found"].flat_map(
       heading => groups.get(heading).map(names => [Text(heading)] + names) else []
