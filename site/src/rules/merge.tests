@@ -1,3 +1,4 @@
+import json
 import ./catalog
 import ./diagram { Diagram }
 import ./helpers { letters, named, planned, sketch }
@@ -102,6 +103,11 @@ test "a name that's waiting for an arrow follows the merge, and gives way to any
   expect listed(waiting) == "ABA Back"
   expect listed(merged(named(sketch("A+E E+A"), "AE:Seen AB:Waiting"))) == "ABA Seen"
   expect listed(merged(named(sketch("A+B B+A"), "AB:Seen AE:Waiting"))) == "ABA Seen"
+}
+
+test "of two waiting names that both move, the later stays, in the earlier's place in a file" {
+  before = named(sketch("B+E"), "AE:Earlier CD:Apart ABE:Later")
+  expect json.encode(merged(before)) == json.encode(merged(named(sketch(""), "AB:Later CD:Apart")))
 }
 
 test "a name that's waiting for an arrow between the two is dropped, but not one that has it" {

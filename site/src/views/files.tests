@@ -4,8 +4,8 @@ import test_tabs { css, open_tab }
 import ../rules/diagram { Diagram }
 import ../rules/helpers { file_with_names, tangle }
 import ./driver {
-  add_arrow, add_factor, choose_file, counts, download, loop_row, loops_listed, open_with, sign,
-  start_new,
+  Download, add_arrow, add_factor, choose_file, counts, download, loop_row, loops_listed, open_with,
+  sign, start_new,
 }
 
 with test_tabs
@@ -19,6 +19,15 @@ test "a saved file opens as it was" {
   start_new(tab, "Blank diagram")
   choose_file(tab, name, file)
   expect tab.texts(css(".loop, .factor, .sign")) == before
+}
+
+test "a diagram with no title is saved as causal loops" {
+  tab = open_tab("/")
+  tab.type("Title", "")
+  texts = Download.all.map(kind => download(tab, kind))
+  expect tab.downloads().map(file => file.name)
+    == ["causal-loops.json", "causal-loops.svg", "causal-loops.html"]
+  expect texts[2].contains("<h1>Causal loops</h1>")
 }
 
 test "a loop's name outlasts the deletion of an arrow, even in a saved file" {

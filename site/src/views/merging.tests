@@ -165,6 +165,16 @@ test "a merge brings back no choice in Routes that's since been replaced, or was
   expect (tab.value("From"), tab.value("To")) == if is_replaced { ("0", "2") } else { ("1", "") }
 }
 
+test "a merge brings back no choice in Routes once a factor has come" {
+  tab = open_with(sketch("A+E E+C"))
+  ask_routes(tab, "A", to: "E")
+  for target in [card("E"), "Build"] { tab.click(target) }
+  add_factor(tab, "Morale")
+  merge_selected(tab, "B")
+  tab.click("Routes")
+  expect (tab.value("From"), tab.value("To")) == ("0", "")
+}
+
 test "a merge that's refused says why, and changes nothing" {
   set_time_limit(5m)
   diagram = each(
