@@ -1,6 +1,5 @@
 // Puts a merge into words. Each of these takes the diagram as it was before.
-import ./diagram { Diagram }
-import ./merge { Merge, Obstacle }
+import ./diagram { Diagram, Merge, Obstacle }
 import ./sentences { describe_arrow }
 
 pub fn describe_merge(diagram: Diagram, merge: Merge) -> Text {

@@ -2,8 +2,7 @@
 // done to them.
 import widgets/toasts
 import ../rules/arrow { Arrow, FactorId }
-import ../rules/diagram { Factor }
-import ../rules/merge { Merge }
+import ../rules/diagram { Factor, Merge }
 import ../rules/merge_sentences { describe_losses, describe_merge, explain_obstacle }
 import ./document
 import ./study

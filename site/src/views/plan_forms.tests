@@ -105,7 +105,7 @@ test "a file carries its plan, less any move on a factor that was taken out by h
   expect plan_shown(open_in_new_browser(file, "third")) == whole[..3]
 }
 
-const first_release_file: Str = embed "../rules/first_release.json"
+const first_release_file: Str = embed "../rules/diagram/first_release.json"
 
 test "a file from before there were plans opens with none, in place of this diagram's" {
   tab = open_tab("/")

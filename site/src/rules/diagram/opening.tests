@@ -1,6 +1,30 @@
-import json
-import ./diagram { Diagram }
-import ./helpers { file_with_names }
+import ../helpers { file_with_names }
+
+test "saved text reads back, unless it breaks a rule" {
+  text = json.encode(sample())
+  expect json.try_decode<Diagram>(text) == sample()
+  expect json.try_decode<Diagram>(text.replace(`"to":2`, `"to":7`)) is none
+  expect json.try_decode<Diagram>(text.replace(`"to":2`, `"to":1`)) is none
+  expect json.try_decode<Diagram>(text.replace(`"from":1,"to":2`, `"from":0,"to":1`)) is none
+  expect json.try_decode<Diagram>("\{}") is none
+}
+
+fn is_sound(text: Str) -> Bool { json.decode<Unchecked>(text).checked() is not none }
+
+test "a file has to give each factor a name and an id of its own" {
+  sound = file_with_names(["Café", "B", "Cafe"])
+  expect is_sound(sound) and not is_sound(sound.replace(`"id":2`, `"id":1`))
+  third = each("B", "b", " B", "CAFE\u{301}", "", " ")
+  expect not is_sound(file_with_names(["Café", "B", third]))
+}
+
+const first_release_file: Str = embed "first_release.json"
+
+test "a file from the first release is read, and is written the same way" {
+  diagram = json.decode<Diagram>(first_release_file)
+  expect diagram.arrows[..2] == sample().arrows and diagram.loop_name([0, 1]) == "Seesaw"
+  expect json.encode(diagram) == first_release_file.replace("\n", "")
+}
 
 fn mended(names: List<Text>) -> List<Text>? {
   (try json.try_decode<Diagram>(file_with_names(names))).factors.map(factor => factor.name)

@@ -1,5 +1,4 @@
-import ./diagram { Diagram, Refusal }
-import ./helpers { planned, sketch }
+import ../helpers { planned, sketch }
 
 fn with_plan(plan: Str) -> Diagram { planned(sketch("A+B B-C~"), plan) }
 

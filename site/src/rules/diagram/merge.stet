@@ -1,6 +1,6 @@
-// What becomes of arrows, a plan and loops' names when two factors turn out to mean the same.
-import ./arrow { Arrow, FactorId }
-import ./plan { Goal, Move, Plan, has_one_move_each }
+// Merges two factors that turn out to mean the same. `merge_factors` comes first, and then what
+// becomes of the arrows, the plan and the loops' names.
+part of diagram
 
 pub data Merge { gone: FactorId, kept: FactorId }
 
@@ -13,12 +13,111 @@ pub type Obstacle =
   | moves_differ
   | names_differ(Text, Text)
 
+// One factor takes over all that's said of another, which goes.
+pub fn Diagram.merge_factors(edit self, merge: Merge) {
+  claim if fails { identical(self, old self) }
+  claim if succeeds {
+    @factors == (old @factors).filter(factor => factor.id != merge.gone)
+  }
+
+  claim @title == old @title
+
+  // Whatever an arrow said of either factor and a third, an arrow says of the merged factor and
+  // that third.
+  claim if succeeds {
+    every before in old @arrows {
+      (from, to) = (merge.factor(before.from), merge.factor(before.to))
+      from == to or any after in @arrows {
+        after.joins(from, to)
+          and after.sign == before.sign
+          and after.is_delayed == before.is_delayed
+      }
+    }
+  }
+
+  // No arrow is made up, and those that didn't touch the factor that goes stay as they were.
+  claim if succeeds {
+    every after in @arrows {
+      any before in old @arrows { after == merge.arrow(before) }
+    }
+  }
+
+  claim if succeeds {
+    every arrow in old @arrows {
+      arrow.from == merge.gone or arrow.to == merge.gone or @arrows.has(arrow)
+    }
+  }
+
+  // Two factors that move opposite ways don't mean the same.
+  claim every arrow in old @arrows { fails or not merge.joins_opposites(arrow) }
+
+  // What's left of a loop is as reinforcing or balancing as it was, and so for a route's effect.
+  claim if succeeds {
+    every path: List<Arrow> {
+      if path.all(arrow => (old @arrows).has(arrow)) {
+        is_even(path.filter(arrow => not merge.swallows(arrow))) == is_even(path)
+      }
+    }
+  }
+
+  claim if succeeds { merge.carries_plan(old @plan, @plan) }
+
+  // A drawn loop that's still one loop keeps its name.
+  claim if succeeds {
+    every ids, name in old @loop_names {
+      if is_drawn(old @arrows, ids) and merge.loop_factors(ids) is some(after) {
+        @loop_name(after) == name
+      }
+    }
+  }
+
+  // It's refused only for a reason that's true.
+  claim if fails why { (old self).stands_in_the_way(merge, why) }
+
+  if merge.gone == merge.kept or not has_ids(@factors, [merge.gone, merge.kept]) {
+    fail Obstacle.not_two_factors
+  }
+
+  if @arrows.first_where(it => merge.swallows(it) and it.sign == :opposite) is some(arrow) {
+    fail Obstacle.opposite_arrow(arrow)
+  }
+
+  (arrows, plan) = (merge.arrows(@arrows), merge.plan(@plan))
+  loop_names = merge.loop_names(@arrows, @loop_names)
+  @factors.retain(factor => factor.id != merge.gone)
+  (@arrows, @plan, @loop_names) = (arrows, plan, loop_names)
+}
+
+spec fn Diagram.stands_in_the_way(self, merge: Merge, obstacle: Obstacle) -> Bool {
+  match obstacle {
+    :not_two_factors => merge.gone == merge.kept
+      or not has_id(@factors, merge.gone)
+      or not has_id(@factors, merge.kept)
+    :opposite_arrow(arrow) => @arrows.has(arrow) and merge.joins_opposites(arrow)
+    :arrows_differ(one, other) =>
+      @arrows.has(one) and @arrows.has(other) and merge.arrows_clash(one, other)
+    :goal_and_move => merge.joins_goal_and_move(@plan)
+    :moves_differ => merge.moves_clash(@plan.moves)
+    :names_differ(one, other) => merge.names_clash(@arrows, @loop_names, one, other)
+  }
+}
+
+// The names of the loops that this merge would split in two, or leave nothing of.
+pub fn Diagram.names_lost_by(self, merge: Merge) -> List<Text> {
+  var lost = List<Text>()
+  for ids, name in @loop_names {
+    if merge.loop_factors(ids) is none and is_drawn(@arrows, ids) { lost.push(name) }
+  }
+
+  lost
+}
+
 // The factor that stands for this one afterward.
 pub fn Merge.factor(self, id: FactorId) -> FactorId {
   if id == @gone { @kept } else { id }
 }
 
-pub fn Merge.arrow(self, arrow: Arrow) -> Arrow {
+fn Merge.arrow(self, arrow: Arrow) -> Arrow {
   claim result.from == @factor(arrow.from) and result.to == @factor(arrow.to)
   claim result.sign == arrow.sign and result.is_delayed == arrow.is_delayed
   claim result.bend == arrow.bend
@@ -35,19 +134,19 @@ fn Merge.twin(self, arrows: [Arrow], arrow: Arrow) -> Arrow? {
   arrows.first_where(other => other.joins(@factor(arrow.from), @factor(arrow.to)))
 }
 
-pub spec fn Merge.joins_opposites(self, arrow: Arrow) -> Bool {
+spec fn Merge.joins_opposites(self, arrow: Arrow) -> Bool {
   arrow.sign == :opposite and (arrow.joins(@gone, @kept) or arrow.joins(@kept, @gone))
 }
 
 // Whether the two would join the same factors, but differ in sign or delay.
-pub spec fn Merge.arrows_clash(self, one: Arrow, other: Arrow) -> Bool {
+spec fn Merge.arrows_clash(self, one: Arrow, other: Arrow) -> Bool {
   @factor(one.from) == @factor(other.from)
     and @factor(one.to) == @factor(other.to)
     and @factor(one.from) != @factor(one.to)
     and (one.sign != other.sign or one.is_delayed != other.is_delayed)
 }
 
-pub spec fn has_one_each_way(arrows: [Arrow]) -> Bool {
+spec fn has_one_each_way(arrows: [Arrow]) -> Bool {
   every j in 0..arrows.size {
     every i in 0..j {
       arrows[i].from != arrows[j].from or arrows[i].to != arrows[j].to
@@ -55,7 +154,7 @@ pub spec fn has_one_each_way(arrows: [Arrow]) -> Bool {
   }
 }
 
-pub fn Merge.arrows(self, arrows: [Arrow]) -> List<Arrow> {
+fn Merge.arrows(self, arrows: [Arrow]) -> List<Arrow> {
   proved require has_one_each_way(arrows) and every arrow in arrows { arrow.from != arrow.to }
   proved require @gone != @kept
   claim if fails why {
@@ -111,19 +210,19 @@ pub fn Merge.arrows(self, arrows: [Arrow]) -> List<Arrow> {
 }
 
 // Whether the goal and each move are still there, on the factor that now stands for theirs.
-pub spec fn Merge.carries_plan(self, before: Plan, after: Plan) -> Bool {
+spec fn Merge.carries_plan(self, before: Plan, after: Plan) -> Bool {
   moved = before.moves.map(move => Move { ..move, factor: @factor(move.factor) })
   after.goal == before.goal.map(goal => Goal { ..goal, factor: @factor(goal.factor) })
     and (every move: Move { after.moves.has(move) == moved.has(move) })
     and if has_one_move_each(moved) { after.moves == moved } else { true }
 }
 
-pub spec fn Merge.joins_goal_and_move(self, plan: Plan) -> Bool {
+spec fn Merge.joins_goal_and_move(self, plan: Plan) -> Bool {
   plan.goal is some(goal)
     and any move in plan.moves { @factor(move.factor) == @factor(goal.factor) }
 }
 
-pub spec fn Merge.moves_clash(self, moves: [Move]) -> Bool {
+spec fn Merge.moves_clash(self, moves: [Move]) -> Bool {
   any one in moves {
     any other in moves {
       @factor(one.factor) == @factor(other.factor) and one.setting != other.setting
@@ -131,7 +230,7 @@ pub spec fn Merge.moves_clash(self, moves: [Move]) -> Bool {
   }
 }
 
-pub fn Merge.plan(self, plan: Plan) -> Plan {
+fn Merge.plan(self, plan: Plan) -> Plan {
   claim if succeeds {
     @carries_plan(plan, result) and has_one_move_each(result.moves)
   }
@@ -159,7 +258,7 @@ pub fn Merge.plan(self, plan: Plan) -> Plan {
 }
 
 // Whether these factors are a loop as the list would give it. If not, its name is only waiting.
-pub fn is_drawn(arrows: [Arrow], ids: [FactorId]) -> Bool {
+fn is_drawn(arrows: [Arrow], ids: [FactorId]) -> Bool {
   ids.size >= 2
     and ids.all(id => ids[0] <= id and ids.count(other => other == id) == 1)
     and legs(ids).all(((from, to)) => arrows.any(arrow => arrow.joins(from, to)))
@@ -182,7 +281,7 @@ fn Merge.closes_gap(self, arrows: [Arrow], ids: [FactorId]) -> Bool {
 }
 
 // A loop's factors afterward, or none if the merge splits it in two or leaves nothing of it.
-pub fn Merge.loop_factors(self, ids: List<FactorId>) -> List<FactorId>? {
+fn Merge.loop_factors(self, ids: List<FactorId>) -> List<FactorId>? {
   claim if not ids.has(@gone) { result == ids }
 
   // A loop through just the factor that goes is the same loop through the one that stays.
@@ -226,7 +325,7 @@ fn from_lowest(ids: [FactorId]) -> List<FactorId> {
 }
 
 // Whether two drawn loops that would become one have these two names.
-pub spec fn Merge.names_clash(
+spec fn Merge.names_clash(
   self,
   arrows: [Arrow],
   names: Map<List<FactorId>, Text>,
@@ -245,7 +344,7 @@ pub spec fn Merge.names_clash(
   }
 }
 
-pub fn Merge.loop_names(
+fn Merge.loop_names(
   self,
   arrows: [Arrow],
   names: Map<List<FactorId>, Text>,

@@ -1,8 +1,6 @@
-import json
-import ./catalog
-import ./diagram { Diagram }
-import ./helpers { letters, named, planned, sketch }
-import ./loops { find_loops }
+import ../catalog
+import ../helpers { letters, named, planned, sketch }
+import ../loops { find_loops }
 
 // Merges E into B. Its id is the highest, and B's is neither the highest nor the lowest.
 fn merged(take diagram: Diagram) -> Diagram {

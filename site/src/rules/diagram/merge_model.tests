@@ -1,10 +1,9 @@
 // Compares a merge with a plain reading of its rules, which goes by arrows and not by lists of ids.
 import json
 import random
-import ./arrow { Arrow, FactorId, Sign, tails }
-import ./diagram { Diagram }
-import ./helpers { brute_force, planned, with_factors }
-import ./merge { Merge }
+import ../arrow { Arrow, FactorId, Sign, tails }
+import ../diagram { Diagram, Merge }
+import ../helpers { brute_force, planned, with_factors }
 
 // Most arrows are alike and most loops have no name, or nearly every merge would be refused.
 fn random_diagram(seed: Int) -> Diagram {
