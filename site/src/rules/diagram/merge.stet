@@ -269,17 +269,6 @@ fn legs(ids: [FactorId]) -> List<(FactorId, FactorId)> {
   List.filled_by(ids.size, at => (ids[at], ids[if at + 1 < ids.size { at + 1 } else { 0 }]))
 }
 
-// Whether the loop is waiting for an arrow between the two factors. A merge would close that gap
-// with no sign, and so could bring the loop's name back on one of the other kind.
-fn Merge.closes_gap(self, arrows: [Arrow], ids: [FactorId]) -> Bool {
-  claim not (result and is_drawn(arrows, ids))
-
-  legs(ids).any(((from, to)) => {
-    is_between = (from, to) == (@gone, @kept) or (from, to) == (@kept, @gone)
-    is_between and not arrows.any(arrow => arrow.joins(from, to))
-  })
-}
-
 // A loop's factors afterward, or none if the merge splits it in two or leaves nothing of it.
 fn Merge.loop_factors(self, ids: List<FactorId>) -> List<FactorId>? {
   claim if not ids.has(@gone) { result == ids }
@@ -324,6 +313,27 @@ fn from_lowest(ids: [FactorId]) -> List<FactorId> {
   ids[start..] + ids[..start]
 }
 
+// Where several names would end up on one loop, the highest rank wins, and then the latest. A name
+// that's waiting for a deleted arrow can't be seen or cleared, so it never stops a merge.
+table Standing     | rank: Int {
+  drawn            | 3
+  waiting_in_place | 2  // Its loop doesn't go through the factor that goes.
+  waiting_to_move  | 1
+}
+
+// How the name of the loop through these factors stands, or none if it has to be dropped.
+fn Merge.standing(self, arrows: [Arrow], ids: [FactorId]) -> Standing? {
+  claim (result == :drawn) == is_drawn(arrows, ids)
+
+  if is_drawn(arrows, ids) { return :drawn }
+  if not ids.has(@gone) { return :waiting_in_place }
+
+  // A deleted arrow between the two factors may have been opposite. The merge would close that gap
+  // with no sign, and so could bring the name back on a loop of the other kind.
+  gaps = legs(ids).filter(((from, to)) => not arrows.any(arrow => arrow.joins(from, to)))
+  if gaps.has((@gone, @kept)) or gaps.has((@kept, @gone)) { none } else { :waiting_to_move }
+}
+
 // Whether two drawn loops that would become one have these two names.
 spec fn Merge.names_clash(
   self,
@@ -365,11 +375,11 @@ fn Merge.loop_names(
     }
   }
 
-  var drawn = Map<List<FactorId>, Text>()
+  var merged = Map<List<FactorId>, Text>(), standings = Map<List<FactorId>, Standing>()
   for ids, name in names {
-    invariant every after, given in drawn {
-      any before, had in names {
-        had == given and is_drawn(arrows, before) and @loop_factors(before) == after
+    invariant every after, standing in standings {
+      standing != :drawn or any before, had in names {
+        merged.get(after) == had and is_drawn(arrows, before) and @loop_factors(before) == after
       }
     }
 
@@ -377,30 +387,19 @@ fn Merge.loop_names(
       if not _rest.has(before)
           and is_drawn(arrows, before)
           and @loop_factors(before) is some(after) {
-        drawn.get(after) == had
+        merged.get(after) == had and standings.get(after) == :drawn
       }
     }
 
-    if not is_drawn(arrows, ids) { continue }
+    standing = @standing(arrows, ids) else continue
     after = @loop_factors(ids) else continue
-    if drawn.get(after) is some(other) and other != name { fail Obstacle.names_differ(other, name) }
-    drawn[after] = name
-  }
-
-  // Nobody can see or clear a name that's waiting for an arrow, so it gives way to any other.
-  var merged = Map<List<FactorId>, Text>()
-  for ids, name in names {
-    invariant every before, had in names {
-      if not _rest.has(before)
-          and is_drawn(arrows, before)
-          and @loop_factors(before) is some(after) {
-        merged.get(after) == had
-      }
+    if standings.get(after) is some(rival) and rival.rank > standing.rank { continue }
+    if standings.get(after) == :drawn and merged[after] != name {
+      fail Obstacle.names_differ(merged[after], name)
     }
 
-    if @closes_gap(arrows, ids) { continue }
-    after = @loop_factors(ids) else continue
-    merged[after] = drawn.get(after) else names.get(after) else name
+    merged[after] = name
+    standings[after] = standing
   }
 
   merged
