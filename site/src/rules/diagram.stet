@@ -77,11 +77,10 @@ pub fn Diagram.factor(self, id: FactorId) -> Factor? {
   @factors.first_where(factor => factor.id == id)
 }
 
-// Lets a choice of factor lapse once that factor has gone.
-pub fn Diagram.if_present(self, id: FactorId?) -> FactorId? {
-  claim result == if id is some(chosen) and has_id(@factors, chosen) { id } else { none }
+pub fn Diagram.has_factors(self, ids: [FactorId]) -> Bool {
+  claim result == every id in ids { has_id(@factors, id) }
 
-  @factor(try id)?.id
+  has_ids(@factors, ids)
 }
 
 pub fn Diagram.name_of(self, id: FactorId) -> Text {

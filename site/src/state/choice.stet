@@ -1,18 +1,30 @@
+// How the page holds on to something that someone has chosen. Factors are known by id, and a new
+// factor may get a removed one's, so an id that's kept in a plain var can come to mean another
+// factor. Keep it in a `choice`. If Escape should let go of it too, add it to highlights.stet.
 import ../rules/arrow { FactorId }
 import ./document
 
-// A choice of one factor, or of none. It ends for good once that factor has gone, since a new one
-// may get the same id.
-pub helper factor_choice() {
-  var chosen: FactorId? = none
+// A choice ends for good as soon as it no longer `holds`, whether that's through an edit, an Undo
+// or another tab.
+pub helper choice<T: Copy>(holds: fn(T) -> Bool) {
+  var kept: T? = none
 
-  pub live id = document.current.if_present(@chosen)
+  pub live value: T? = if @kept is some(chosen) and holds(chosen) { @kept } else { none }
 
-  pub fn set(next: FactorId?) { @chosen = next }
+  pub fn set(next: T?) { @kept = next }
 
-  task forget_if_removed {
-    restart on @id
+  task forget_once_ended {
+    run while @kept is not none and @value is none
 
-    @chosen = @id
+    @kept = none
   }
+}
+
+// A choice of one of the diagram's factors, or of none.
+pub helper factor_choice() {
+  live chosen = choice<FactorId>(factor => document.current.has_factors([factor]))
+
+  pub live id = @chosen.value
+
+  pub fn set(next: FactorId?) { @chosen.set(next) }
 }

@@ -6,12 +6,10 @@ import ../rules/arrow { Arrow }
 import ../rules/diagram { Factor }
 import ./camera
 import ./document
-import ./planning
+import ./highlights
 import ./pointer
-import ./reading
 import ./selection
 import ./study
-import ./tracing
 
 pub type Action = new_factor | remove | spring_back | back_out | undo | redo | show_all | help
 
@@ -54,12 +52,7 @@ pub fn press(event: KeyEvent) {
     }
     :remove => selection.remove(copy selection.target)
     :spring_back => spring_back()
-    :back_out => {
-      selection.clear()
-      reading.close()
-      tracing.choose(none, none)
-      planning.close_route()
-    }
+    :back_out => highlights.clear()
     :undo => document.step_back()
     :redo => document.step_forward()
     :show_all => camera.show_all()

@@ -11,11 +11,8 @@ import ../rules/diagram { Diagram, Unchecked }
 import ./camera
 import ./document
 import ./draft
-import ./planning
-import ./reading
-import ./selection
+import ./highlights
 import ./study
-import ./tracing
 
 // A file of this size can have thousands of arrows, which stall the page for many seconds.
 const max_file_bytes = 500_000
@@ -26,10 +23,7 @@ pub action open(next: Diagram, renamed: Int = 0) {
   if is_own_work(document.current) and not await confirm_replacing() { return }
   document.change(it => it = copy next)
   draft.abandon()
-  selection.clear()
-  reading.close()
-  tracing.choose(none, none)
-  planning.close_route()
+  highlights.clear()
   camera.show_all()
   study.show(if next.arrows.is_empty() { :build } else { :loops })
   if renamed > 0 {

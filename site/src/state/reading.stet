@@ -4,6 +4,7 @@ import ../rules/arrow { Direction, FactorId }
 import ../rules/catalog { Entry }
 import ../rules/loops { started_at }
 import ../rules/sentences { story }
+import ./choice { choice }
 import ./document
 import ./study
 
@@ -11,13 +12,13 @@ import ./study
 const step_time = 2s
 const delayed_step_time = 4s
 
-var chosen: List<FactorId> = []
+live chosen = choice<List<FactorId>>(factors => document.current.has_factors(factors))
 var start: FactorId = 0
 
 pub var change = Direction.up
 
 // The loop is looked up afresh, so it follows edits, and closes if it's no longer listed.
-pub live entry: Entry? = study.listed.first_where(listed => listed.factors == @chosen)
+pub live entry: Entry? = study.listed.first_where(listed => @chosen.value == listed.factors)
 pub live path = @entry.map(open => started_at(open.path, open.factors.find(@start) else 0)) else []
 pub live steps = story(document.current, @path, @change)
 
@@ -32,16 +33,17 @@ pub live lit = @entry.map(open => {
 })
 
 pub fn toggle(factors: List<FactorId>) {
-  if @chosen == factors { close() } else { show(factors) }
+  if @chosen.value is some(open) and open == factors { close() } else { show(factors) }
 }
 
 pub fn show(factors: List<FactorId>) {
   study.show(:loops)
-  (@chosen, @start, @change) = (factors, factors[0], :up)
+  @chosen.set(factors)
+  (@start, @change) = (factors[0], :up)
   if @entry is some(open) { Window.scroll_into_view("loop-{open.tag}") }
 }
 
-pub fn close() { @chosen = [] }
+pub fn close() { @chosen.set(none) }
 pub fn start_at(id: FactorId) { @start = id }
 pub fn start_with(direction: Direction) { @change = direction }
 
@@ -65,11 +67,4 @@ task stop_when_the_story_changes {
   restart on @steps, study.topic
 
   stop()
-}
-
-// A new factor may get a removed one's id, and a loop through it is a different loop.
-task forget_if_removed {
-  run while @chosen.any(id => document.current.factor(id) is none)
-
-  close()
 }

@@ -35,6 +35,8 @@ fn Diagram.checked_name(self, id: FactorId, typed: Str) -> Text {
   name
 }
 
+// The new factor may get the id of one that was removed. So nothing may hold on to a factor's id
+// once it has gone: `remove_factor` sees to that in the diagram, and state/choice.stet on the page.
 pub fn Diagram.add_factor(edit self, typed: Str, x: Coordinate, y: Coordinate) -> FactorId {
   spec refusal = name_refusal(old @factors, none, tidy(typed))
   claim succeeds == (refusal is none)
