@@ -11,7 +11,7 @@ pub helper choice<T: Copy>(holds: fn(T) -> Bool) {
 
   pub live value: T? = if @kept is some(chosen) and holds(chosen) { @kept } else { none }
 
-  pub fn set(next: T?) { @kept = next }
+  pub fn set(take next: T?) { @kept = next }
 
   task forget_once_ended {
     run while @kept is not none and @value is none

@@ -9,5 +9,5 @@ pub fn clear() {
   selection.clear()
   reading.close()
   tracing.choose(none, none)
-  planning.close_route()
+  planning.open_route.close()
 }

@@ -1,14 +1,14 @@
 // The change that's being traced from one factor, to another or to all of them.
 import ../drawing/spotlight { on_rise }
-import ../rules/arrow { Arrow, FactorId, tails }
+import ../rules/arrow { Arrow, FactorId }
 import ../rules/routes { Routes }
 import ./choice { factor_choice }
 import ./document
+import ./route_choice { route_choice }
 import ./study
 
 live chosen_cause = factor_choice()
 live chosen_target = factor_choice()
-var chosen_route: List<FactorId> = []
 
 // The factor that the last pick let go of, with the cause and the target until then.
 var released: (FactorId, (FactorId?, FactorId?))? = none
@@ -23,10 +23,11 @@ pub live listed: List<List<Arrow>> = if @from_cause is some(all) and @target is 
   []
 }
 
-pub live open_route: List<Arrow>? = @listed.first_where(route => tails(route) == @chosen_route)
+// Choosing other factors closes this. An edit only hides it, for as long as it isn't listed.
+pub live open_route = route_choice((@cause, @target))
 
 pub live lit = @from_cause.map(all => {
-  if @open_route is some(route) { return on_rise(all.from).along(route) }
+  if @open_route.among(@listed) is some(route) { return on_rise(all.from).along(route) }
   on_rise(all.from).toward(@target, all.found, study.longest)
 })
 
@@ -34,7 +35,6 @@ pub fn choose(from: FactorId?, to: FactorId?) {
   @chosen_cause.set(from)
   @chosen_target.set(to)
   @released = none
-  close_route()
 }
 
 // On the board, the first factor that's picked is the cause, and later ones are the target.
@@ -52,12 +52,6 @@ pub fn pick(id: FactorId) {
 pub fn ends_before_selecting(id: FactorId) -> (FactorId?, FactorId?) {
   if @released is some((last, ends)) and last == id { ends } else { (@cause, @target) }
 }
-
-pub fn toggle_route(route: [Arrow]) {
-  @chosen_route = if @chosen_route == tails(route) { [] } else { tails(route) }
-}
-
-pub fn close_route() { @chosen_route = [] }
 
 // A new factor may get a removed one's id.
 task forget_released {

@@ -1,27 +1,16 @@
 // What the plan would do to its goal, to the other factors and to the loops.
-import ../rules/arrow { Arrow, tails }
 import ../rules/catalog { Entry }
 import ../rules/outlook { Judgement, is_broken, side_effects, verdict_of_route }
 import ../rules/plan_sentences { explain_verdict, side_effect_warning, verdict_warnings }
-import ../rules/routes { Effect, first_change }
+import ../rules/routes { Effect }
 import ../state/document
 import ../state/planning
 import ../state/study
 import ./limits { EarlyStop, LeftOut, ShowMore }
-import ./route_list { RouteRow }
+import ./route_rows { RouteRows }
 import ./timing_lines { TimingLines }
 
 pub view PlanVerdict(judged: Judgement) {
-  var shown = limits.rows_at_a_time
-  live rows: List<List<Arrow>> = planning.listed[..min(@shown, planning.listed.size)]
-
-  // The board would go on following a route that nobody can see being read out.
-  task close_if_out_of_sight {
-    run while planning.open_route is some(route) and not @rows.has(route)
-
-    planning.close_route()
-  }
-
   plan = document.current.plan
 
   <div id="verdict" class="verdict verdict-{judged.verdict().name}" role="status" tabindex="-1">
@@ -34,22 +23,17 @@ pub view PlanVerdict(judged: Judgement) {
     turn={judged.turn()}
   />
   for warning in verdict_warnings(judged) { <p class="alert warning">{warning}</p> }
-  if not planning.listed.is_empty() {
-    <ul class="findings" aria-label="Routes to the goal">
-      for route in @rows key tails(route) {
-        verdict = verdict_of_route(plan, judged.goal, route)
-        <RouteRow
-          route={route}
-          change={first_change(route, plan.lowered())}
-          is_open={planning.open_route == route}
-          on.toggle={planning.toggle_route(route)}
-        >
-          <b class="verdict-{verdict.name}">{verdict.label}</b>
-        </RouteRow>
-      }
-    </ul>
-  }
-  <ShowMore shown={edit @shown} total={planning.listed.size}/>
+  <RouteRows
+    routes={planning.listed}
+    open_route={planning.open_route}
+    lowered={plan.lowered()}
+    label="Routes to the goal"
+  >
+    view outcome(route) {
+      verdict = verdict_of_route(plan, judged.goal, route)
+      <b class="verdict-{verdict.name}">{verdict.label}</b>
+    }
+  </RouteRows>
   <LeftOut found={judged.found} thing="route"/>
 }
 
