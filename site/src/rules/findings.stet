@@ -1,6 +1,7 @@
-// What some routes add up to at the chosen length: all together, at first, and later.
-import ./arrow { Arrow, FactorId }
-import ./routes { Effect, effect_of, ends_in_rise }
+// What some routes add up to at the chosen length: all together, at first, and later. Routes and
+// Plan both go by these, and give the same warnings where longer routes would change one.
+import ./arrow { Arrow, FactorId, is_even }
+import ./routes { Effect, Routes, effect_of, ends_in_rise }
 
 // A finding is doubtful if it's only clear because the longer routes are left out.
 pub data Finding { effect: Effect, is_doubtful: Bool }
@@ -30,6 +31,22 @@ pub fn Finding.new(routes: [List<Arrow>], longest: Int, lowered: [FactorId] = []
 
   effect = effect_of(routes.filter(route => route.size <= longest), lowered)
   Finding { effect, is_doubtful: effect != :ambiguous and effect_of(routes, lowered) == :ambiguous }
+}
+
+// What a rise in the factor that `all` starts from does to `to`.
+pub fn finding_for(all: Routes, to: FactorId, longest: Int) -> Finding {
+  claim result.effect == effect_of(all.to(to, longest))
+
+  // Any two routes that disagree, as far as the search got, lead to a verdict or a warning.
+  claim (result.is_doubtful or result.effect == :ambiguous) == any one: List<Arrow> {
+    any other: List<Arrow> {
+      all.has_reached(one, to) and all.has_reached(other, to) and is_even(one) != is_even(other)
+    }
+  }
+
+  claim not (result.is_doubtful and result.effect == :ambiguous)
+
+  Finding(all.found_to(to).paths, longest)
 }
 
 pub data Timing { at_first: Finding, later: Finding }
@@ -63,4 +80,22 @@ pub fn Timing.warnings(self) -> List<Text> {
   }
 
   warnings
+}
+
+// The warnings that go under an answer and its timing. `thing` is what the tab calls that answer.
+pub fn answer_warnings(thing: Str, overall: Finding, timing: Timing) -> List<Text> {
+  claim result.size == [overall, timing.at_first, timing.later].count(it => it.is_doubtful)
+
+  var warnings = timing.warnings()
+  if overall.is_doubtful {
+    warnings.insert(0, "With longer routes, this {thing} would be ambiguous.")
+  }
+
+  warnings
+}
+
+// The warning that goes over a list of factors, of which those with these names are doubtful.
+pub fn warning_for(thing: Str, names: [Text]) -> Text? {
+  if names.is_empty() { return none }
+  "With longer routes, the {thing} would be ambiguous for {names.join(", ")}."
 }

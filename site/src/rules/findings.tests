@@ -1,5 +1,4 @@
 import ./helpers { sketch }
-import ./routes { Routes }
 
 fn timing(arrows: Str, longest: Int = 9, lowered: [FactorId] = []) -> Timing {
   Timing(Routes(sketch(arrows), from: 0).found_to(3).paths, longest, lowered)
@@ -21,4 +20,11 @@ test "a line is doubtful just if longer routes of its own kind would make it amb
     == ["With longer routes, it would be ambiguous at first."]
   expect timing("A+C C+D~ A+B B-D~", longest: 1).warnings()
     == ["With longer routes, it would be ambiguous later."]
+}
+
+test "a disagreement is hidden until the length takes in both sides" {
+  routes = Routes(sketch("A+E E-D A+B B+C C+D"), from: 0)
+  expect [1, 2, 3].map(longest => finding_for(routes, 3, longest).is_doubtful)
+    == [true, true, false]
+  expect not finding_for(routes, 2, 1).is_doubtful
 }

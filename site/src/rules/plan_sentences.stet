@@ -1,6 +1,7 @@
 // Puts a plan into words, for the page and the handout alike.
 import ./arrow { Direction }
 import ./diagram { Diagram }
+import ./findings { answer_warnings, warning_for }
 import ./outlook { Judgement, SideEffect, verdict_of_route }
 import ./plan { Goal, Move }
 import ./sentences { agreement }
@@ -37,19 +38,10 @@ pub fn verdict_warnings(judged: Judgement) -> List<Text> {
   claim result.size
     == [judged.overall, judged.timing.at_first, judged.timing.later].count(it => it.is_doubtful)
 
-  var warnings = judged.timing.warnings()
-  if judged.overall.is_doubtful {
-    warnings.insert(0, "With longer routes, this verdict would be ambiguous.")
-  }
-
-  warnings
+  answer_warnings("verdict", judged.overall, judged.timing)
 }
 
 pub fn side_effect_warning(sides: [SideEffect]) -> Text? {
   warning_for("side effect", sides.filter(it => it.finding.is_doubtful).map(it => it.factor.name))
 }
 
-pub fn warning_for(thing: Str, names: [Text]) -> Text? {
-  if names.is_empty() { return none }
-  "With longer routes, the {thing} would be ambiguous for {names.join(", ")}."
-}

@@ -60,21 +60,8 @@ pub fn Routes.found_to(self, to: FactorId) -> Found {
   Found { paths: @to(to, Int.max_value()), stopped_after: @found.stopped_after }
 }
 
-// Whether the effect on `to` is only clear because the longer routes are left out.
-pub fn Routes.hides_disagreement(self, to: FactorId, longest: Int) -> Bool {
-  // Any two routes that disagree, as far as the search got, lead to a verdict or a warning.
-  claim (result or effect_of(@to(to, longest)) == :ambiguous) == any one: List<Arrow> {
-    any other: List<Arrow> {
-      @has_reached(one, to) and @has_reached(other, to) and is_even(one) != is_even(other)
-    }
-  }
-
-  claim not (result and effect_of(@to(to, longest)) == :ambiguous)
-
-  effect_of(@to(to, longest)) != :ambiguous and effect_of(@found_to(to).paths) == :ambiguous
-}
-
-spec fn Routes.has_reached(self, path: [Arrow], to: FactorId) -> Bool {
+// Whether this is a route to `to` that's no longer than the search got.
+pub spec fn Routes.has_reached(self, path: [Arrow], to: FactorId) -> Bool {
   is_route(@arrows, path, @from, to) and @found.covers(path.size)
 }
 

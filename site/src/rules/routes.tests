@@ -21,9 +21,3 @@ test "a route doesn't go round a loop on its way, or at either end" {
   expect routes.to(3, 9).map(route => letters(route)) == ["ABD"]
   expect routes.to(0, 9).is_empty()
 }
-
-test "a disagreement is hidden until the length takes in both sides" {
-  routes = Routes(sketch("A+E E-D A+B B+C C+D"), from: 0)
-  expect [1, 2, 3].map(longest => routes.hides_disagreement(3, longest)) == [true, true, false]
-  expect not routes.hides_disagreement(2, 1)
-}

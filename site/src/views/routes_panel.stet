@@ -1,5 +1,6 @@
 // Asks what a rise in one factor does to the others.
-import ../rules/routes { Effect, Routes, effect_of }
+import ../rules/findings { finding_for, warning_for }
+import ../rules/routes { Effect, Routes }
 import ../state/document
 import ../state/study
 import ../state/tracing
@@ -45,15 +46,12 @@ pub view RoutesPanel() {
 
 view Overview(all: Routes) {
   live others = document.current.factors.filter(factor => factor.id != all.from)
-  live effects = Map.of(@others, factor => (factor.id, effect_of(all.to(factor.id, study.longest))))
-  live doubtful = @others.filter(factor => all.hides_disagreement(factor.id, study.longest))
+  live findings = Map.of(@others, factor => (factor.id, finding_for(all, factor.id, study.longest)))
+  live doubtful = @others.filter(factor => @findings[factor.id].is_doubtful).map(it => it.name)
 
-  if not @doubtful.is_empty() {
-    names = @doubtful.map(factor => factor.name).join(", ")
-    <p class="alert warning">"With longer routes, the effect would be ambiguous for {names}."</p>
-  }
+  if warning_for("effect", @doubtful) is some(warning) { <p class="alert warning">{warning}</p> }
   for effect in Effect.all {
-    factors = @others.filter(factor => @effects.get(factor.id) == effect)
+    factors = @others.filter(factor => @findings[factor.id].effect == effect)
     if factors.is_empty() { continue }
     <section class="group effect-{effect.name}">
       <h3>{effect.heading}</h3>

@@ -1,6 +1,6 @@
 // The moves that would help the goal, each of which one press adds to the plan.
+import ../rules/findings { warning_for }
 import ../rules/plan { Move }
-import ../rules/plan_sentences { warning_for }
 import ../rules/suggestions { Advice, Suggestion, approaches, suggest }
 import ../state/document
 import ../state/study

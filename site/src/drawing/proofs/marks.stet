@@ -2,6 +2,7 @@
 part of spotlight
 
 import ../../rules/diagram { Diagram }
+import ../../rules/findings { finding_for }
 import ../../rules/outlook { judge, side_effects }
 import ../../rules/routes { Effect, Routes, effect_of }
 
@@ -16,8 +17,9 @@ spec fn mark_for(listed: Effect) -> Tone? {
 
 pub proof fn marks_agree_with_routes(all: Routes, target: FactorId?, longest: Int, id: FactorId) {
   claim if on_rise(all.from).toward(target, all.found, longest) returns light
-      and light.outcomes.get(id) is some(mark) {
-    mark == mark_for(effect_of(all.to(id, longest)))
+      and light.outcomes.get(id) is some(mark)
+      and finding_for(all, id, longest) returns finding {
+    mark == mark_for(finding.effect)
   }
 
   routes = all.to(id, longest)
