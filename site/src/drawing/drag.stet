@@ -4,14 +4,7 @@ import ../rules/diagram { Diagram }
 import ./cards { Card }
 import ./curves { Curve, bend_through }
 import ./geometry { Area, Point }
-
-// What a press landed on. A factor's handle is where a new arrow is pulled from.
-pub type Grip =
-  | background
-  | factor(FactorId)
-  | handle(FactorId)
-  | arrow(FactorId, FactorId)
-  | marker(List<FactorId>)
+import ./grip { Grip }
 
 pub data Drag { grip: Grip, start: Point, now: Point }
 
@@ -21,12 +14,12 @@ fn area_of(diagram: Diagram, id: FactorId) -> Area? { Card(try diagram.factor(id
 // Moves the factor or bends the arrow that's held.
 pub fn Drag.apply(self, edit diagram: Diagram) {
   match @grip {
-    :factor(id) => {
+    :on(:factor(id)) => {
       area = area_of(diagram, id) else return
       (x, y) = area.center.plus(@now.minus(@start)).coordinates()
       diagram.move_factor(id, x, y)
     }
-    :arrow(from, to) => {
+    :on(:arrow(from, to)) => {
       held = diagram.arrow(from, to) else return
       (some(tail), some(head)) = (area_of(diagram, from), area_of(diagram, to)) else return
       diagram.update_arrow(Arrow { ..held, bend: bend_through(tail.center, head.center, @now) })
@@ -36,14 +29,14 @@ pub fn Drag.apply(self, edit diagram: Diagram) {
 }
 
 // The factor that the pointer is on, or very near.
-pub fn Drag.target(self, diagram: Diagram) -> FactorId? {
+pub fn Drag.factor_under(self, diagram: Diagram) -> FactorId? {
   diagram.factors.last_where(factor => Card(factor).area.distance_to(@now) < 16.0)?.id
 }
 
 // The arrow that's being pulled from a handle. It snaps to the factor that it would join.
 pub fn Drag.sketch(self, diagram: Diagram) -> Curve? {
   :handle(from) = @grip else return none
-  head = match @target(diagram) {
+  head = match @factor_under(diagram) {
     some(id) if id == from => return none
     some(id) => try area_of(diagram, id)
     none => Area { center: @now, width: 0.0, height: 0.0 }

@@ -44,4 +44,3 @@ pub fn verdict_warnings(judged: Judgement) -> List<Text> {
 pub fn side_effect_warning(sides: [SideEffect]) -> Text? {
   warning_for("side effect", sides.filter(it => it.finding.is_doubtful).map(it => it.factor.name))
 }
-

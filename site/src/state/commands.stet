@@ -6,6 +6,7 @@ import ../rules/arrow { Arrow }
 import ../rules/diagram { Factor }
 import ./camera
 import ./document
+import ./editing
 import ./highlights
 import ./pointer
 import ./selection
@@ -41,7 +42,7 @@ pub var shows_help = false
 pub fn set_help(is_shown: Bool) { @shows_help = is_shown }
 
 pub fn press(event: KeyEvent) {
-  if event.key == "Tab" { selection.note_tab() }
+  if event.key == "Tab" { selection.note(:tab_key) }
   if event.in_text_field or is_menu_open() { return }
   chosen = @listener.press(event, listed + unlisted) else return
   pointer.let_go()
@@ -50,7 +51,7 @@ pub fn press(event: KeyEvent) {
       study.show(:build)
       Window.focus("new-factor")
     }
-    :remove => selection.remove(copy selection.target)
+    :remove => if selection.for_keys is some(piece) { editing.remove(piece) }
     :spring_back => spring_back()
     :back_out => highlights.clear()
     :undo => document.step_back()
@@ -70,11 +71,9 @@ pub fn press_on_board(event: KeyEvent) {
   event.prevent_default()
   if event.shift { return camera.look(direction) }
   camera.hold_still()
-  match (selection.target.as_factor(), selection.target.as_arrow()) {
-    (some(factor), _) => nudge(factor, direction)
-    (_, some(link)) => bend(link, direction)
-    else => camera.look(direction)
-  }
+  piece = selection.for_keys else return camera.look(direction)
+  if piece.factor_in(document.current) is some(factor) { return nudge(factor, direction) }
+  if piece.arrow_in(document.current) is some(link) { bend(link, direction) }
 }
 
 fn nudge(factor: Factor, direction: Point) {
@@ -89,7 +88,7 @@ fn bend(link: Arrow, direction: Point) {
 }
 
 fn spring_back() {
-  link = selection.target.as_arrow() else return
+  link = selection.for_keys?.arrow_in(document.current) else return
   document.change(it => it.update_arrow(Arrow { ..link, bend: none }))
 }
 

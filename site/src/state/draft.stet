@@ -44,5 +44,5 @@ pub fn finish(name: Str) {
 
   if not was_added { return }
   abandon()
-  if source is some(from) { selection.select_arrow(from, id) }
+  if source is some(from) { selection.select(:arrow(from, id)) }
 }

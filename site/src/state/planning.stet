@@ -11,7 +11,8 @@ pub live judgement: Judgement? = judge(document.current.plan, @found, study.long
 pub live listed: List<List<Arrow>> = @judgement?.found.up_to(study.longest) else []
 
 // A route to another goal is another route. This one also closes whenever a factor comes or goes.
-pub live open_route = route_choice((document.current.plan.goal?.factor, document.current.factors.size))
+pub live open_route =
+  route_choice((document.current.plan.goal?.factor, document.current.factors.size))
 
 pub live lit: Spotlight? = {
   plan = document.current.plan

@@ -14,7 +14,7 @@ import ../state/reading
 import ../state/study
 import ../state/tracing
 import ./draft_card { DraftCard }
-import ./pieces { ArrowPiece, FactorPiece, MarkerPiece, Sketch }
+import ./pieces { ArrowPiece, FactorPiece, LoopMarker, Sketch }
 
 pub view Board() {
   <div class="board" on.keydown={commands.press_on_board(event)}>
@@ -67,7 +67,7 @@ view Picture() {
 
   if study.topic is :build | :loops {
     for marker in place_markers(@drawn, study.listed) key marker.entry.factors {
-      <MarkerPiece marker={marker}/>
+      <LoopMarker marker={marker}/>
     }
   }
   for curve in @drawn.curves key (curve.arrow.from, curve.arrow.to) {

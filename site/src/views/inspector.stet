@@ -2,10 +2,12 @@
 import icons { Icon }
 import widgets/menus
 import widgets/toasts
+import ../drawing/grip { Piece }
 import ../rules/arrow { Arrow }
 import ../rules/diagram { Factor, Refusal }
 import ../rules/sentences { describe_arrow }
 import ../state/document
+import ../state/editing
 import ../state/selection
 import ../state/study
 import ../state/tracing
@@ -84,7 +86,7 @@ view MergeMenu(factor: Factor) {
     view label() { <Icon name={icons.merge}/>"Merge into" }
     for other in document.current.factors {
       if other.id == factor.id { continue }
-      <menus.MenuItem on.click={selection.merge_into(other.id)}>
+      <menus.MenuItem on.click={editing.merge_into(other.id)}>
         <span class="other-factor">{other.name}</span>
       </menus.MenuItem>
     }
@@ -97,13 +99,13 @@ view ArrowTools(link: Arrow) {
     <div class="segmented" role="group" aria-label="Sign">
       <button
         aria-pressed={link.sign == :same}
-        on.click={selection.change_arrow(it => it.sign = :same)}
+        on.click={editing.change_arrow(it => it.sign = :same)}
       >
         "+ Same"
       </button>
       <button
         aria-pressed={link.sign == :opposite}
-        on.click={selection.change_arrow(it => it.sign = :opposite)}
+        on.click={editing.change_arrow(it => it.sign = :opposite)}
       >
         "− Opposite"
       </button>
@@ -112,7 +114,7 @@ view ArrowTools(link: Arrow) {
       <input
         type="checkbox"
         checked={link.is_delayed}
-        on.change={selection.change_arrow(it => it.is_delayed = checked)}
+        on.change={editing.change_arrow(it => it.is_delayed = checked)}
       />
       "Delay"
     </label>
@@ -120,7 +122,7 @@ view ArrowTools(link: Arrow) {
       class="icon"
       aria-label="Reverse arrow"
       data-tip="Reverse arrow"
-      on.click={selection.reverse()}
+      on.click={editing.reverse()}
     >
       <Icon name={icons.arrow_left_right}/>
     </button>
@@ -128,8 +130,8 @@ view ArrowTools(link: Arrow) {
   </div>
 }
 
-view DeleteButton(label: Str, piece: selection.Piece) {
-  <button class="icon" aria-label={label} data-tip={label} on.click={selection.remove(piece)}>
+view DeleteButton(label: Str, piece: Piece) {
+  <button class="icon" aria-label={label} data-tip={label} on.click={editing.remove(piece)}>
     <Icon name={icons.trash_2}/>
   </button>
 }

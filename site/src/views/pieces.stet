@@ -2,8 +2,8 @@
 import ../drawing/captions { baseline }
 import ../drawing/cards { Card }
 import ../drawing/curves { Curve }
-import ../drawing/drag { Grip }
 import ../drawing/geometry { Area, bounds }
+import ../drawing/grip { Grip }
 import ../drawing/markers { Marker }
 import ../drawing/spotlight { Spotlight, tone_of }
 import ../rules/sentences { describe_arrow }
@@ -15,24 +15,15 @@ import ../state/study
 
 // SVG has no buttons, so this stands in for one. The board finds a pointer's taps itself, which
 // leaves the keys, and the clicks that a screen reader makes.
-view Piece(grip: Grip, label: Str, children: view(), ...g) {
-  piece: selection.Piece = match grip {
-    :factor(id) => :factor(id)
-    :arrow(from, to) => :arrow(from, to)
-    else => :nothing
-  }
-
+view SvgButton(grip: Grip, label: Str, children: view(), ...g) {
   <g
     id={pointer.element_of(grip)}
     role="button"
     tabindex="0"
     aria-label={label}
-    on.pointerdown={
-      pointer.touch(grip)
-      selection.note_press(piece)
-    }
-    on.focus={if piece != :nothing { selection.note_focus(piece) }}
-    on.blur={selection.note_blur()}
+    on.pointerdown={pointer.land_on(grip)}
+    on.focus={if grip.piece() is some(piece) { selection.note(:focus(piece)) }}
+    on.blur={selection.note(:blur)}
     on.click={if event.click_count == 0 { pointer.tap(grip) }}
     on.keydown.enter={pointer.tap(grip)}
     on.keydown.space={pointer.tap(grip)}
@@ -57,8 +48,8 @@ pub view FactorPiece(card: Card, lit: Spotlight?) {
   // The Goal tab can't go higher without covering an arrow's head, so the name makes room for it.
   drop = if lit?.plan.aims_at(card.id) == true { 6.0 } else { 0.0 }
 
-  <Piece
-    grip={:factor(card.id)}
+  <SvgButton
+    grip={:on(:factor(card.id))}
     label={card.name}
     class="factor"
     class.dim={lit?.dims_factor(card.id) == true}
@@ -68,17 +59,17 @@ pub view FactorPiece(card: Card, lit: Spotlight?) {
     for at, line in card.lines key at {
       <text class="name" x={area.center.x} y={card.baseline(at) + drop}>{line}</text>
     }
-    if selection.focused == :factor(card.id) { <FocusFrame around={area}/> }
+    if selection.framed == :factor(card.id) { <FocusFrame around={area}/> }
     if lit is some(light) { <Marks card={card} light={light}/> }
     <g
       class="handle"
       transform="translate({area.right()} {area.bottom()})"
-      on.pointerdown={pointer.touch(:handle(card.id))}
+      on.pointerdown={pointer.land_on(:handle(card.id))}
     >
       <circle r="12"/>
       <path d="M -6 0 H 6 M 1 -5 L 6 0 L 1 5"/>
     </g>
-  </Piece>
+  </SvgButton>
 }
 
 // The change that starts at a factor is on its left, and one that arrives there is on its right. A
@@ -115,8 +106,8 @@ pub view ArrowPiece(curve: Curve, lit: Spotlight?) {
   band = lit?.tone_on(arrow)
   is_cut = lit?.cuts(arrow) == true
 
-  <Piece
-    grip={:arrow(arrow.from, arrow.to)}
+  <SvgButton
+    grip={:on(:arrow(arrow.from, arrow.to))}
     label={describe_arrow(document.current, arrow)}
     class="arrow {arrow.sign.name}"
     class.dim={lit?.dims_arrow(arrow) == true}
@@ -147,10 +138,10 @@ pub view ArrowPiece(curve: Curve, lit: Spotlight?) {
         {if arrow.sign == :same { "+" } else { "−" }}
       </text>
     </g>
-    if selection.focused == :arrow(arrow.from, arrow.to) {
+    if selection.framed == :arrow(arrow.from, arrow.to) {
       <FocusFrame around={curve.sign_area()}/>
     }
-  </Piece>
+  </SvgButton>
 }
 
 pub view Sketch(curve: Curve) {
@@ -160,11 +151,11 @@ pub view Sketch(curve: Curve) {
   </g>
 }
 
-pub view MarkerPiece(marker: Marker) {
+pub view LoopMarker(marker: Marker) {
   entry = marker.entry
   is_dim = study.topic == :loops and reading.entry is some(open) and open.factors != entry.factors
 
-  <Piece
+  <SvgButton
     grip={:marker(entry.factors)}
     label="Loop {entry.tag}"
     class="marker tone-{entry.kind.name}"
@@ -175,5 +166,5 @@ pub view MarkerPiece(marker: Marker) {
     <path d={marker.ring()}/>
     <text y="5">{entry.tag}</text>
     for at, line in marker.caption key at { <text class="nickname" y={baseline(at)}>{line}</text> }
-  </Piece>
+  </SvgButton>
 }

@@ -26,7 +26,9 @@ pub view RouteList(all: Routes, target: FactorId) {
     </p>
   </div>
   <TimingLines at_first={@timing.at_first.effect.label} later={@timing.later.effect.label}/>
-  for warning in answer_warnings("effect", @overall, @timing) { <p class="alert warning">{warning}</p> }
+  for warning in answer_warnings("effect", @overall, @timing) {
+    <p class="alert warning">{warning}</p>
+  }
   <RouteRows routes={tracing.listed} open_route={tracing.open_route}>
     view outcome(route) { <b>{effect_of([route]).label}</b> }
   </RouteRows>
