@@ -19,23 +19,19 @@ pub fn remove(unwanted: Piece) {
 }
 
 pub fn merge_into(kept: FactorId) {
-  merging = Merge { gone: (selection.factor else return).id, kept }
+  merge = Merge { gone: (selection.factor else return).id, kept }
   before = copy document.current
-
-  // Routes lets go of a factor once it has gone, so these are read first.
-  (cause, effect) = tracing.ends_before_selecting(merging.gone)
-  document.change(it => it.merge_factors(merging)) catch obstacle {
+  var merged = copy before
+  merged.merge_factors(merge) catch obstacle {
     return toasts.show(explain_obstacle(before, obstacle), duration: reading_time)
   }
 
-  if cause == merging.gone or effect == merging.gone {
-    tracing.choose(cause.map(id => merging.factor(id)), effect.map(id => merging.factor(id)))
-  }
-
+  tracing.follow_merge(merge)
+  document.change(it => it = copy merged)
   selection.select(:factor(kept))
   Window.focus("board")
-  toasts.show(describe_merge(before, merging))
-  if describe_losses(before, merging) is some(losses) {
+  toasts.show(describe_merge(before, merge))
+  if describe_losses(before, merge) is some(losses) {
     toasts.show(losses, kind: :warning, duration: reading_time)
   }
 }

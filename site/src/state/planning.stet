@@ -10,7 +10,7 @@ pub live found = plan_routes(document.current)
 pub live judgement: Judgement? = judge(document.current.plan, @found, study.longest)
 pub live listed: List<List<Arrow>> = @judgement?.found.up_to(study.longest) else []
 
-// A route to another goal is another route. This one also closes whenever a factor comes or goes.
+// Another goal closes this. Unlike the one in Routes, so does any factor's coming or going.
 pub live open_route =
   route_choice((document.current.plan.goal?.factor, document.current.factors.size))
 

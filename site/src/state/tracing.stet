@@ -1,8 +1,9 @@
 // The change that's being traced from one factor, to another or to all of them.
 import ../drawing/spotlight { on_rise }
 import ../rules/arrow { Arrow, FactorId }
+import ../rules/diagram { Merge }
 import ../rules/routes { Routes }
-import ./choice { factor_choice }
+import ./choice { choice, factor_choice }
 import ./document
 import ./route_choice { route_choice }
 import ./study
@@ -10,8 +11,11 @@ import ./study
 live chosen_cause = factor_choice()
 live chosen_target = factor_choice()
 
-// The factor that the last pick let go of, with the cause and the target until then.
-var released: (FactorId, (FactorId?, FactorId?))? = none
+// A pick that let go of a factor, and how things stood just before it.
+data Release { factor: FactorId, cause: FactorId?, target: FactorId?, factor_count: Int }
+
+// This lasts until something else is chosen here, or a factor comes or goes.
+live release = choice<Release>(it => it.factor_count == document.current.factors.size)
 
 pub live cause = @chosen_cause.id
 pub live target = @chosen_target.id
@@ -34,7 +38,7 @@ pub live lit = @from_cause.map(all => {
 pub fn choose(from: FactorId?, to: FactorId?) {
   @chosen_cause.set(from)
   @chosen_target.set(to)
-  @released = none
+  @release.set(none)
 }
 
 // On the board, the first factor that's picked is the cause, and later ones are the target.
@@ -42,20 +46,22 @@ pub fn choose(from: FactorId?, to: FactorId?) {
 pub fn pick(id: FactorId) {
   if @cause is none { return choose(id, none) }
   if @cause != id and @target != id { return choose(@cause, id) }
-  ends = (copy @cause, copy @target)
+  factor_count = document.current.factors.size
+  released = Release { factor: id, cause: @cause, target: @target, factor_count }
   choose(if @cause == id { none } else { @cause }, none)
-  @released = (id, ends)
+  @release.set(released)
 }
 
-// The cause and the target for a merge of this factor to carry on with. It has to be selected
-// first, and that's a pick, so having just let go of it doesn't count.
-pub fn ends_before_selecting(id: FactorId) -> (FactorId?, FactorId?) {
-  if @released is some((last, ends)) and last == id { ends } else { (@cause, @target) }
-}
+// Gives the place of the factor that goes to the one that stays. This has to come before the
+// diagram changes, since that ends any choice of the factor that goes.
+pub fn follow_merge(merge: Merge) {
+  // A factor is picked on the way to merging it, and that shouldn't cost it its place.
+  (from, to) = if @release.value is some(before) and before.factor == merge.gone {
+    (before.cause, before.target)
+  } else {
+    (@cause, @target)
+  }
 
-// A new factor may get a removed one's id.
-task forget_released {
-  restart on document.current.factors.size
-
-  @released = none
+  if from != merge.gone and to != merge.gone { return }
+  choose(from.map(id => merge.factor(id)), to.map(id => merge.factor(id)))
 }
