@@ -46,6 +46,11 @@ pub fn finding_for(all: Routes, to: FactorId, longest: Int) -> Finding {
 
   claim not (result.is_doubtful and result.effect == :ambiguous)
 
+  // The longer routes can't settle a disagreement, and in a tangle they're most of the work.
+  if effect_of(all.to(to, longest)) == :ambiguous {
+    return Finding { effect: :ambiguous, is_doubtful: false }
+  }
+
   Finding(all.found_to(to).paths, longest)
 }
 
