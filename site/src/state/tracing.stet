@@ -27,7 +27,7 @@ pub live listed: List<List<Arrow>> = if @from_cause is some(all) and @target is 
   []
 }
 
-// Choosing other factors closes this. An edit only hides it, for as long as it isn't listed.
+// Any choice of factors closes this. An edit only hides it, for as long as it isn't listed.
 pub live open_route = route_choice((@cause, @target))
 
 pub live lit = @from_cause.map(all => {
@@ -39,6 +39,7 @@ pub fn choose(from: FactorId?, to: FactorId?) {
   @chosen_cause.set(from)
   @chosen_target.set(to)
   @release.set(none)
+  @open_route.close()
 }
 
 // On the board, the first factor that's picked is the cause, and later ones are the target.
