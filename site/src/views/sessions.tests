@@ -1,7 +1,7 @@
 // Short sessions that go from one tab to another. Each starts from the first example.
 import test_tabs { BrowserTab, css, open_tab }
 import ./driver {
-  act, add_factor, ask_routes, board, card, counts, groups_shown, loop_row, loops_listed,
+  act, add_arrow, add_factor, ask_routes, board, card, counts, groups_shown, loop_row, loops_listed,
   loops_tagged, plan_shown, route_row, sign, start_new, verdict_shown, want,
 }
 
@@ -134,4 +134,28 @@ test "the keys undo a deletion, and both of Redo's take it away again" {
     tab.press(redo)
     expect counts(tab) == (8, 11) and tab.count(card("Hiring")) == 0
   }
+}
+
+test "the example in README.md runs as it's shown" {
+  tab = open_tab("/")
+  start_new(tab, "Blank diagram")
+  for name in ["Backlog", "Overtime", "Fatigue"] { add_factor(tab, name) }
+  add_arrow(tab, "Backlog", "raises", "Overtime")
+  add_arrow(tab, "Overtime", "lowers", "Backlog")
+  tab.click("after a delay")
+  add_arrow(tab, "Overtime", "raises", "Fatigue")
+  add_arrow(tab, "Fatigue", "raises", "Backlog")
+  tab.click("Loops")
+  expect loops_tagged(tab) == "B1 Balancing loop R1 Reinforcing loop"
+  tab.click(loop_row("Reinforcing loop"))
+  expect tab.texts(css(".sentence, .conclusion")) == [
+    "A rise in Backlog raises Overtime.",
+    "A rise in Overtime raises Fatigue, after a delay.",
+    "A rise in Fatigue raises Backlog.",
+    "So a rise in Backlog comes back as a further rise. The loop feeds on itself.",
+  ]
+  ask_routes(tab, "Overtime", to: "Backlog")
+  expect verdict_shown(tab) == "Ambiguous, Lowers, Raises"
+  expect tab.texts(css(".route strong, .route b"))
+    == ["Overtime → Backlog", "Lowers", "Overtime → Fatigue → Backlog", "Raises"]
 }
