@@ -1,7 +1,8 @@
 // Serves the built site on the loopback address, and opens it in Chromium.
 import { spawn } from "node:child_process";
 import { once } from "node:events";
-import { mkdtempSync, readFileSync, rmSync } from "node:fs";
+import { mkdtempSync, readFileSync } from "node:fs";
+import { rm } from "node:fs/promises";
 import { createServer } from "node:http";
 import { tmpdir } from "node:os";
 import { extname, join } from "node:path";
@@ -75,6 +76,7 @@ export async function withChromium(test) {
     browser.kill();
     server.close();
     await ended;
-    rmSync(profile, { recursive: true, force: true, maxRetries: 10 });
+    // Chromium may still be writing here. Unlike rmSync, this looks for new files at each retry.
+    await rm(profile, { recursive: true, force: true, maxRetries: 10 });
   }
 }
